@@ -1,0 +1,43 @@
+// Days, weeks and months as plain counts, which are easy to compare and to prove things about.
+import time
+
+// Days since January 1, 1970. The last of them leaves room to look ahead before the year 10000.
+pub type Day = Int where 0 <= it <= 2_900_000
+
+// Weeks run from Monday to Sunday. Week 0 holds day 0, which was a Thursday.
+pub type Week = Int where 0 <= it <= 414_286
+
+// Monday is 0, and Sunday is 6.
+pub type Weekday = Int where 0 <= it <= 6
+
+pub fn week_of(day: Day) -> Week {
+  claim monday_of(result) <= day < monday_of(result) + 7
+
+  (day + 3) / 7
+}
+
+pub fn weekday_of(day: Day) -> Weekday {
+  claim day == monday_of(week_of(day)) + result
+
+  (day + 3) % 7
+}
+
+pub fn monday_of(week: Week) -> Int { week * 7 - 3 }
+
+pub fn date_of(day: Int) -> time.Date { time.Date.from_day_number(day) }
+
+pub fn day_of(date: time.Date) -> Day? { Day.of(date.day_number()) }
+
+// Months since January 1970. A week belongs to the month that has most of its days, which is the
+// month of its Thursday.
+pub fn month_of(week: Week) -> Int {
+  thursday = date_of(monday_of(week) + 3)
+  (thursday.year - 1970) * 12 + thursday.month - 1
+}
+
+pub fn first_of(month: Int) -> time.Date {
+  time.Date.of(1970 + month / 12, month % 12 + 1, 1) else panic("a month has a first day")
+}
+
+// The week of the month's first Thursday.
+pub fn first_week_of(month: Int) -> Int { first_of(month).day_number().ceil_div(7) }

@@ -1,0 +1,20 @@
+// Helpers that several files of tests share.
+import time
+import ./calendar { Day, day_of }
+import ./habit { Goal, Habit }
+
+pub fn on(date: Str) -> Day {
+  day_of(time.Date.parse(date) else panic("not a date")) else panic("out of range")
+}
+
+// A habit from a diary that begins on `planted`, with an x for each day that was done and a dot for
+// each that wasn't. Spaces are only there to set the weeks apart.
+pub fn kept(planted: Str, goal: Goal, diary: Str, name: Str = "Run", id: Int = 1) -> Habit {
+  var habit = Habit(id, name, :blush, on(planted), goal)
+  for offset, mark in diary.replace(" ", "").bytes {
+    day = on(planted) + offset
+    habit.set_check(day, mark == 'x', day)
+  }
+
+  habit
+}

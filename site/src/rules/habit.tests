@@ -1,0 +1,35 @@
+import ./fixtures { kept, on }
+
+test "only days from the planting until today take a check mark" {
+  var habit = kept("2027-02-10", 3, "")
+  for date in ["2027-02-09", "2027-02-10", "2027-02-12", "2027-02-12", "2027-02-13"] {
+    habit.set_check(on(date), true, on("2027-02-12"))
+  }
+
+  expect habit.checks.keys() == [on("2027-02-10"), on("2027-02-12")]
+}
+
+test "a new goal leaves earlier weeks with the goal that they had" {
+  var habit = kept("2027-02-01", 3, "")
+  habit.set_goal(6, on("2027-02-10"))
+  habit.set_goal(5, on("2027-02-14"))
+  habit.set_goal(2, on("2027-02-22"))
+  first = week_of(habit.planted)
+  expect [0, 1, 2, 3, 4].map(n => habit.goal_in(first + n)) == [3, 5, 5, 2, 2]
+}
+
+test "rest can be planned until a week's last day, and not after" {
+  var habit = kept("2027-02-01", 3, "")
+  week = week_of(habit.planted)
+  habit.set_rest(week, true, on("2027-02-08"))
+  expect habit.rests.is_empty()
+  habit.set_rest(week, true, on("2027-02-07"))
+  habit.set_rest(week, false, on("2027-02-08"))
+  expect habit.rests.keys() == [week]
+}
+
+test "a saved habit with a check mark from before its planting isn't read" {
+  saved = `{"id":1,"name":"Run","variety":"blush","planted":100,"first_goal":3,"checks":[100]}`
+  expect json.try_decode<Habit>(saved) is not none
+  expect json.try_decode<Habit>(saved.replace("[100]", "[99]")) is none
+}
