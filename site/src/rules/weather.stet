@@ -1,0 +1,112 @@
+// How each week of a habit turned out: which weeks earn a fan, and which get frost.
+import ./calendar { Day, Week, monday_of, week_of }
+import ./habit { Goal, Habit }
+
+pub type Outcome =
+  | met
+  | resting
+  // The goal isn't met yet, but the week isn't over.
+  | unfinished
+  // The tree was planted partway through this week, so it never had a whole week to meet its goal.
+  | settling
+  // The goal was missed, and fans kept the frost off.
+  | sheltered
+  | frosted
+
+// What became of the fan that a week earned, if it earned one.
+pub type Fan = unearned | waiting | spent(on: Week)
+
+pub data Verdict { key week: Week, checks: Int, goal: Goal, outcome: Outcome, fan: Fan }
+
+// The check marks of a week, as they stood on `today`.
+pub fn checks_in(habit: Habit, week: Week, today: Day) -> Int {
+  monday = monday_of(week)
+  [0, 1, 2, 3, 4, 5, 6].count(weekday => is_done(habit, monday + weekday, today))
+}
+
+fn is_done(habit: Habit, day: Int, today: Day) -> Bool {
+  0 <= day <= today and habit.checks.has(day)
+}
+
+pub fn earns_fan(habit: Habit, week: Week, today: Day) -> Bool {
+  checks_in(habit, week, today) > habit.goal_in(week)
+}
+
+// How a week turned out, leaving fans aside.
+fn bare_outcome(habit: Habit, week: Week, today: Day) -> Outcome {
+  if checks_in(habit, week, today) >= habit.goal_in(week) { return :met }
+  if habit.rests.has(week) { return :resting }
+  if monday_of(week) < habit.planted { return :settling }
+  if week >= week_of(today) { :unfinished } else { :frosted }
+}
+
+// A verdict on every week from the planting until `today`, which may be a day in the past.
+pub fn judge(habit: Habit, today: Day) -> List<Verdict> {
+  claim result.size
+    == if today < habit.planted { 0 } else { week_of(today) - week_of(habit.planted) + 1 }
+  claim every i, verdict in result { verdict.week == week_of(habit.planted) + i }
+  claim every verdict in result { is_fair(verdict, habit, today) }
+  claim every i in 0..result.size { fan_is_spent_on_first_miss(result, i) }
+  claim every verdict in result {
+    (verdict.outcome == :sheltered) == any earlier in result { earlier.fan == :spent(verdict.week) }
+  }
+
+  // Planned rest and unfinished weeks never bring frost, and never use up a fan.
+  claim every verdict in result {
+    if habit.rests.has(verdict.week) or today <= monday_of(verdict.week) + 6 {
+      not verdict.is_missed()
+    }
+  }
+
+  var verdicts = List<Verdict>()
+  if today < habit.planted { return verdicts }
+  for week in week_of(habit.planted)..=week_of(today) {
+    var outcome = bare_outcome(habit, week, today)
+    if outcome == :frosted and verdicts.any(earlier => earlier.fan == :waiting) {
+      outcome = :sheltered
+      for edit earlier in verdicts {
+        if earlier.fan == :waiting { earlier.fan = :spent(week) }
+      }
+    }
+
+    verdicts.push(Verdict {
+      week,
+      checks: checks_in(habit, week, today),
+      goal: habit.goal_in(week),
+      outcome,
+      fan: if earns_fan(habit, week, today) { :waiting } else { :unearned },
+    })
+  }
+
+  verdicts
+}
+
+pub fn Verdict.is_missed(self) -> Bool { @outcome is :sheltered | :frosted }
+
+// A verdict has the week's own figures. It calls the goal missed just when a whole week, which
+// wasn't one of rest, has ended short of it, and it gives a fan just when the goal was beaten.
+spec fn is_fair(verdict: Verdict, habit: Habit, today: Day) -> Bool {
+  monday = monday_of(verdict.week)
+  is_whole = habit.planted <= monday and monday + 6 < today
+  is_short = verdict.checks < verdict.goal
+
+  verdict.checks == checks_in(habit, verdict.week, today)
+    and verdict.goal == habit.goal_in(verdict.week)
+    and (verdict.outcome == :met) == not is_short
+    and verdict.is_missed() == (is_short and is_whole and not habit.rests.has(verdict.week))
+    and (verdict.fan != :unearned) == (verdict.checks > verdict.goal)
+}
+
+// A fan waits while no later goal has been missed, and is otherwise spent on the first that was.
+spec fn fan_is_spent_on_first_miss(verdicts: [Verdict], earned: Int) -> Bool {
+  match verdicts[earned].fan {
+    :unearned => true
+    :waiting => every later in earned + 1..verdicts.size { not verdicts[later].is_missed() }
+    :spent(week) => {
+      spent = earned + week - verdicts[earned].week
+      earned < spent < verdicts.size
+        and verdicts[spent].is_missed()
+        and every between in earned + 1..spent { not verdicts[between].is_missed() }
+    }
+  }
+}
