@@ -1,0 +1,45 @@
+import ./calendar { month_of }
+import ./fixtures { kept, on }
+import ./shape
+
+fn diary_of(marks: [Bool]) -> Text {
+  marks.map(is_done => if is_done { "x" } else { "." }).join("")
+}
+
+test "a tree has a twig for each week and a blossom for each check mark" {
+  tree = grow(kept("2027-02-06", 2, "x. ....... .x....x"), on("2027-02-22"))
+  expect tree.twigs.size == 4
+  expect tree.blossoms.map(it => it.day) == [on("2027-02-06"), on("2027-02-16"), on("2027-02-21")]
+}
+
+test "a tree grown a day at a time only ever adds to itself" (marks: List<Bool>, id: Int) {
+  var before = grow(kept("2027-01-20", 2, "", id: id), on("2027-01-19"))
+  for days in 1..=marks.size {
+    after = grow(kept("2027-01-20", 2, diary_of(marks[..days]), id: id), on("2027-01-19") + days)
+    expect after.twigs[..before.twigs.size] == before.twigs
+    expect after.blossoms[..before.blossoms.size] == before.blossoms
+    for i in 0..before.verdicts.size - 1 {
+      expect after.verdicts[i].outcome == before.verdicts[i].outcome
+    }
+
+    before = after
+  }
+}
+
+test "in ten years, all wood joins older wood and stays above the ground" (id: u8) {
+  habit = kept("2017-02-22", 3, "", id: id)
+  var joints: List<Point> = [shape.trunk(id).to]
+  for twig in grow(habit, on("2027-03-01")).twigs {
+    expect joints.reversed().any(joint => (joint - twig.wood.from).length() < 0.001)
+    expect twig.shoot.to.y < -20.0
+    joints.push(twig.wood.to)
+  }
+}
+
+test "a month's weeks grow along one limb, and the next month starts another" {
+  twigs = grow(kept("2027-01-04", 3, ""), on("2027-12-31")).twigs
+  for i in 1..twigs.size {
+    goes_on = (twigs[i].wood.from - twigs[i - 1].wood.to).length() < 0.001
+    expect goes_on == (month_of(twigs[i].week) == month_of(twigs[i - 1].week))
+  }
+}
