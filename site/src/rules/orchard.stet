@@ -1,0 +1,57 @@
+// All of someone's habits. This is what's saved.
+import json { Json }
+import unicode
+import ./calendar { Day, Week, week_of }
+import ./habit { Goal, Habit, Name, Variety }
+
+pub type Orchard { pub readonly habits: List<Habit> }
+  claim every later in 0..@habits.size {
+    every earlier in 0..later { @habits[earlier].id != @habits[later].id }
+  }
+
+pub Orchard is Json
+
+// A change says what should be so, and doesn't toggle. Making it twice then does no harm.
+pub type Change =
+  | check(day: Day, is_done: Bool)
+  | rest(week: Week, is_rest: Bool)
+  | revise(name: Name, variety: Variety, goal: Goal)
+
+pub fn Orchard.new() -> Orchard { Orchard { habits: [] } }
+
+pub fn Orchard.find(self, id: Int) -> read Habit? { @habits.first_where(habit => habit.id == id) }
+
+// Whether a habit other than `except` has this name, whatever its case.
+pub fn Orchard.has_name(self, name: Str, except: Int?) -> Bool {
+  @habits.any(
+    habit => except != habit.id and unicode.name_key(habit.name) == unicode.name_key(name)
+  )
+}
+
+// Puts the habit at `place`, or last if there are fewer than that. One that's there already stays.
+pub fn Orchard.plant(edit self, take habit: Habit, place: Size) {
+  if @habits.any(other => other.id == habit.id) { return }
+  @habits.insert(min(place, @habits.size), habit)
+}
+
+pub fn Orchard.remove(edit self, id: Int) {
+  if @habits.find_where(habit => habit.id == id) is some(place) { _ = @habits.remove(place) }
+}
+
+pub fn Orchard.tend(edit self, id: Int, change: Change, today: Day) {
+  // Tending one tree leaves the others as they were.
+  claim @habits.size == old @habits.size
+  claim every i, habit in old @habits { habit.id == id or identical(@habits[i], habit) }
+
+  place = @habits.find_where(habit => habit.id == id) else return
+  edit habit = @habits[place]
+  match change {
+    :check(day, is_done) => habit.set_check(day, is_done, today)
+    :rest(week, is_rest) => habit.set_rest(week, is_rest, today)
+    :revise(name, variety, goal) => {
+      habit.name = name
+      habit.variety = variety
+      if goal != habit.goal_in(week_of(today)) { habit.set_goal(goal, today) }
+    }
+  }
+}

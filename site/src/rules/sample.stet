@@ -1,0 +1,65 @@
+// An orchard with some history, for a visitor who has none yet.
+import ./calendar { Day, monday_of, week_of }
+import ./geometry { wobble }
+import ./habit { Goal, Habit, Name, Variety }
+import ./orchard { Orchard }
+
+// `weeks` has a digit for the check marks of each past week, or an r for a week of rest. The days
+// that are likeliest to get them are first in `favorite_days`, where Monday is 0.
+data Story { name: Name, variety: Variety, goal: Goal, weeks: Text, favorite_days: List<Int> }
+
+const stories: List<Story> = [
+  Story {
+    name: "Morning run",
+    variety: :blush,
+    goal: 3,
+    weeks: "3343231334453rr33435433233435433413343rr23344533433533423354",
+    favorite_days: [5, 1, 3, 6, 0, 2, 4],
+  },
+  Story {
+    name: "Practice piano",
+    variety: :ivory,
+    goal: 2,
+    weeks: "22321222r223342222123222432221023222",
+    favorite_days: [6, 2, 5, 0, 3, 1, 4],
+  },
+  Story {
+    name: "Read before bed",
+    variety: :crimson,
+    goal: 5,
+    weeks: "556553556755425556r55575545565555365565575",
+    favorite_days: [6, 0, 1, 2, 3, 5, 4],
+  },
+]
+
+pub fn orchard_until(today: Day) -> Orchard {
+  var orchard = Orchard()
+  for place, story in stories { orchard.plant(live_out(story, 11 + place, today), place) }
+  orchard
+}
+
+fn live_out(story: Story, id: Int, today: Day) -> Habit {
+  first_week = week_of(today) - story.weeks.size
+  var habit = Habit(id, story.name, story.variety, monday_of(first_week), story.goal)
+
+  // This week is under way too, but today is left for the visitor to check.
+  for offset, mark in "{story.weeks}{story.goal}".bytes {
+    week = first_week + offset
+    monday = monday_of(week)
+    habit.set_rest(week, mark == 'r', monday)
+    for weekday in likely_days(story, week)[..(mark.to_digit(10) else 0)] {
+      habit.set_check(monday + weekday, true, today - 1)
+    }
+  }
+
+  habit
+}
+
+// The favorite days, a little out of order, as no two weeks go quite alike.
+fn likely_days(story: Story, week: Int) -> List<Int> {
+  days = story.favorite_days
+  days.sorted_by(weekday => {
+    rank = F64(days.find(weekday) else 0) + 3.2 * wobble(week, weekday, u32(story.goal))
+    (rank * 100.0).to_int_clamped()
+  })
+}
