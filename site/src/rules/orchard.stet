@@ -5,6 +5,7 @@ import ./calendar { Day, Week, week_of }
 import ./habit { Goal, Habit, Name, Variety }
 
 pub type Orchard { pub readonly habits: List<Habit> }
+  // allow(slow-guard): a person keeps only a few habits.
   claim every later in 0..@habits.size {
     every earlier in 0..later { @habits[earlier].id != @habits[later].id }
   }

@@ -1,0 +1,2 @@
+.stage { position: relative; overflow: hidden; border-radius: 20px }
+canvas { position: absolute; inset: 0; width: 100%; height: 100% }
