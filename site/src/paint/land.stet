@@ -31,6 +31,7 @@ pub fn paint_land(pen: Pen, frame: Frame, palette: Palette, day: Day) {
 fn paint_sky(pen: Pen, frame: Frame, palette: Palette, day: Day) {
   sky = pen.create_linear_gradient(0, 0, 0, frame.height * horizon)
   sky.add_color_stop(0, palette.high.css())
+  sky.add_color_stop(0.48, palette.middle.css())
   sky.add_color_stop(0.9, palette.low.css())
   pen.fill_style = sky
   pen.fill_rect(0, 0, frame.width, frame.height)
@@ -38,7 +39,7 @@ fn paint_sky(pen: Pen, frame: Frame, palette: Palette, day: Day) {
   // The sun is lowest in late December, which is ten days before day 0.
   lowness = (F64(day + 10) / 365.25 * tau).cos()
   sun = Point { x: frame.width * 0.86, y: frame.height * (0.19 + 0.09 * lowness) }
-  glow(pen, sun, frame.height * 0.3, "rgb(255 240 205 / 0.7)", "rgb(255 240 205 / 0)")
+  glow(pen, sun, frame.height * 0.2, "rgb(255 232 215 / 0.7)", "rgb(255 232 215 / 0)")
   disc(pen, sun, frame.height * 0.04, "#fff8e4")
 }
 

@@ -4,6 +4,7 @@ import ./tree { Tree }
 
 // The picture's size, in CSS pixels.
 pub data Frame { width: F64 = 0.0, height: F64 = 0.0 }
+pub Frame is vector
 
 // The meadow begins this far down the frame.
 pub const horizon = 0.5
@@ -33,10 +34,11 @@ fn fit(tree: Tree, base: Point, cell: Frame) -> Plot {
 }
 
 // Trees take the rows in turn, so that each one behind shows through a gap in the row before it.
+// The other columns are shares of the frame's height.
 table Rows | count: Int | front: F64 | step: F64 | tree_height: F64 {
   one      | 1          | 0.8        | 0.0       | 0.72
-  two      | 2          | 0.85       | 0.29      | 0.48
-  three    | 3          | 0.87       | 0.17      | 0.3
+  two      | 2          | 0.88       | 0.32      | 0.44
+  three    | 3          | 0.89       | 0.18      | 0.28
 }
 
 fn Rows.cell(self, trees: Int, frame: Frame) -> Frame {
@@ -51,7 +53,10 @@ pub fn whole_orchard(trees: [Tree], frame: Frame) -> List<Plot> {
   List.filled_by(trees.size, i => {
     x = frame.width * 0.02 + cell.width * (0.5 + F64(i) / F64(rows.count))
     y = frame.height * (rows.front - rows.step * F64(i % rows.count))
-    fit(trees[i], Point { x, y }, cell)
+
+    // A tree that has the back row to itself can spread into the sky.
+    is_alone = trees.size == 3 and rows == :two and i == 1
+    fit(trees[i], Point { x, y }, if is_alone { cell * 1.22 } else { cell })
   })
 }
 

@@ -10,18 +10,18 @@ data Story { name: Name, variety: Variety, goal: Goal, weeks: Text, favorite_day
 
 const stories: List<Story> = [
   Story {
-    name: "Morning run",
-    variety: :blush,
-    goal: 3,
-    weeks: "3343231334453rr33435433233435433413343rr23344533433533423354",
-    favorite_days: [5, 1, 3, 6, 0, 2, 4],
-  },
-  Story {
     name: "Practice piano",
     variety: :ivory,
     goal: 2,
     weeks: "22321222r223342222123222432221023222",
     favorite_days: [6, 2, 5, 0, 3, 1, 4],
+  },
+  Story {
+    name: "Morning run",
+    variety: :blush,
+    goal: 4,
+    weeks: "4454241445564rr44546544344546544514434rr34455644544644534465",
+    favorite_days: [5, 1, 3, 6, 0, 2, 4],
   },
   Story {
     name: "Read before bed",

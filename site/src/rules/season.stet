@@ -16,58 +16,58 @@ pub fn hex(rgb: Int) -> Color {
   Color { red: F64(rgb >> 16), green: F64((rgb >> 8) & 255), blue: F64(rgb & 255) }
 }
 
-// `high` and `low` are the sky's, `haze` is the glow of a crown, and `leafiness` is from 0 to 1.
+// `high`, `middle` and `low` are the sky's, and `leafiness` is from 0 to 1.
 pub data Palette {
   high: Color,
+  middle: Color,
   low: Color,
   peaks: Color,
   hills: Color,
   ground: Color,
   leaf: Color,
-  haze: Color,
   leafiness: F64,
 }
 
 fn palette_of(season: Season) -> Palette {
   match season {
     :winter => Palette {
-      high: hex(0x55639f),
+      high: hex(0x4c5aa3),
+      middle: hex(0xa795cf),
       low: hex(0xfbcdb4),
       peaks: hex(0x9d92bd),
       hills: hex(0xd9cfe6),
       ground: hex(0xf7f0f1),
       leaf: hex(0x7f9a8b),
-      haze: hex(0x8d76b3),
       leafiness: 0.55,
     }
     :spring => Palette {
-      high: hex(0x7fbde0),
+      high: hex(0x62b0e2),
+      middle: hex(0xb4dcf2),
       low: hex(0xfdeedd),
       peaks: hex(0xa9c5cf),
       hills: hex(0xbcd99b),
       ground: hex(0x93c078),
       leaf: hex(0x6fae52),
-      haze: hex(0x8cc474),
       leafiness: 0.8,
     }
     :summer => Palette {
-      high: hex(0x3f9bd8),
+      high: hex(0x2f8fd8),
+      middle: hex(0x8fd0f0),
       low: hex(0xe6f5e4),
       peaks: hex(0x7fb3b5),
       hills: hex(0xb4cf72),
       ground: hex(0x7fae55),
       leaf: hex(0x2f7d45),
-      haze: hex(0x3f8f52),
       leafiness: 1.0,
     }
     :autumn => Palette {
-      high: hex(0x6f9fb5),
+      high: hex(0x5793b8),
+      middle: hex(0xb5cfd4),
       low: hex(0xffdfa8),
       peaks: hex(0xc2a195),
       hills: hex(0xe3c180),
       ground: hex(0xc9a25c),
       leaf: hex(0xc2702a),
-      haze: hex(0xd9923b),
       leafiness: 0.9,
     }
   }
@@ -84,12 +84,12 @@ pub fn palette_on(day: Day) -> Palette {
   (from, to) = (palette_of(Season.all[passing]), palette_of(Season.all[(passing + 1) % 4]))
   Palette {
     high: from.high.blend(to.high, share),
+    middle: from.middle.blend(to.middle, share),
     low: from.low.blend(to.low, share),
     peaks: from.peaks.blend(to.peaks, share),
     hills: from.hills.blend(to.hills, share),
     ground: from.ground.blend(to.ground, share),
     leaf: from.leaf.blend(to.leaf, share),
-    haze: from.haze.blend(to.haze, share),
     leafiness: from.leafiness + (to.leafiness - from.leafiness) * share,
   }
 }

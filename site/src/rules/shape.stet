@@ -6,8 +6,8 @@
 import ./calendar { Week, Weekday, first_week_of, month_of }
 import ./geometry { Curve, Point, toward, wobble }
 
-const trunk_height = 112.0
-const ring_width = 100.0
+const trunk_height = 120.0
+const ring_width = 94.0
 pub const twig_length = 56.0
 
 pub data Twig {
@@ -54,12 +54,9 @@ fn tip(seed: Int, seat: Seat) -> Point {
   fork = trunk(seed).to
   if seat.ring == 0 { return fork }
   ring = F64(seat.ring)
-  spread = 1.42 - 0.52 / ring
+  spread = 1.22 - 0.46 / ring
   angle = spread * (F64(seat.side) + 0.24 * seat.wobble(seed, 3)) / ring
-  reach = toward(angle, ring_width * (ring + 0.25 + 0.14 * seat.wobble(seed, 4)))
-
-  // A peach tree is broader than it's tall.
-  fork + Point { x: reach.x, y: reach.y * 0.9 }
+  fork + toward(angle, ring_width * (ring + 0.25 + 0.14 * seat.wobble(seed, 4)))
 }
 
 fn limb_at(seed: Int, seat: Seat) -> Curve {
@@ -71,16 +68,28 @@ fn limb_at(seed: Int, seat: Seat) -> Curve {
   Curve { from, bend: from.blend(to, 0.5) + toward(heading + 1.57, bow), to }
 }
 
+// A limb's two ends stay on its line, since other limbs join it there.
+fn joint(limb: Curve, t: F64, side: F64) -> Point {
+  limb.at(t) + toward(limb.angle_at(t) + side * 1.57, 12.0 * t * (1.0 - t))
+}
+
 pub fn twig_of(seed: Int, planted: Week, week: Week) -> Twig {
   month = month_of(week)
   seat = seat_of(seed, month - month_of(planted))
   first = max(first_week_of(month), planted)
   weeks = F64(first_week_of(month + 1) - first)
   (start, end) = (F64(week - first) / weeks, F64(week - first + 1) / weeks)
-  wood = limb_at(seed, seat).part(start, end)
+  limb = limb_at(seed, seat)
 
+  // Twigs take each side in turn, and the limb kinks toward each one.
   side = if week % 2 == 0 { 1.0 } else { -1.0 }
-  heading = wood.angle_at(1.0) + side * (0.95 + 0.2 * wobble(seed, week, 6))
+  wood = Curve {
+    ..limb.part(start, end),
+    from: joint(limb, start, -side),
+    to: joint(limb, end, side),
+  }
+
+  heading = limb.angle_at(end) + side * (0.95 + 0.2 * wobble(seed, week, 6))
   bend = wood.to + toward(heading, twig_length * 0.5)
   shoot = Curve { from: wood.to, bend, to: bend + toward(heading - side * 0.4, twig_length * 0.5) }
   Twig { week, wood, shoot, depths: (F64(seat.ring - 1) + start, F64(seat.ring - 1) + end) }

@@ -1,5 +1,5 @@
 // Grows a habit into its tree.
-import ./calendar { Day, week_of, weekday_of }
+import ./calendar { Day, month_of, week_of, weekday_of }
 import ./geometry { Point }
 import ./habit { Habit, Variety }
 import ./shape { Twig, twig_of }
@@ -48,6 +48,19 @@ pub fn grow(habit: Habit, today: Day) -> Tree {
   }
 
   Tree { id: habit.id, name: habit.name, variety: habit.variety, twigs, verdicts, blossoms }
+}
+
+// A month that's over bears a peach on its last twig, if it met some goal and had no frost.
+pub fn Tree.fruiting_twigs(self) -> List<Twig> {
+  var fruiting = List<Twig>(), first = 0
+  for next in 1..@twigs.size {
+    if month_of(@twigs[next].week) == month_of(@twigs[first].week) { continue }
+    outcomes = @verdicts[first..next].map(verdict => verdict.outcome)
+    if outcomes.has(:met) and not outcomes.has(:frosted) { fruiting.push(@twigs[next - 1]) }
+    first = next
+  }
+
+  fruiting
 }
 
 spec fn spot_of(habit: Habit, day: Day) -> Point {

@@ -1,4 +1,3 @@
-import ./calendar { month_of }
 import ./fixtures { kept, on }
 import ./shape
 
@@ -42,4 +41,13 @@ test "a month's weeks grow along one limb, and the next month starts another" {
     goes_on = (twigs[i].wood.from - twigs[i - 1].wood.to).length() < 0.001
     expect goes_on == (month_of(twigs[i].week) == month_of(twigs[i - 1].week))
   }
+}
+
+test "a month bears a peach once it's over, unless it had frost" {
+  january = "x...... x...... ....... x......"
+  february = "xx..... ....... x...... x......"
+  habit = kept("2027-01-04", 1, "{january} {february}")
+  expect grow(habit, on("2027-02-28")).fruiting_twigs().is_empty()
+  fruiting = grow(habit, on("2027-03-01")).fruiting_twigs()
+  expect fruiting.map(twig => twig.week) == [week_of(on("2027-02-22"))]
 }

@@ -2,10 +2,15 @@
 import browser
 import ../paint/brush { Pen }
 import ../paint/scene { Scene, paint_scene }
-import ../rules/layout { Frame }
+import ../rules/layout { Frame, whole_orchard }
+import ../rules/sample
+import ../rules/tree { grow }
 import ../state/clock
 
 var frame = Frame {}
+
+live trees = sample.orchard_until(clock.today).habits.map(habit => grow(habit, clock.today))
+live plots = whole_orchard(@trees, @frame)
 
 // The picture is painted only when something in it has changed.
 task repaint {
@@ -13,7 +18,7 @@ task repaint {
 
   await next_draw()
   pen = pen_for(document.element("canvas#orchard")) else return
-  paint_scene(pen, Scene { frame: @frame, day: clock.today })
+  paint_scene(pen, Scene { frame: @frame, day: clock.today, trees: @trees, plots: @plots })
 }
 
 fn measure(canvas: HTMLCanvasElement) {

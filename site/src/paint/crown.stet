@@ -1,0 +1,86 @@
+// A whole tree, in its own units, with the foot of its trunk at the origin.
+import browser
+import math { tau }
+import ../rules/geometry { wobble }
+import ../rules/season { Palette, hex }
+import ../rules/shape { Twig }
+import ../rules/tree { Tree }
+import ../rules/weather { Verdict }
+import ./brush { Pen, add_circle, fill_with, glow, placed }
+import ./ornaments {
+  add_leaf, paint_blossom, paint_fan, paint_lantern, paint_peach, paint_snowflake,
+}
+import ./wood { paint_bough, paint_wood }
+
+pub fn paint_shadow(pen: Pen, tree: Tree, palette: Palette) {
+  reach = 40.0 + 26.0 * F64(tree.twigs.size).sqrt()
+  pen.begin_path()
+  pen.ellipse(-reach * 0.12, 2, reach, reach * 0.09, 0, 0, tau)
+  fill_with(pen, palette.ground.blend(hex(0x30305a), 0.7).css(opacity: 0.18))
+}
+
+// Everything that goes behind the blossoms.
+pub fn paint_branches(pen: Pen, tree: Tree, palette: Palette) {
+  paint_haze(pen, tree, palette)
+  paint_leaves(pen, tree, palette)
+  paint_wood(pen, tree)
+  for i, twig in tree.twigs { paint_weather(pen, twig, tree.verdicts[i]) }
+  for twig in tree.fruiting_twigs() { placed(pen, twig.wood.to, 0.0, 1.35, () => paint_peach(pen)) }
+}
+
+pub fn paint_blossoms(pen: Pen, tree: Tree) {
+  for blossom in tree.blossoms {
+    paint_blossom(pen, blossom.at, F64(blossom.day), 1.0, tree.variety)
+  }
+}
+
+// A wash of color behind the twigs gives the crown some body, except in winter.
+fn paint_haze(pen: Pen, tree: Tree, palette: Palette) {
+  for radius in [42.0, 29.0] {
+    pen.begin_path()
+    for twig in tree.twigs {
+      add_circle(pen, twig.shoot.at(0.55), radius + 7.0 * wobble(tree.id, twig.week, 7))
+    }
+
+    fill_with(pen, palette.leaf.css(opacity: 0.55 * (palette.leafiness - 0.55)))
+  }
+}
+
+fn paint_leaves(pen: Pen, tree: Tree, palette: Palette) {
+  for layer, color in [palette.leaf, palette.leaf.blend(hex(0xf4f0a0), 0.3)] {
+    pen.begin_path()
+    for i, twig in tree.twigs {
+      if tree.verdicts[i].outcome == :frosted { continue }
+      for leaf in 0..4 {
+        t = 0.25 * F64(leaf + 1) - 0.12 * F64(layer)
+        side = if (leaf + layer) % 2 == 0 { 1.0 } else { -1.0 }
+        chance = wobble(tree.id, twig.week, u32(10 + 4 * layer + leaf))
+        angle = twig.shoot.angle_at(t) + side * (1.25 - 0.8 * t) + 0.3 * chance
+        add_leaf(pen, twig.shoot.at(t), angle, (29.0 + 5.0 * chance) * palette.leafiness)
+      }
+    }
+
+    fill_with(pen, color.css())
+  }
+}
+
+// What a twig wears tells how its week turned out.
+fn paint_weather(pen: Pen, twig: Twig, verdict: Verdict) {
+  (shoot, middle) = (twig.shoot, twig.shoot.at(0.6))
+  match verdict.outcome {
+    :resting => placed(pen, shoot.at(0.75), 0.0, 1.0, () => paint_lantern(pen))
+    :sheltered => glow(pen, middle, 36.0, "rgb(90 225 205 / 0.8)", "rgb(90 225 205 / 0)")
+    :frosted => {
+      glow(pen, middle, 38.0, "rgb(215 242 255 / 0.95)", "rgb(215 242 255 / 0)")
+      paint_bough(pen, shoot, 3.2, 1.8, "#4a90c9")
+      paint_bough(pen, shoot, 2.0, 0.8, "#f2fbff")
+      placed(pen, shoot.at(1.2), 0.0, 1.0, () => paint_snowflake(pen))
+    }
+    :met | :unfinished | :settling => {}
+  }
+
+  if verdict.fan != :unearned {
+    openness = if verdict.fan == :waiting { 1.0 } else { 0.0 }
+    placed(pen, shoot.at(1.1), shoot.angle_at(1.0), 1.0, () => paint_fan(pen, openness))
+  }
+}
