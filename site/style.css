@@ -6,6 +6,8 @@
   --radius: 12px;
   --font-heading: "Iowan Old Style", "Palatino Linotype", Palatino, Georgia, serif;
   --paper: light-dark(#fbf5ee, #1d181c);
+  --well: light-dark(#f4ece4, #352d33);
+  --fan-text: light-dark(#0b756e, #5fd6cb);
 }
 
 body { background: var(--paper) }
@@ -25,6 +27,10 @@ h1, h2, h3 { margin: 0 }
 
 main { display: grid; grid-template: minmax(0, 1fr) / minmax(0, 1fr) 22.5rem; gap: 1.25rem }
 .scenery { display: grid; grid-template: minmax(0, 1fr) auto / minmax(0, 1fr); gap: 0.75rem }
+
+.panel { display: flex; flex-direction: column; gap: 0.75rem; overflow-y: auto; margin: -4px; padding: 4px }
+.panel h2 { font-size: 1.15rem; font-weight: 600 }
+.cards { display: grid; gap: 0.6rem; margin: 0; padding: 0; list-style: none }
 
 @media (max-width: 56rem) {
   .app { height: auto; padding-inline: 0.75rem }

@@ -3,18 +3,18 @@ import browser
 import ../paint/brush { Pen }
 import ../paint/scene { Scene, paint_scene }
 import ../rules/layout { Frame, whole_orchard }
-import ../rules/sample
 import ../rules/tree { grow }
 import ../state/clock
+import ../state/keeper
 
 var frame = Frame {}
 
-live trees = sample.orchard_until(clock.today).habits.map(habit => grow(habit, clock.today))
+live trees = keeper.orchard.habits.map(habit => grow(habit, clock.today))
 live plots = whole_orchard(@trees, @frame)
 
 // The picture is painted only when something in it has changed.
 task repaint {
-  restart on @frame, clock.today
+  restart on @frame, @trees, clock.today
 
   await next_draw()
   pen = pen_for(document.element("canvas#orchard")) else return

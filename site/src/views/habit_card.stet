@@ -1,0 +1,52 @@
+import icons { Icon }
+import locale
+import ../paint/ornaments { tint_of }
+import ../rules/calendar { monday_of, week_of }
+import ../rules/habit { Habit }
+import ../rules/weather { judge }
+import ../rules/words
+import ../state/clock
+import ../state/keeper
+import ./day_button { DayButton }
+
+// A habit's week so far, with a large button for today.
+pub view HabitCard(habit: Habit) {
+  live verdicts = judge(habit, clock.today)
+  live is_done = habit.checks.has(clock.today)
+
+  <li
+    class="habit"
+    style.--petal={tint_of(habit.variety).petal}
+    style.--edge={tint_of(habit.variety).edge}
+  >
+    <div class="about">
+      <h3>{habit.name}</h3>
+      <p>
+        if @verdicts.last() is some(verdict) {
+          <span class="progress">{words.progress(verdict)}</span>
+        }
+        fans = words.fans_ready(@verdicts)
+        if fans > 0 {
+          <span class="fans">"{fans.with_noun("fan", "fans")} ready"</span>
+        }
+      </p>
+    </div>
+    <button
+      class="plain today"
+      aria-label="{habit.name}, today"
+      aria-pressed={@is_done}
+      disabled={not habit.can_check(clock.today, clock.today)}
+      on.click={keeper.tend(habit.id, :check(clock.today, not @is_done))}
+    >
+      <Icon name={if @is_done { icons.flower } else { icons.check }}/>
+      if @is_done { "Done" } else { "Today" }
+    </button>
+    <div class="week">
+      for weekday in 0..7 {
+        <DayButton habit={habit} day={monday_of(week_of(clock.today)) + weekday}>
+          {locale.weekday_name(weekday + 1, short: true)}
+        </DayButton>
+      }
+    </div>
+  </li>
+}
