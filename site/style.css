@@ -11,7 +11,7 @@
 }
 
 body { background: var(--paper) }
-h1, h2, h3 { margin: 0 }
+h1, h2, h3 { margin: 0; font-family: var(--font-heading) }
 
 .app {
   display: grid;
@@ -23,13 +23,15 @@ h1, h2, h3 { margin: 0 }
 }
 
 .masthead { display: flex; align-items: center; gap: 0.75rem }
-.masthead h1 { font-size: 1.6rem; font-weight: 600; white-space: nowrap }
+.masthead h1 { margin-right: auto; font-size: 1.6rem; font-weight: 600; white-space: nowrap }
 
 main { display: grid; grid-template: minmax(0, 1fr) / minmax(0, 1fr) 22.5rem; gap: 1.25rem }
 .scenery { display: grid; grid-template: minmax(0, 1fr) auto / minmax(0, 1fr); gap: 0.75rem }
 
 .panel { display: flex; flex-direction: column; gap: 0.75rem; overflow-y: auto; margin: -4px; padding: 4px }
 .panel h2 { font-size: 1.15rem; font-weight: 600 }
+.welcome { padding: 0.65rem 0.85rem; border-radius: 16px; background: light-dark(#fde6e4, #3d242d); font-size: 0.85rem }
+.welcome p { margin: 0 }
 .cards { display: grid; gap: 0.6rem; margin: 0; padding: 0; list-style: none }
 
 @media (max-width: 56rem) {

@@ -1,12 +1,21 @@
+import icons { Icon }
+import ./views/habit_form
 import ./views/habit_list { HabitList }
 import ./views/stage { Stage }
 
 view Page() {
   <div class="app">
-    <header class="masthead"><h1>"The Habit Orchard"</h1></header>
+    <header class="masthead">
+      <h1>"The Habit Orchard"</h1>
+      <button class="primary" aria-label="Plant a habit" on.click={habit_form.open_new()}>
+        <Icon name={icons.sprout}/>
+        <span>"Plant" <span class="wide-only">" a habit"</span></span>
+      </button>
+    </header>
     <main>
       <section class="scenery" aria-label="Orchard"><Stage/></section>
       <aside class="panel" aria-label="Habits"><HabitList/></aside>
     </main>
+    <habit_form.HabitDialog/>
   </div>
 }

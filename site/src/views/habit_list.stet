@@ -5,8 +5,21 @@ import ../state/keeper
 import ./habit_card { HabitCard }
 
 pub view HabitList() {
+  if keeper.is_sample { <Welcome/> }
   <h2>{locale.date(date_of(clock.today), :full)}</h2>
   <ul class="cards">
     for habit in keeper.orchard.habits key habit.id { <HabitCard habit={habit}/> }
   </ul>
+}
+
+view Welcome() {
+  <div class="welcome">
+    if keeper.is_unreadable {
+      <strong>"Your saved orchard couldn't be read"</strong>
+      <p>"So this is the sample. If you have a backup, restore it from the menu."</p>
+    } else {
+      <strong>"This is a sample orchard"</strong>
+      <p>"Check off today, open a tree or give it a shake. Then plant a habit of your own."</p>
+    }
+  </div>
 }

@@ -1,0 +1,167 @@
+// The dialog in which a habit is planted or changed.
+import time
+import unicode
+import widgets/dialog
+import ../paint/ornaments { tint_of }
+import ../rules/calendar { Day, date_of, day_of, week_of }
+import ../rules/habit { Goal, Habit, Name, Variety, longest_name }
+import ../rules/words
+import ../state/clock
+import ../state/keeper
+
+// A start that's further back than ten years is much likelier to be a slip in typing the year.
+const furthest_back = 3653
+
+// `id` is none for a habit that's yet to be planted.
+data Draft { id: Int?, name: Text, goal: Goal, variety: Variety, start: time.Date? }
+
+var draft: Draft? = none
+
+pub fn open_new() {
+  variety = Variety.all[keeper.own.habits.size % Variety.all.size]
+  @draft = Draft { id: none, name: "", goal: 3, variety, start: date_of(clock.today) }
+}
+
+pub fn open_for(habit: Habit) {
+  @draft = Draft {
+    id: habit.id,
+    name: habit.name,
+    goal: habit.goal_in(week_of(clock.today)),
+    variety: habit.variety,
+    start: date_of(habit.planted),
+  }
+}
+
+type Mistake { advice: Text }
+
+fn name_in(entered: Draft) -> Name {
+  typed = unicode.trim(entered.name)
+  if typed.is_empty() { fail Mistake { advice: "Give the habit a name." } }
+  neighbors = if entered.id is none { keeper.own } else { keeper.orchard }
+  if neighbors.has_name(typed, entered.id) {
+    fail Mistake { advice: "Another tree has that name." }
+  }
+
+  Name.of(typed) else fail Mistake { advice: "Keep the name to {longest_name} characters." }
+}
+
+fn start_in(entered: Draft) -> Day {
+  if entered.start is some(date)
+      and day_of(date) is some(day)
+      and clock.today - furthest_back <= day <= clock.today {
+    return day
+  }
+
+  fail Mistake { advice: "Choose a first day in the last ten years, up to today." }
+}
+
+fn save() {
+  entered = @draft else return
+  name = name_in(entered)
+  if entered.id is some(id) {
+    keeper.tend(id, :revise(name, entered.variety, entered.goal))
+  } else {
+    keeper.plant(
+      Habit(Random.below(1 << 31), name, entered.variety, start_in(entered), entered.goal)
+    )
+  }
+
+  @draft = none
+}
+
+pub view HabitDialog() {
+  if @draft is some(entered) {
+    title = if entered.id is none { "Plant a habit" } else { "Change this habit" }
+    <dialog.Dialog aria-label={title} on.close={@draft = none}>
+      <h2>{title}</h2>
+      <Form entered={edit entered}/>
+    </dialog.Dialog>
+  }
+}
+
+view Form(edit entered: Draft) {
+  var advice = ""
+
+  live is_new = @entered.id is none
+
+  <form
+    novalidate
+    on.submit={save() catch mistake { @advice = mistake.advice }}
+    on.input={@advice = ""}
+  >
+    <label>
+      "Name"
+      <input
+        autofocus
+        autocomplete="off"
+        placeholder="Walk, stretch, call home…"
+        value={edit @entered.name}
+      />
+    </label>
+    <GoalField goal={edit @entered.goal} is_new={@is_new}/>
+    <VarietyField variety={edit @entered.variety}/>
+    if @is_new {
+      <label>
+        "First day"
+        <input type="date" max="{date_of(clock.today)}" value={edit @entered.start}/>
+        <small>
+          "Go back if you have history to fill in. Past weeks stay frosted until you do."
+        </small>
+      </label>
+    }
+    if not @advice.is_empty() { <p class="alert danger" role="alert">{@advice}</p> }
+    <footer>
+      <button type="button" class="ghost" on.click={@draft = none}>"Cancel"</button>
+      <button class="primary">
+        if @is_new { "Plant it" } else { "Save" }
+      </button>
+    </footer>
+  </form>
+}
+
+view GoalField(edit goal: Goal, is_new: Bool) {
+  <fieldset>
+    <legend>"Goal: {words.goal_in_words(@goal).lower_ascii()}"</legend>
+    <div class="choices">
+      for choice in 1..=7 {
+        <label class="choice">
+          <input
+            type="radio"
+            name="goal"
+            aria-label={words.goal_in_words(choice)}
+            checked={@goal == choice}
+            on.change={@goal = choice}
+          />
+          "{choice}"
+        </label>
+      }
+    </div>
+    <small>
+      if @goal == 7 {
+        "There's no day to spare, so this goal can't earn fans."
+      } else {
+        "A week that beats the goal earns a fan."
+      }
+      if not is_new { " Past weeks keep the goal that they had." }
+    </small>
+  </fieldset>
+}
+
+view VarietyField(edit variety: Variety) {
+  <fieldset>
+    <legend>"Blossoms"</legend>
+    <div class="choices">
+      for choice in Variety.all {
+        <label class="choice variety" style.--petal={tint_of(choice).petal}>
+          <input
+            type="radio"
+            name="variety"
+            checked={@variety == choice}
+            on.change={@variety = choice}
+          />
+          {choice.name}
+        </label>
+      }
+    </div>
+  </fieldset>
+}

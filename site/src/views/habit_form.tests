@@ -1,0 +1,59 @@
+import test_tabs { css, open_tab, role }
+import ../rules/fixtures { kept }
+import ../steps { open_with }
+
+with test_tabs
+
+test "the first habit that's planted takes the sample's place, and is saved" {
+  tab = open_tab("/")
+  expect tab.is_visible("This is a sample orchard")
+  tab.click("Plant a habit")
+  tab.type("Name", "  Morning run ")
+  tab.click("Twice a week")
+  tab.click("Plant it")
+  tab.reload()
+  expect not tab.is_visible("This is a sample orchard")
+  expect tab.texts(css(".habit h3")) == ["Morning run"]
+  expect tab.texts(css(".progress")) == ["0 of 2 this week"]
+}
+
+test "each mistake gets its own advice, and plants nothing" {
+  tab = open_with([kept("2027-03-01", 1, "")])
+  tab.click("Plant a habit")
+  for (name, start, advice) in [
+    (" ", "2027-03-01", "Give the habit a name."),
+    ("RUN", "2027-03-01", "Another tree has that name."),
+    ("Run, and run, and run, and run, and run on", "2027-03-01", "Keep the name to 40 characters."),
+    ("Swim", "2027-03-02", "Choose a first day in the last ten years, up to today."),
+    ("Swim", "0027-03-01", "Choose a first day in the last ten years, up to today."),
+    ("Swim", "", "Choose a first day in the last ten years, up to today."),
+  ] {
+    tab.type("Name", name)
+    tab.type(css("[type=date]"), start)
+    tab.click("Plant it")
+    expect tab.texts(css("form .alert")) == [advice]
+  }
+
+  tab.click("Cancel")
+  expect tab.texts(css(".habit h3")) == ["Run"]
+}
+
+test "a form that's left half filled starts afresh" {
+  tab = open_tab("/")
+  tab.click("Plant a habit")
+  tab.type("Name", "Swim")
+  tab.press("escape")
+  expect tab.count(role(:dialog)) == 0
+  tab.click("Plant a habit")
+  expect tab.value("Name") == ""
+}
+
+test "a saved orchard that can't be read is reported, and planting doesn't erase it" {
+  tab = open_tab("/")
+  tab.store(:local, "orchard", "\{broken")
+  expect tab.is_visible("Your saved orchard couldn't be read")
+  tab.click("Plant a habit")
+  tab.type("Name", "Swim")
+  tab.click("Plant it")
+  expect tab.stored(:local, "orchard.unread") == "\{broken"
+}
