@@ -1,6 +1,10 @@
 import icons { Icon }
+import widgets/toasts
+import widgets/tooltips
+import ./state/viewing
 import ./views/habit_form
 import ./views/habit_list { HabitList }
+import ./views/habit_page { HabitPage }
 import ./views/stage { Stage }
 
 view Page() {
@@ -14,8 +18,12 @@ view Page() {
     </header>
     <main>
       <section class="scenery" aria-label="Orchard"><Stage/></section>
-      <aside class="panel" aria-label="Habits"><HabitList/></aside>
+      <aside class="panel" aria-label="Habits" tabindex="-1">
+        if viewing.focus is some(habit) { <HabitPage habit={habit}/> } else { <HabitList/> }
+      </aside>
     </main>
     <habit_form.HabitDialog/>
+    <toasts.ToastList/>
+    <tooltips.Tooltips/>
   </div>
 }

@@ -8,7 +8,7 @@ import ../rules/tree { Tree }
 import ../rules/weather { Verdict }
 import ./brush { Pen, add_circle, fill_with, glow, placed }
 import ./ornaments {
-  add_leaf, paint_blossom, paint_fan, paint_lantern, paint_peach, paint_snowflake,
+  add_leaf, paint_blossom, paint_fan, paint_lantern, paint_peach, paint_shelter, paint_snowflake,
 }
 import ./wood { paint_bough, paint_wood }
 
@@ -69,7 +69,7 @@ fn paint_weather(pen: Pen, twig: Twig, verdict: Verdict) {
   (shoot, middle) = (twig.shoot, twig.shoot.at(0.6))
   match verdict.outcome {
     :resting => placed(pen, shoot.at(0.75), 0.0, 1.0, () => paint_lantern(pen))
-    :sheltered => glow(pen, middle, 36.0, "rgb(90 225 205 / 0.8)", "rgb(90 225 205 / 0)")
+    :sheltered => placed(pen, middle, 0.0, 0.9, () => paint_shelter(pen))
     :frosted => {
       glow(pen, middle, 38.0, "rgb(215 242 255 / 0.95)", "rgb(215 242 255 / 0)")
       paint_bough(pen, shoot, 3.2, 1.8, "#4a90c9")

@@ -37,6 +37,12 @@ pub fn add_leaf(pen: Pen, stalk: Point, angle: F64, length: F64) {
   curve_to(pen, stalk + toward(angle + 0.45, length * 0.5), stalk)
 }
 
+pub fn paint_sprig(pen: Pen) {
+  pen.begin_path()
+  for angle in [-0.7, 0.0, 0.7] { add_leaf(pen, Point {}, angle, 27.0 - 5.0 * angle.abs()) }
+  fill_with(pen, "#5d9e4b")
+}
+
 pub fn paint_peach(pen: Pen) {
   skin = pen.create_linear_gradient(-6, 3, 7, 17)
   skin.add_color_stop(0, "#ffd884")
@@ -73,9 +79,26 @@ pub fn paint_fan(pen: Pen, openness: F64) {
   stroke_with(pen, "#ffe39a", 1.0)
 }
 
-pub fn paint_lantern(pen: Pen) {
+// The warm breeze that fans leave round the twig that they sheltered.
+pub fn paint_shelter(pen: Pen) {
+  glow(pen, Point {}, 36.0, "rgb(90 225 205 / 0.7)", "rgb(90 225 205 / 0)")
+  pen.begin_path()
+  for gust in 0..3 {
+    angle = tau * F64(gust) / 3.0
+    start = toward(angle, 17.0)
+    pen.move_to(start.x, start.y)
+    curve_to(pen, toward(angle + 0.9, 33.0), toward(angle + 1.75, 26.0))
+  }
+
+  stroke_with(pen, "#149c93", 1.8)
+}
+
+pub fn paint_lantern(pen: Pen, is_lit: Bool = true) {
   middle = Point { y: 15.0 }
-  glow(pen, middle, 22.0, "rgb(255 226 140 / 0.8)", "rgb(255 226 140 / 0)")
+  if is_lit {
+    glow(pen, middle, 22.0, "rgb(255 226 140 / 0.8)", "rgb(255 226 140 / 0)")
+  }
+
   pen.begin_path()
   add_line(pen, Point {}, Point { y: 28.0 })
   stroke_with(pen, "#5b3a35", 1.0)

@@ -28,12 +28,14 @@ pub fn date_of(day: Int) -> time.Date { time.Date.from_day_number(day) }
 
 pub fn day_of(date: time.Date) -> Day? { Day.of(date.day_number()) }
 
-// Months since January 1970. A week belongs to the month that has most of its days, which is the
-// month of its Thursday.
-pub fn month_of(week: Week) -> Int {
-  thursday = date_of(monday_of(week) + 3)
-  (thursday.year - 1970) * 12 + thursday.month - 1
+// Months since January 1970.
+pub fn month_holding(day: Int) -> Int {
+  date = date_of(day)
+  (date.year - 1970) * 12 + date.month - 1
 }
+
+// A week belongs to the month that has most of its days, which is the month of its Thursday.
+pub fn month_of(week: Week) -> Int { month_holding(monday_of(week) + 3) }
 
 pub fn first_of(month: Int) -> time.Date {
   time.Date.of(1970 + month / 12, month % 12 + 1, 1) else panic("a month has a first day")

@@ -1,4 +1,6 @@
 // How the page puts a week into words.
+import locale
+import ./calendar { Week, date_of, monday_of }
 import ./weather { Verdict }
 
 pub fn fans_ready(verdicts: [Verdict]) -> Int { verdicts.count(verdict => verdict.fan == :waiting) }
@@ -20,5 +22,27 @@ pub fn progress(verdict: Verdict) -> Text {
     :met => "{tally}, goal met"
     :resting => "Resting this week"
     else => "{tally} this week"
+  }
+}
+
+pub fn monday(week: Week) -> Text { locale.date(date_of(monday_of(week)), :month_and_day) }
+
+pub fn story(verdict: Verdict, verdicts: [Verdict]) -> Text {
+  "Week of {monday(verdict.week)}: {verdict.checks} of {verdict.goal}. {ending(verdict, verdicts)}"
+}
+
+fn ending(verdict: Verdict, verdicts: [Verdict]) -> Text {
+  match (verdict.fan, verdict.outcome) {
+    (:waiting, _) => "It earned a fan, which is ready for a lean week."
+    (:spent(week), _) => "It earned a fan, spent in the week of {monday(week)}."
+    (_, :met) => "Goal met."
+    (_, :resting) => "Planned rest, so no frost."
+    (_, :unfinished) => "Still growing."
+    (_, :settling) => "Just planted, so no frost."
+    (_, :frosted) => "Frost, with no fan to keep it off."
+    (_, :sheltered) => {
+      fans = verdicts.count(earlier => earlier.fan == :spent(verdict.week))
+      "Sheltered by {fans.with_noun("fan", "fans")}."
+    }
   }
 }

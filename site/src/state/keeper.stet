@@ -26,3 +26,20 @@ pub fn tend(id: Int, change: Change) {
 
 // A new habit always goes in the keeper's own orchard.
 pub fn plant(habit: Habit) { @saved.change(it => it.plant(habit, it.habits.size)) }
+
+pub data Removal { habit: Habit, place: Size, was_in_sample: Bool }
+
+pub fn remove(id: Int) -> Removal? {
+  place = try @orchard.habits.find_where(habit => habit.id == id)
+  removal = Removal { habit: @orchard.habits[place], place, was_in_sample: @is_sample }
+  if @is_sample { @sample_orchard.remove(id) } else { @saved.change(it => it.remove(id)) }
+  removal
+}
+
+pub fn put_back(removal: Removal) {
+  if removal.was_in_sample {
+    @sample_orchard.plant(removal.habit, removal.place)
+  } else {
+    @saved.change(it => it.plant(removal.habit, removal.place))
+  }
+}

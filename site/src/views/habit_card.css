@@ -10,10 +10,14 @@
 
 h3 { font-size: 1.15rem; font-weight: 600; overflow-wrap: anywhere }
 p { display: flex; flex-wrap: wrap; gap: 0 0.6rem; margin: 0; font-size: 0.82rem; color: var(--muted-foreground) }
+.name { display: flex; align-items: center; gap: 0.15rem; font: inherit; text-align: start; white-space: normal }
+.name:hover { color: var(--primary-text) }
+.name :global(svg) { color: var(--muted-foreground) }
+.about { align-self: center }
 .fans { color: var(--fan-text); font-weight: 600 }
 
 .today {
-  grid-area: 1 / 2 / 3;
+  grid-area: 1 / 2;
   align-self: center;
   display: grid;
   place-content: center;
@@ -28,6 +32,7 @@ p { display: flex; flex-wrap: wrap; gap: 0 0.6rem; margin: 0; font-size: 0.82rem
   transition: background 0.25s, scale 0.25s;
 }
 
+.habit:has(.week) .today { grid-row-end: 3 }
 .today :global(svg) { width: 1.4rem; height: 1.4rem; transition: rotate 0.6s }
 .today:hover { scale: 1.06 }
 .today[aria-pressed="true"] { border-style: solid; background: var(--petal); color: #3d1220 }

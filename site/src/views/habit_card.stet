@@ -7,10 +7,12 @@ import ../rules/weather { judge }
 import ../rules/words
 import ../state/clock
 import ../state/keeper
+import ../state/viewing
 import ./day_button { DayButton }
 
-// A habit's week so far, with a large button for today.
-pub view HabitCard(habit: Habit) {
+// A habit's week so far, with a large button for today. On the habit's own page, where
+// `is_open` is true, the calendar shows the week's days instead.
+pub view HabitCard(habit: Habit, is_open: Bool = false) {
   live verdicts = judge(habit, clock.today)
   live is_done = habit.checks.has(clock.today)
 
@@ -20,7 +22,16 @@ pub view HabitCard(habit: Habit) {
     style.--edge={tint_of(habit.variety).edge}
   >
     <div class="about">
-      <h3>{habit.name}</h3>
+      <h3>
+        if is_open {
+          {habit.name}
+        } else {
+          <button id="open-{habit.id}" class="plain name" on.click={viewing.open(habit.id)}>
+            {habit.name}
+            <Icon name={icons.chevron_right}/>
+          </button>
+        }
+      </h3>
       <p>
         if @verdicts.last() is some(verdict) {
           <span class="progress">{words.progress(verdict)}</span>
@@ -41,12 +52,16 @@ pub view HabitCard(habit: Habit) {
       <Icon name={if @is_done { icons.flower } else { icons.check }}/>
       if @is_done { "Done" } else { "Today" }
     </button>
-    <div class="week">
-      for weekday in 0..7 {
-        <DayButton habit={habit} day={monday_of(week_of(clock.today)) + weekday}>
-          {locale.weekday_name(weekday + 1, short: true)}
-        </DayButton>
-      }
-    </div>
+    if not is_open { <ThisWeek habit={habit}/> }
   </li>
+}
+
+view ThisWeek(habit: Habit) {
+  <div class="week">
+    for weekday in 0..7 {
+      <DayButton habit={habit} day={monday_of(week_of(clock.today)) + weekday}>
+        {locale.weekday_name(weekday + 1, short: true)}
+      </DayButton>
+    }
+  </div>
 }

@@ -7,6 +7,11 @@ import ./habit_card { HabitCard }
 pub view HabitList() {
   if keeper.is_sample { <Welcome/> }
   <h2>{locale.date(date_of(clock.today), :full)}</h2>
+  if keeper.orchard.habits.is_empty() {
+    <p class="empty">
+      "Nothing grows here yet. Plant a habit, and each check mark will be a blossom."
+    </p>
+  }
   <ul class="cards">
     for habit in keeper.orchard.habits key habit.id { <HabitCard habit={habit}/> }
   </ul>

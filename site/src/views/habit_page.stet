@@ -1,0 +1,65 @@
+// All about the tree that's being looked at.
+import icons { Icon }
+import locale
+import widgets/toasts
+import ../rules/calendar { date_of, week_of }
+import ../rules/habit { Habit }
+import ../rules/weather { judge }
+import ../rules/words
+import ../state/clock
+import ../state/keeper
+import ../state/viewing
+import ./habit_card { HabitCard }
+import ./habit_form
+import ./month { Month }
+
+action remove(id: Int) {
+  overlap if running
+
+  removed = keeper.remove(id) else return
+  viewing.close()
+  if await toasts.show_with_button("{removed.habit.name} was dug up.", "Undo", duration: 20s) {
+    keeper.put_back(removed)
+  }
+}
+
+pub view HabitPage(habit: Habit) {
+  live verdicts = judge(habit, clock.today)
+
+  <div class="tools">
+    <button id="back" class="ghost" on.click={viewing.close()}>
+      <Icon name={icons.arrow_left}/>"Whole orchard"
+    </button>
+    <button
+      class="ghost icon"
+      aria-label="Change"
+      data-tip="Change the name, goal or color"
+      on.click={habit_form.open_for(habit)}
+    >
+      <Icon name={icons.pencil}/>
+    </button>
+    <button
+      class="ghost icon"
+      aria-label="Dig up"
+      data-tip="Dig up this tree"
+      on.click={remove(habit.id)}
+    >
+      <Icon name={icons.trash_2}/>
+    </button>
+  </div>
+  <ul class="cards"><HabitCard habit={habit} is_open={true}/></ul>
+  <Month habit={habit} verdicts={@verdicts}/>
+  <dl class="figures">
+    <Figure label="Blossoms" count={@verdicts.sum(it => it.checks)}/>
+    <Figure label="Goals met" count={@verdicts.count(it => it.outcome == :met)}/>
+    <Figure label="Sheltered" count={@verdicts.count(it => it.outcome == :sheltered)}/>
+    <Figure label="Frosts" count={@verdicts.count(it => it.outcome == :frosted)}/>
+  </dl>
+  <p class="planted">
+    "{words.goal_in_words(habit.goal_in(week_of(clock.today)))}. Planted on {locale.date(date_of(habit.planted))}."
+  </p>
+}
+
+view Figure(label: Str, count: Int) {
+  <div><dt>{label}</dt><dd>{locale.number(count)}</dd></div>
+}

@@ -1,0 +1,98 @@
+import test_tabs { BrowserTab, css, open_tab, wait }
+import ../rules/fixtures { kept }
+import ../steps { open_with }
+
+with test_tabs
+
+fn open_run() -> BrowserTab {
+  run = kept("2027-01-20", 2, "x.... xxx.... xxxx... x...... ....... xx.....")
+  tab = open_with([run, kept("2027-03-01", 1, "", name: "Read", id: 2)])
+  tab.click("Run")
+  tab
+}
+
+// The blossoms, the goals met, the sheltered weeks and the frosts.
+fn figures(tab: BrowserTab) -> Text { tab.texts(css(".figures dd")).join(" ") }
+
+fn story(tab: BrowserTab, row: Int) -> Text {
+  tab.name_of(css(".week:nth-child({row + 2}) .verdict"))
+}
+
+test "a tree's page adds up its history, and tells each week's story" {
+  tab = open_run()
+  expect figures(tab) == "11 3 1 1"
+  tab.click("Earlier month")
+  expect [1, 2, 3, 4].map(row => story(tab, row)) == [
+    "Week of Feb 1: 4 of 2. It earned a fan, spent in the week of Feb 8.",
+    "Week of Feb 8: 1 of 2. Sheltered by 2 fans.",
+    "Week of Feb 15: 0 of 2. Frost, with no fan to keep it off.",
+    "Week of Feb 22: 2 of 2. Goal met.",
+  ]
+
+  tab.click("Earlier month")
+  expect story(tab, 4) == "Week of Jan 18: 1 of 2. Just planted, so no frost."
+  expect tab.is_disabled("Earlier month") and tab.is_disabled("Run, Jan 19, 2027")
+}
+
+test "filling in a forgotten day passes the fans on to the next lean week" {
+  tab = open_run()
+  tab.click("Earlier month")
+  tab.click("Run, Feb 10, 2027")
+  expect figures(tab) == "12 4 1 0"
+  expect story(tab, 3) == "Week of Feb 15: 0 of 2. Sheltered by 2 fans."
+}
+
+test "a week of planned rest passes without frost" {
+  tab = open_run()
+  tab.click("Rest in the week of Mar 1")
+  tab.click("Rest in the week of Mar 8")
+  tab.click("Rest in the week of Mar 8")
+  expect tab.texts(css(".progress")) == ["Resting this week"]
+  tab.close()
+  wait(24h * 14)
+  later = open_tab("/")
+  later.click("Run")
+  expect figures(later) == "11 3 1 2"
+  expect story(later, 1) == "Week of Mar 1: 0 of 2. Planned rest, so no frost."
+  expect later.count(css(".rest")) == 3
+}
+
+test "a higher goal counts from this week, and brings no frost to the past" {
+  tab = open_run()
+  tab.click("Change")
+  tab.type("Name", "Jog")
+  tab.click("Every day")
+  tab.click("Save")
+  expect tab.texts(css(".habit h3")) == ["Jog"] and figures(tab) == "11 3 1 1"
+  expect tab.texts(css(".progress")) == ["0 of 7 this week"]
+  expect tab.is_visible("Every day. Planted on Jan 20, 2027.")
+}
+
+test "a tree that's dug up by mistake comes back whole" {
+  tab = open_run()
+  tab.click("Dig up")
+  expect tab.texts(css(".habit h3")) == ["Read"]
+  tab.click("Undo")
+  expect tab.texts(css(".habit h3")) == ["Run", "Read"]
+  tab.click("Run")
+  expect figures(tab) == "11 3 1 1"
+}
+
+test "undoing in the sample never puts a sample tree in one's own orchard" {
+  tab = open_tab("/")
+  tab.click("Morning run")
+  tab.click("Dig up")
+  tab.click("Plant a habit")
+  tab.type("Name", "Swim")
+  tab.click("Plant it")
+  tab.click("Undo")
+  expect tab.texts(css(".habit h3")) == ["Swim"]
+}
+
+test "a tree's page closes when another tab digs it up" {
+  tab = open_run()
+  other = open_tab("/")
+  other.click("Run")
+  other.click("Dig up")
+  expect tab.texts(css(".habit h3")) == ["Read"]
+}

@@ -1,0 +1,90 @@
+// A month of one habit, where days are checked and rest is planned.
+import icons { Icon }
+import locale
+import ../paint/ornaments { tint_of }
+import ../rules/calendar { Week, date_of, first_of, monday_of, month_holding, week_of }
+import ../rules/habit { Habit }
+import ../rules/weather { Outcome, Verdict }
+import ../rules/words
+import ../state/clock
+import ../state/keeper
+import ../state/viewing
+import ./day_button { DayButton }
+import ./emblem { Emblem, Kind }
+
+// Rest can be planned this many months ahead.
+const months_ahead = 12
+
+pub view Month(habit: Habit, verdicts: [Verdict]) {
+  live first_week = week_of(first_of(viewing.month).day_number())
+  live last_week = week_of(first_of(viewing.month + 1).day_number() - 1)
+
+  <div
+    class="month"
+    style.--petal={tint_of(habit.variety).petal}
+    style.--edge={tint_of(habit.variety).edge}
+  >
+    <div class="turner">
+      <button
+        class="ghost icon"
+        aria-label="Earlier month"
+        disabled={viewing.month <= month_holding(habit.planted)}
+        on.click={viewing.turn_to(viewing.month - 1)}
+      >
+        <Icon name={icons.chevron_left}/>
+      </button>
+      <h3 aria-live="polite">{locale.date(first_of(viewing.month), :month_and_year)}</h3>
+      <button
+        class="ghost icon"
+        aria-label="Later month"
+        disabled={viewing.month >= month_holding(clock.today) + months_ahead}
+        on.click={viewing.turn_to(viewing.month + 1)}
+      >
+        <Icon name={icons.chevron_right}/>
+      </button>
+    </div>
+    <div class="week names" aria-hidden="true">
+      for weekday in 1..=7 { <span>{locale.weekday_name(weekday, short: true)}</span> }
+    </div>
+    for week in @first_week..=@last_week {
+      <WeekRow habit={habit} verdicts={verdicts} week={week}/>
+    }
+  </div>
+}
+
+view WeekRow(habit: Habit, verdicts: [Verdict], week: Week) {
+  live is_rest = habit.rests.has(week)
+
+  <div class="week" class.resting={@is_rest}>
+    for day in max(0, monday_of(week))..monday_of(week) + 7 {
+      <DayButton habit={habit} day={day}>"{date_of(day).day}"</DayButton>
+    }
+    if week >= week_of(clock.today) {
+      <button
+        class="small rest"
+        aria-label="Rest in the week of {words.monday(week)}"
+        aria-pressed={@is_rest}
+        on.click={keeper.tend(habit.id, :rest(week, not @is_rest))}
+      >
+        <Icon name={icons.moon}/>
+        "Rest"
+      </button>
+    } else if verdicts.first_where(it => it.week == week) is some(verdict) {
+      story = words.story(verdict, verdicts)
+      <span class="verdict" role="img" tabindex="0" aria-label={story} data-tip={story}>
+        if emblem_of(verdict.outcome) is some(kind) { <Emblem kind={kind}/> }
+        if verdict.fan != :unearned {
+          <Emblem kind={if verdict.fan == :waiting { :open_fan } else { :folded_fan }}/>
+        }
+      </span>
+    }
+  </div>
+}
+
+table emblem_of(outcome: Outcome) -> Kind? {
+  :met                     => :leaf
+  :resting                 => :lantern
+  :sheltered               => :shelter
+  :frosted                 => :frost
+  :unfinished or :settling => none
+}
