@@ -1,8 +1,12 @@
 // Steps that several files of page tests share. A test's clock starts on Monday, March 1, 2027.
 import json
-import test_tabs { BrowserTab, open_blank_tab }
+import test_tabs { BrowserTab, TestColor, css, open_blank_tab }
+import ./rules/fixtures { on }
+import ./rules/geometry { Point }
 import ./rules/habit { Habit }
+import ./rules/layout { Frame, Plot, close_in, whole_orchard }
 import ./rules/orchard { Orchard }
+import ./rules/tree { grow }
 
 // Opens the page in a browser where these habits are saved.
 pub fn open_with(habits: [Habit]) -> BrowserTab {
@@ -12,4 +16,29 @@ pub fn open_with(habits: [Habit]) -> BrowserTab {
   tab.store(:local, "orchard", json.encode(orchard))
   tab.visit("/")
   tab
+}
+
+pub fn frame_of(tab: BrowserTab) -> Frame {
+  box = tab.bounding_box(css("#orchard"))
+  Frame { width: box.width.round(), height: box.height.round() }
+}
+
+// Where the habit at `place` should stand.
+pub fn plot_of(tab: BrowserTab, habits: [Habit], place: Int, closeness: F64 = 0.0) -> Plot {
+  trees = habits.map(habit => grow(habit, on("2027-03-01")))
+  frame = frame_of(tab)
+  close_in(whole_orchard(trees, frame), place, trees[place], frame, closeness)[place]
+}
+
+pub fn color_on(tab: BrowserTab, plot: Plot, point: Point) -> TestColor {
+  tab.color_at(css("#orchard"), plot.place(point).x, plot.place(point).y)
+}
+
+// The middle of a blossom is the only thing that has this color.
+pub fn is_pollen(color: TestColor) -> Bool { (color.r, color.g, color.b) == (245, 183, 49) }
+
+pub fn click_at(tab: BrowserTab, pixel: Point) {
+  tab.point_at(css("#orchard"), pixel.x, pixel.y)
+  tab.pointer_down()
+  tab.pointer_up()
 }

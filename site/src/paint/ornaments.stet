@@ -39,7 +39,8 @@ pub fn add_leaf(pen: Pen, stalk: Point, angle: F64, length: F64) {
 
 pub fn paint_sprig(pen: Pen) {
   pen.begin_path()
-  for angle in [-0.7, 0.0, 0.7] { add_leaf(pen, Point {}, angle, 27.0 - 5.0 * angle.abs()) }
+  add_leaf(pen, Point { x: -4.0 }, 0.6, 30.0)
+  add_leaf(pen, Point { x: -4.0 }, -0.55, 17.0)
   fill_with(pen, "#5d9e4b")
 }
 

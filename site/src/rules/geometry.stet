@@ -36,3 +36,6 @@ pub fn wobble(seed: Int, index: Int, salt: u32) -> F64 {
   bits = (bits ^ (bits >> 15)) *% 0x846ca68b
   F64(bits ^ (bits >> 16)) / 2147483648.0 - 1.0
 }
+
+// Turns steady progress from 0 to 1 into a move that starts and stops gently.
+pub fn ease(t: F64) -> F64 { t * t * (3.0 - 2.0 * t) }

@@ -68,3 +68,22 @@ fn roomiest_rows(trees: Int, frame: Frame) -> Rows {
 
   roomiest else panic("one row always fits")
 }
+
+// The plots on the way from the whole orchard, at a `closeness` of 0, to a close-up of the tree at
+// `place`. The other trees swing out of the way and fade.
+pub fn close_in(plots: [Plot], place: Int, tree: Tree, frame: Frame, closeness: F64) -> List<Plot> {
+  far = plots[place]
+  if closeness == 0.0 or far.scale <= 0.0 { return plots }
+  near = fit(
+    tree,
+    Point { x: frame.width / 2.0, y: frame.height * 0.86 },
+    Frame { width: frame.width * 0.96, height: frame.height * 0.8 },
+  )
+  zoom = 1.0 + (near.scale / far.scale - 1.0) * closeness
+  base = far.base.blend(near.base, closeness)
+  List.filled_by(plots.size, i => Plot {
+    base: base + (plots[i].base - far.base) * zoom,
+    scale: plots[i].scale * zoom,
+    opacity: if i == place { 1.0 } else { max(0.0, 1.0 - 1.5 * closeness) },
+  })
+}

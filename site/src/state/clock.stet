@@ -9,9 +9,10 @@ fn read_date() -> Day {
   day_of(date) else panic("the device's clock is before 1970")
 }
 
+// The date is read as each minute begins.
 task follow_the_clock {
   loop {
-    await sleep(10s)
+    await sleep(1m - Duration.from_ms(Clock.now().ms() % 60_000))
     @today = read_date()
   }
 }

@@ -1,5 +1,5 @@
 // Which tree is being looked at, and which page of its calendar.
-import ../rules/calendar { month_holding }
+import ../rules/calendar { Week, month_holding }
 import ../rules/habit { Habit }
 import ./clock
 import ./keeper
@@ -11,8 +11,12 @@ pub live focus: Habit? = keeper.orchard.habits.first_where(habit => @chosen == h
 
 pub var month = 0
 
+// The week that's being pointed at, on the tree or in the calendar.
+pub var week: Week? = none
+
 pub fn open(id: Int) {
   @chosen = id
+  @week = none
   @month = month_holding(clock.today)
   Window.focus("back")
 }
@@ -23,3 +27,5 @@ pub fn close() {
 }
 
 pub fn turn_to(page: Int) { @month = page }
+
+pub fn point_at(pointed: Week?) { @week = pointed }

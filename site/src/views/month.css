@@ -13,6 +13,7 @@ h3 { font-size: 1.05rem; font-weight: 600 }
 
 .names { font-size: 0.7rem; color: var(--muted-foreground) }
 .resting { background: light-dark(#ebe9fb, #2f2c55) }
+.pointed { box-shadow: 0 0 0 1.5px var(--edge) }
 .rest { gap: 0.2rem; padding-inline: 0.45rem; border-radius: 2rem; font-size: 0.75rem }
 .rest[aria-pressed="true"] { background: #4f4a9e; color: #ffeab0 }
 .verdict { display: flex; justify-content: center; min-width: 3rem; min-height: 1.6rem; border-radius: 2rem }

@@ -55,7 +55,13 @@ pub view Month(habit: Habit, verdicts: [Verdict]) {
 view WeekRow(habit: Habit, verdicts: [Verdict], week: Week) {
   live is_rest = habit.rests.has(week)
 
-  <div class="week" class.resting={@is_rest}>
+  <div
+    class="week"
+    class.resting={@is_rest}
+    class.pointed={viewing.week == week}
+    on.pointerenter={viewing.point_at(week)}
+    on.focusin={viewing.point_at(week)}
+  >
     for day in max(0, monday_of(week))..monday_of(week) + 7 {
       <DayButton habit={habit} day={day}>"{date_of(day).day}"</DayButton>
     }

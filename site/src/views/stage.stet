@@ -1,50 +1,90 @@
-// The picture of the orchard.
+// The picture of the orchard, and what the pointer does on it.
 import browser
-import ../paint/brush { Pen }
+import extra/gestures
 import ../paint/scene { Scene, paint_scene }
-import ../rules/layout { Frame, whole_orchard }
-import ../rules/tree { grow }
+import ../rules/calendar { Week, month_of }
+import ../rules/geometry { Point }
+import ../rules/layout { Frame }
+import ../rules/pointing { tree_at, twig_near }
 import ../state/clock
-import ../state/keeper
+import ../state/picture
+import ../state/viewing
+import ./canvas { pen_for }
+import ./marker { Marker }
 
-var frame = Frame {}
-
-live trees = keeper.orchard.habits.map(habit => grow(habit, clock.today))
-live plots = whole_orchard(@trees, @frame)
+var pointers = gestures.Pointers.new()
+var is_over_tree = false
 
 // The picture is painted only when something in it has changed.
 task repaint {
-  restart on @frame, @trees, clock.today
+  restart on picture.frame, picture.trees, picture.closeness, picture.place, clock.today
 
   await next_draw()
-  pen = pen_for(document.element("canvas#orchard")) else return
-  paint_scene(pen, Scene { frame: @frame, day: clock.today, trees: @trees, plots: @plots })
+  pen = pen_for(document.element("canvas#orchard"), picture.frame) else return
+  paint_scene(pen, Scene {
+    frame: picture.frame,
+    day: clock.today,
+    trees: picture.trees,
+    plots: picture.plots,
+    closeness: picture.closeness,
+  })
 }
 
 fn measure(canvas: HTMLCanvasElement) {
   ResizeObserver(_ => {
-    @frame = Frame { width: F64(canvas.client_width), height: F64(canvas.client_height) }
+    picture.resize(Frame { width: F64(canvas.client_width), height: F64(canvas.client_height) })
   }).observe(canvas)
 }
 
-// Gives the canvas a pixel for each of the screen's, and returns a pen that counts in CSS pixels.
-fn pen_for(canvas: HTMLCanvasElement) -> Pen? {
-  if @frame.width < 1.0 or @frame.height < 1.0 { return none }
-  ratio = min(window.device_pixel_ratio, 2.0)
-  (width, height) =
-    ((@frame.width * ratio).to_int_clamped(), (@frame.height * ratio).to_int_clamped())
-  if (canvas.width, canvas.height) != (width, height) {
-    canvas.width = width
-    canvas.height = height
-  }
+fn tree_under(event: PointerEvent) -> Int? {
+  tree_at(picture.trees, picture.plots, Point { x: event.x, y: event.y })
+}
 
-  pen = try canvas.get_context("2d")
-  pen.set_transform(ratio, 0, 0, ratio, 0, 0)
-  pen
+fn week_under(event: PointerEvent) -> Week? {
+  place = try tree_under(event)
+  twig_near(picture.trees[place], picture.plots[place].point_under(Point {
+    x: event.x,
+    y: event.y,
+  }))?.week
+}
+
+fn hover(event: PointerEvent) {
+  @is_over_tree = tree_under(event) is not none
+  if viewing.focus is not none and week_under(event) is some(week) { viewing.point_at(week) }
+}
+
+fn tap(event: PointerEvent) {
+  if viewing.focus is none {
+    if tree_under(event) is some(place) { viewing.open(picture.trees[place].id) }
+  } else if week_under(event) is some(week) {
+    viewing.point_at(week)
+    viewing.turn_to(month_of(week))
+  } else if tree_under(event) is none and picture.closeness == 1.0 {
+    // The second half of a double click comes before the close-up has arrived, and doesn't count.
+    viewing.close()
+  }
+}
+
+fn description() -> Text {
+  trees = picture.trees.map(
+    tree => "{tree.name} has {tree.blossoms.size.with_noun("blossom", "blossoms")}."
+  )
+  "The orchard. {trees.join(" ")}"
 }
 
 pub view Stage() {
   <div class="stage">
-    <canvas id="orchard" role="img" aria-label="The orchard" on.mount={measure(element)}></canvas>
+    <canvas
+      id="orchard"
+      role="img"
+      aria-label={description()}
+      class.over-tree={@is_over_tree}
+      on.mount={measure(element)}
+      on.pointerdown={@pointers.press(event)}
+      on.pointermove={if @pointers.move(event) is none { hover(event) }}
+      on.pointerup={if @pointers.lift(event) { tap(event) }}
+      on.pointercancel={@pointers.cancel(event)}
+    ></canvas>
+    <Marker/>
   </div>
 }

@@ -1,0 +1,42 @@
+// The trees that are in the picture, and where they stand.
+import ../rules/geometry { ease }
+import ../rules/layout { Frame, close_in, whole_orchard }
+import ../rules/tree { grow }
+import ./clock
+import ./keeper
+import ./motion
+import ./viewing
+
+pub var frame = Frame {}
+
+pub live trees = keeper.orchard.habits.map(habit => grow(habit, clock.today))
+
+// This goes from 0 for the whole orchard to 1 for a close-up of `subject`, which is kept on the way
+// back out.
+pub var closeness = 0.0
+var subject: Int? = none
+
+live focus_id = viewing.focus?.id
+live wide_plots = whole_orchard(@trees, @frame)
+
+// The subject's position among the trees.
+pub live place = @trees.find_where(tree => @subject == tree.id)
+
+pub live plots = match @place {
+  some(i) => close_in(@wide_plots, i, @trees[i], @frame, ease(@closeness))
+  none => @wide_plots
+}
+
+task follow_focus {
+  restart on @focus_id
+
+  if @focus_id is some(id) { @subject = id }
+  await motion.animate(
+    @closeness,
+    if @focus_id is none { 0.0 } else { 1.0 },
+    1.6,
+    at => @closeness = at,
+  )
+}
+
+pub fn resize(to: Frame) { @frame = to }

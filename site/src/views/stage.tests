@@ -1,0 +1,65 @@
+import test_tabs { TestColor, css, wait }
+import ../rules/calendar { week_of, weekday_of }
+import ../rules/fixtures { kept, on }
+import ../rules/geometry { Point }
+import ../rules/habit { Habit }
+import ../steps { click_at, color_on, is_pollen, open_with, plot_of }
+import ../rules/shape { twig_of }
+
+with test_tabs
+
+fn run() -> Habit { kept("2027-02-01", 2, "x.x...x ....... .x..... ...xx..") }
+
+fn spot(habit: Habit, day: Int) -> Point {
+  twig_of(habit.id, week_of(habit.planted), week_of(day)).spot(weekday_of(day))
+}
+
+test "the canvas has a blossom for each check mark, and none for any other day" {
+  tab = open_with([run()])
+  plot = plot_of(tab, [run()], 0)
+  days = List.filled_by(29, offset => on("2027-02-01") + offset)
+  blooming = days.filter(day => is_pollen(color_on(tab, plot, spot(run(), day))))
+  expect blooming.map(day => day - on("2027-01-31")) == [1, 3, 7, 16, 25, 26]
+}
+
+test "checking today paints its blossom, and leaves the older limb as it was" {
+  tab = open_with([run()])
+  plot = plot_of(tab, [run()], 0)
+  older = List.filled_by(28, offset => spot(run(), on("2027-02-01") + offset))
+  before = older.map(point => color_on(tab, plot, point))
+  tab.click("Run, today")
+  expect is_pollen(color_on(tab, plot, spot(run(), on("2027-03-01"))))
+  expect older.map(point => color_on(tab, plot, point)) == before
+}
+
+fn is_icy(color: TestColor) -> Bool { color.b > 240 and color.g > 235 and color.r < color.b }
+
+test "only the twig of the week that had frost is iced" {
+  tab = open_with([run()])
+  plot = plot_of(tab, [run()], 0)
+  first = week_of(run().planted)
+  iced = [0, 1, 2, 3, 4].filter(
+    n => is_icy(color_on(tab, plot, twig_of(1, first, first + n).shoot.at(0.08)))
+  )
+  expect iced == [2]
+}
+
+test "a click on a tree opens it, and one on the sky goes back" {
+  habits = [kept("2027-03-01", 1, "", name: "Read", id: 2), run()]
+  tab = open_with(habits)
+  click_at(tab, plot_of(tab, habits, 1).place(Point { y: -60.0 }))
+  expect tab.texts(css(".habit h3")) == ["Run"]
+  wait(1s)
+  click_at(tab, Point { x: 20.0, y: 20.0 })
+  expect tab.texts(css(".habit h3")) == ["Read", "Run"]
+}
+
+test "a click on a twig tells its story, and turns the calendar to its month" {
+  tab = open_with([run()])
+  tab.click("Run")
+  wait(1s)
+  click_at(tab, plot_of(tab, [run()], 0, closeness: 1.0).place(spot(run(), on("2027-02-13"))))
+  expect tab.texts(css(".story")) == ["Week of Feb 8: 0 of 2. Sheltered by 1 fan."]
+  expect tab.texts(css(".month h3")) == ["February 2027"]
+  expect tab.texts(css(".pointed .day"))[0] == "8"
+}
