@@ -2,6 +2,7 @@ import icons { Icon }
 import widgets/toasts
 import widgets/tooltips
 import ./state/viewing
+import ./views/controls { Controls }
 import ./views/habit_form
 import ./views/habit_list { HabitList }
 import ./views/habit_page { HabitPage }
@@ -17,7 +18,7 @@ view Page() {
       </button>
     </header>
     <main>
-      <section class="scenery" aria-label="Orchard"><Stage/></section>
+      <section class="scenery" aria-label="Orchard"><Stage/><Controls/></section>
       <aside class="panel" aria-label="Habits" tabindex="-1">
         if viewing.focus is some(habit) { <HabitPage habit={habit}/> } else { <HabitList/> }
       </aside>

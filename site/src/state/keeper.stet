@@ -4,6 +4,7 @@ import ../rules/habit { Habit }
 import ../rules/orchard { Change, Orchard }
 import ../rules/sample
 import ./clock
+import ./replay
 
 live saved = storage.slot("orchard", Orchard())
 
@@ -15,7 +16,9 @@ pub live is_unreadable = @saved.is_unreadable
 pub live is_sample = @saved.found is none
 pub live orchard = if @is_sample { @sample_orchard } else { @own }
 
+// A change brings the picture back from the past, where it might not show.
 pub fn tend(id: Int, change: Change) {
+  replay.return_to_today()
   today = clock.today
   if @is_sample {
     @sample_orchard.tend(id, change, today)
@@ -25,7 +28,10 @@ pub fn tend(id: Int, change: Change) {
 }
 
 // A new habit always goes in the keeper's own orchard.
-pub fn plant(habit: Habit) { @saved.change(it => it.plant(habit, it.habits.size)) }
+pub fn plant(habit: Habit) {
+  replay.return_to_today()
+  @saved.change(it => it.plant(habit, it.habits.size))
+}
 
 pub data Removal { habit: Habit, place: Size, was_in_sample: Bool }
 

@@ -5,11 +5,19 @@ import ../rules/tree { grow }
 import ./clock
 import ./keeper
 import ./motion
+import ./replay
 import ./viewing
 
 pub var frame = Frame {}
 
-pub live trees = keeper.orchard.habits.map(habit => grow(habit, clock.today))
+// The picture is always framed for today's trees, so that in a replay they grow into it.
+live grown = keeper.orchard.habits.map(habit => grow(habit, clock.today))
+
+pub live trees = if replay.is_past {
+  keeper.orchard.habits.map(habit => grow(habit, replay.day))
+} else {
+  @grown
+}
 
 // This goes from 0 for the whole orchard to 1 for a close-up of `subject`, which is kept on the way
 // back out.
@@ -17,13 +25,13 @@ pub var closeness = 0.0
 var subject: Int? = none
 
 live focus_id = viewing.focus?.id
-live wide_plots = whole_orchard(@trees, @frame)
+live wide_plots = whole_orchard(@grown, @frame)
 
 // The subject's position among the trees.
-pub live place = @trees.find_where(tree => @subject == tree.id)
+pub live place = @grown.find_where(tree => @subject == tree.id)
 
 pub live plots = match @place {
-  some(i) => close_in(@wide_plots, i, @trees[i], @frame, ease(@closeness))
+  some(i) => close_in(@wide_plots, i, @grown[i], @frame, ease(@closeness))
   none => @wide_plots
 }
 

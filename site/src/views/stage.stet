@@ -1,13 +1,15 @@
 // The picture of the orchard, and what the pointer does on it.
 import browser
+import locale
 import extra/gestures
 import ../paint/scene { Scene, paint_scene }
-import ../rules/calendar { Week, month_of }
+import ../rules/calendar { Week, date_of, month_of }
 import ../rules/geometry { Point }
 import ../rules/layout { Frame }
 import ../rules/pointing { tree_at, twig_near }
-import ../state/clock
+import ../rules/season { season_of }
 import ../state/picture
+import ../state/replay
 import ../state/viewing
 import ./canvas { pen_for }
 import ./marker { Marker }
@@ -17,13 +19,13 @@ var is_over_tree = false
 
 // The picture is painted only when something in it has changed.
 task repaint {
-  restart on picture.frame, picture.trees, picture.closeness, picture.place, clock.today
+  restart on picture.frame, picture.trees, picture.closeness, picture.place, replay.day
 
   await next_draw()
   pen = pen_for(document.element("canvas#orchard"), picture.frame) else return
   paint_scene(pen, Scene {
     frame: picture.frame,
-    day: clock.today,
+    day: replay.day,
     trees: picture.trees,
     plots: picture.plots,
     closeness: picture.closeness,
@@ -66,9 +68,9 @@ fn tap(event: PointerEvent) {
 }
 
 fn description() -> Text {
-  trees = picture.trees.map(
-    tree => "{tree.name} has {tree.blossoms.size.with_noun("blossom", "blossoms")}."
-  )
+  trees = picture.trees
+    .filter(tree => not tree.twigs.is_empty())
+    .map(tree => "{tree.name} has {tree.blossoms.size.with_noun("blossom", "blossoms")}.")
   "The orchard. {trees.join(" ")}"
 }
 
@@ -86,5 +88,14 @@ pub view Stage() {
       on.pointercancel={@pointers.cancel(event)}
     ></canvas>
     <Marker/>
+    if replay.is_past { <When/> }
+  </div>
+}
+
+view When() {
+  <div class="when">
+    <span>{season_of(replay.day).name}</span>
+    <strong>{locale.date(date_of(replay.day), :month_and_year)}</strong>
+    <button class="small" on.click={replay.return_to_today()}>"Back to today"</button>
   </div>
 }
