@@ -14,6 +14,7 @@ pub fn open_with(habits: [Habit]) -> BrowserTab {
   for place, habit in habits { orchard.plant(habit, place) }
   tab = open_blank_tab()
   tab.store(:local, "orchard", json.encode(orchard))
+  tab.set_frame_rate(10)
   tab.visit("/")
   tab
 }

@@ -30,6 +30,19 @@ pub fn paint_blossom(pen: Pen, at: Point, turn: F64, scale: F64, variety: Variet
   disc(pen, at, radius * 0.27, "#f5b731")
 }
 
+pub fn paint_petal(pen: Pen, at: Point, turn: F64, size: F64, variety: Variety) {
+  (stalk, notch) = (at - toward(turn, size), at + toward(turn, size * 0.7))
+  pen.begin_path()
+  pen.move_to(stalk.x, stalk.y)
+  for (near, far, end) in [(-1.7, -0.4, notch), (0.4, 1.7, stalk)] {
+    (a, b) = (at + toward(turn + near, size * 1.4), at + toward(turn + far, size * 1.4))
+    pen.bezier_curve_to(a.x, a.y, b.x, b.y, end.x, end.y)
+  }
+
+  stroke_with(pen, tint_of(variety).edge, size * 0.2)
+  fill_with(pen, tint_of(variety).petal)
+}
+
 // Adds a long, pointed leaf to the path.
 pub fn add_leaf(pen: Pen, stalk: Point, angle: F64, length: F64) {
   pen.move_to(stalk.x, stalk.y)

@@ -2,15 +2,26 @@
 import browser
 import ../rules/calendar { Day }
 import ../rules/layout { Frame, Plot }
+import ../rules/piles { Petal }
 import ../rules/season { Palette, palette_on }
 import ../rules/tree { Tree }
 import ./brush { Pen, placed }
 import ./crown { paint_blossoms, paint_branches, paint_shadow }
 import ./land { paint_land }
+import ./petals { paint_petals }
 import ./signs { paint_months, paint_name }
 
 // There's a plot for each tree, in the same order.
-pub data Scene { frame: Frame, day: Day, trees: [Tree], plots: [Plot], closeness: F64 }
+pub data Scene {
+  frame: Frame,
+  day: Day,
+  trees: [Tree],
+  plots: [Plot],
+  closeness: F64,
+  lean: F64,
+  piles: [List<Petal>],
+  fall: F64,
+}
 
 pub fn paint_scene(pen: Pen, scene: Scene) {
   palette = palette_on(scene.day)
@@ -18,18 +29,19 @@ pub fn paint_scene(pen: Pen, scene: Scene) {
   standing = scene.standing()
   for i in standing {
     pen.global_alpha = scene.plots[i].opacity
-    paint_tree(pen, scene.trees[i], scene.plots[i], palette)
+    paint_tree(pen, scene.trees[i], scene.plots[i], palette, scene.lean)
   }
 
-  // Signs go over all the trees. A close-up names the months instead.
+  // Signs go over all the trees. A close-up names the months instead, and piles need their room.
   for i in standing {
-    pen.global_alpha = scene.plots[i].opacity * (1.0 - scene.closeness)
+    pen.global_alpha = scene.plots[i].opacity * (1.0 - scene.closeness) * (1.0 - scene.fall)
     paint_name(pen, scene.trees[i], scene.plots[i])
     pen.global_alpha = scene.plots[i].opacity * scene.closeness
     if scene.closeness > 0.0 { paint_months(pen, scene.trees[i], scene.plots[i]) }
   }
 
   pen.global_alpha = 1.0
+  if scene.fall > 0.0 { paint_petals(pen, scene) }
 }
 
 // The positions of the trees that show, with the furthest first.
@@ -40,9 +52,10 @@ fn Scene.standing(self) -> List<Int> {
     .sorted_by(i => @plots[i].base.y.to_int_clamped())
 }
 
-fn paint_tree(pen: Pen, tree: Tree, plot: Plot, palette: Palette) {
+fn paint_tree(pen: Pen, tree: Tree, plot: Plot, palette: Palette, lean: F64) {
   placed(pen, plot.base, 0.0, plot.scale, () => {
     paint_shadow(pen, tree, palette)
+    pen.transform(1, 0, -lean, 1, 0, 0)
     paint_branches(pen, tree, palette)
     paint_blossoms(pen, tree)
   })

@@ -1,11 +1,13 @@
 // The trees that are in the picture, and where they stand.
 import ../rules/geometry { ease }
 import ../rules/layout { Frame, close_in, whole_orchard }
+import ../rules/piles { Petal, petals_of, sort_into_piles }
 import ../rules/tree { grow }
 import ./clock
 import ./keeper
 import ./motion
 import ./replay
+import ./shake
 import ./viewing
 
 pub var frame = Frame {}
@@ -33,6 +35,14 @@ pub live place = @grown.find_where(tree => @subject == tree.id)
 pub live plots = match @place {
   some(i) => close_in(@wide_plots, i, @grown[i], @frame, ease(@closeness))
   none => @wide_plots
+}
+
+live has_loose_petals = shake.is_shaken or shake.fall > 0.0
+
+pub live piles: List<List<Petal>> = if @has_loose_petals {
+  sort_into_piles(petals_of(@trees.filter(tree => @focus_id is none or @focus_id == tree.id)))
+} else {
+  []
 }
 
 task follow_focus {

@@ -4,6 +4,7 @@ import locale
 import ../rules/calendar { date_of }
 import ../state/clock
 import ../state/replay
+import ../state/shake
 
 pub view Controls() {
   live has_history = replay.first_day < clock.today
@@ -28,5 +29,9 @@ pub view Controls() {
     <span class="date wide-only">
       if replay.is_past { {@date} } else { "Today" }
     </span>
+    <button on.click={shake.shake_or_gather()}>
+      <Icon name={if shake.is_shaken { icons.undo_2 } else { icons.wind }}/>
+      if shake.is_shaken { "Gather" } else { "Shake" }
+    </button>
   </div>
 }

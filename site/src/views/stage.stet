@@ -10,16 +10,25 @@ import ../rules/pointing { tree_at, twig_near }
 import ../rules/season { season_of }
 import ../state/picture
 import ../state/replay
+import ../state/shake
 import ../state/viewing
 import ./canvas { pen_for }
 import ./marker { Marker }
+import ./pile_labels { PileLabels }
 
 var pointers = gestures.Pointers.new()
 var is_over_tree = false
 
 // The picture is painted only when something in it has changed.
 task repaint {
-  restart on picture.frame, picture.trees, picture.closeness, picture.place, replay.day
+  restart on picture.frame,
+    picture.trees,
+    picture.closeness,
+    picture.place,
+    picture.piles,
+    replay.day,
+    shake.lean,
+    shake.fall
 
   await next_draw()
   pen = pen_for(document.element("canvas#orchard"), picture.frame) else return
@@ -29,6 +38,9 @@ task repaint {
     trees: picture.trees,
     plots: picture.plots,
     closeness: picture.closeness,
+    lean: shake.lean,
+    piles: picture.piles,
+    fall: shake.fall,
   })
 }
 
@@ -83,11 +95,16 @@ pub view Stage() {
       class.over-tree={@is_over_tree}
       on.mount={measure(element)}
       on.pointerdown={@pointers.press(event)}
-      on.pointermove={if @pointers.move(event) is none { hover(event) }}
-      on.pointerup={if @pointers.lift(event) { tap(event) }}
-      on.pointercancel={@pointers.cancel(event)}
+      on.pointermove={
+        if @pointers.move(event) is some(drag) { shake.tug(drag.dx) } else { hover(event) }
+      }
+      on.pointerup={if @pointers.lift(event) { tap(event) } else { shake.let_go() }}
+      on.pointercancel={
+        @pointers.cancel(event)
+        shake.let_go()
+      }
     ></canvas>
-    <Marker/>
+    if shake.is_shaken { <PileLabels/> } else { <Marker/> }
     if replay.is_past { <When/> }
   </div>
 }
