@@ -8,8 +8,9 @@ import ../rules/tree { Tree }
 import ../rules/weather { Verdict }
 import ./brush { Pen, add_circle, fill_with, glow, placed }
 import ./ornaments {
-  add_leaf, paint_blossom, paint_fan, paint_lantern, paint_peach, paint_shelter, paint_snowflake,
+  add_leaf, blossom_radius, paint_fan, paint_lantern, paint_peach, paint_shelter, paint_snowflake,
 }
+import ./stamps { stamp_for }
 import ./wood { paint_bough, paint_wood }
 
 pub fn paint_shadow(pen: Pen, tree: Tree, palette: Palette) {
@@ -29,9 +30,8 @@ pub fn paint_branches(pen: Pen, tree: Tree, palette: Palette) {
 }
 
 pub fn paint_blossoms(pen: Pen, tree: Tree) {
-  for blossom in tree.blossoms {
-    paint_blossom(pen, blossom.at, F64(blossom.day), 1.0, tree.variety)
-  }
+  stamp = stamp_for(pen, :blossom, tree.variety, blossom_radius)
+  for blossom in tree.blossoms { stamp.press(pen, blossom.at, blossom_radius, blossom.day) }
 }
 
 // A wash of color behind the twigs gives the crown some body, except in winter.
