@@ -5,13 +5,14 @@
 :root {
   --radius: 12px;
   --font-heading: "Iowan Old Style", "Palatino Linotype", Palatino, Georgia, serif;
-  --paper: light-dark(#fbf5ee, #1d181c);
+  --paper: light-dark(#fbf5ee, #171315);
+  --card: light-dark(#fff, #241e22);
   --well: light-dark(#f4ece4, #352d33);
   --fan-text: light-dark(#0b756e, #5fd6cb);
 }
 
 body { background: var(--paper) }
-h1, h2, h3 { margin: 0; font-family: var(--font-heading) }
+h1, h2, h3 { margin: 0; font-family: var(--font-heading); font-weight: 600 }
 
 .app {
   display: grid;
@@ -29,7 +30,7 @@ main { display: grid; grid-template: minmax(0, 1fr) / minmax(0, 1fr) 22.5rem; ga
 .scenery { display: grid; grid-template: minmax(0, 1fr) auto / minmax(0, 1fr); gap: 0.75rem }
 
 .panel { display: flex; flex-direction: column; gap: 0.75rem; overflow-y: auto; margin: -4px; padding: 4px }
-.panel h2 { font-size: 1.15rem; font-weight: 600 }
+.panel > h2 { font-size: 1.15rem }
 .welcome { padding: 0.65rem 0.85rem; border-radius: 16px; background: light-dark(#fde6e4, #3d242d); font-size: 0.85rem }
 .welcome p { margin: 0 }
 .emblem { flex: none; width: 1.6rem; height: 1.6rem }

@@ -6,6 +6,7 @@ import ./views/controls { Controls }
 import ./views/habit_form
 import ./views/habit_list { HabitList }
 import ./views/habit_page { HabitPage }
+import ./views/legend { Legend }
 import ./views/stage { Stage }
 
 view Page() {
@@ -21,6 +22,7 @@ view Page() {
       <section class="scenery" aria-label="Orchard"><Stage/><Controls/></section>
       <aside class="panel" aria-label="Habits" tabindex="-1">
         if viewing.focus is some(habit) { <HabitPage habit={habit}/> } else { <HabitList/> }
+        <Legend/>
       </aside>
     </main>
     <habit_form.HabitDialog/>

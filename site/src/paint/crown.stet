@@ -1,12 +1,12 @@
 // A whole tree, in its own units, with the foot of its trunk at the origin.
 import browser
 import math { tau }
-import ../rules/geometry { wobble }
+import ../rules/geometry { Point, wobble }
 import ../rules/season { Palette, hex }
-import ../rules/shape { Twig }
+import ../rules/shape { Twig, trunk }
 import ../rules/tree { Tree }
 import ../rules/weather { Verdict }
-import ./brush { Pen, add_circle, fill_with, glow, placed }
+import ./brush { Pen, add_circle, add_line, fill_with, glow, placed, stroke_with }
 import ./ornaments {
   add_leaf, blossom_radius, paint_fan, paint_lantern, paint_peach, paint_shelter, paint_snowflake,
 }
@@ -24,6 +24,7 @@ pub fn paint_shadow(pen: Pen, tree: Tree, palette: Palette) {
 pub fn paint_branches(pen: Pen, tree: Tree, palette: Palette) {
   paint_haze(pen, tree, palette)
   paint_leaves(pen, tree, palette)
+  paint_nursling(pen, tree, palette)
   paint_wood(pen, tree)
   for i, twig in tree.twigs { paint_weather(pen, twig, tree.verdicts[i]) }
   for twig in tree.fruiting_twigs() { placed(pen, twig.wood.to, 0.0, 1.35, () => paint_peach(pen)) }
@@ -62,6 +63,25 @@ fn paint_leaves(pen: Pen, tree: Tree, palette: Palette) {
 
     fill_with(pen, color.css())
   }
+}
+
+// A tree in its first season has little crown, so it has a stake to lean on and leaves at its fork.
+fn paint_nursling(pen: Pen, tree: Tree, palette: Palette) {
+  if tree.twigs.size > 13 { return }
+  stem = trunk(tree.id)
+  tie = stem.at(0.55)
+  pen.begin_path()
+  add_line(pen, Point { x: tie.x - 20.0, y: 2.0 }, tie + Point { x: -14.0, y: -16.0 })
+  stroke_with(pen, "#c49a62", 3.4)
+  pen.begin_path()
+  add_line(pen, tie + Point { x: -17.0 }, tie + Point { y: -2.0 })
+  stroke_with(pen, "#c8436b", 2.0)
+  pen.begin_path()
+  for (t, angle) in [(0.7, 1.1), (0.84, -1.0), (0.95, 0.8)] {
+    add_leaf(pen, stem.at(t), angle, 12.0 + 16.0 * palette.leafiness)
+  }
+
+  fill_with(pen, palette.leaf.css())
 }
 
 // What a twig wears tells how its week turned out.

@@ -15,6 +15,7 @@ pub fn paint_land(pen: Pen, frame: Frame, palette: Palette, day: Day) {
   haze = palette.peaks.blend(palette.low, 0.45)
   paint_ridge(pen, frame, 1, horizon - 0.11, 0.06, haze, palette.low)
   paint_ridge(pen, frame, 2, horizon - 0.05, 0.04, palette.peaks, haze)
+  paint_copses(pen, frame, palette)
   paint_ridge(pen, frame, 3, horizon + 0.01, 0.016, palette.hills, palette.ground)
   paint_ridge(
     pen,
@@ -77,6 +78,21 @@ fn paint_ridge(pen: Pen, frame: Frame, seed: Int, level: F64, swell: F64, top: C
   shade.add_color_stop(1, foot.css())
   pen.fill_style = shade
   pen.fill()
+}
+
+// Far-off trees, whose feet the meadow then covers.
+fn paint_copses(pen: Pen, frame: Frame, palette: Palette) {
+  pen.begin_path()
+  for index in 0..46 {
+    x = frame.width * (F64(index / 7) / 6.0 + 0.03 + 0.06 * wobble(0, index, 6))
+    size = frame.height * (0.013 + 0.005 * wobble(0, index, 7))
+    foot = frame.height * (horizon + 0.03)
+    pen.move_to(x - size, foot)
+    pen.quadratic_curve_to(x - size, foot - size * 2.0, x, foot - size * 4.4)
+    pen.quadratic_curve_to(x + size, foot - size * 2.0, x + size, foot)
+  }
+
+  fill_with(pen, palette.peaks.blend(palette.leaf, 0.35).blend(palette.high, 0.15).css())
 }
 
 fn paint_grass(pen: Pen, frame: Frame, palette: Palette) {

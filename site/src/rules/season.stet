@@ -35,8 +35,8 @@ fn palette_of(season: Season) -> Palette {
       middle: hex(0xa795cf),
       low: hex(0xfbcdb4),
       peaks: hex(0x9d92bd),
-      hills: hex(0xd9cfe6),
-      ground: hex(0xf7f0f1),
+      hills: hex(0xe2dcf0),
+      ground: hex(0xc4c6e6),
       leaf: hex(0x7f9a8b),
       leafiness: 0.55,
     }

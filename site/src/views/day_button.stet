@@ -2,7 +2,7 @@ import locale
 import ../rules/calendar { Day, date_of }
 import ../rules/habit { Habit }
 import ../state/clock
-import ../state/keeper
+import ./bloom
 
 // One day of a habit, which is checked and unchecked by pressing it.
 pub view DayButton(habit: Habit, day: Day, children: view()) {
@@ -14,7 +14,7 @@ pub view DayButton(habit: Habit, day: Day, children: view()) {
     aria-pressed={@is_done}
     aria-current={if day == clock.today { "date" } else { "false" }}
     disabled={not habit.can_check(day, clock.today)}
-    on.click={keeper.tend(habit.id, :check(day, not @is_done))}
+    on.click={bloom.set_check(habit, day, not @is_done)}
   >
     children()
   </button>

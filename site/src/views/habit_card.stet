@@ -6,8 +6,8 @@ import ../rules/habit { Habit }
 import ../rules/weather { judge }
 import ../rules/words
 import ../state/clock
-import ../state/keeper
 import ../state/viewing
+import ./bloom
 import ./day_button { DayButton }
 
 // A habit's week so far, with a large button for today. On the habit's own page, where
@@ -47,7 +47,7 @@ pub view HabitCard(habit: Habit, is_open: Bool = false) {
       aria-label="{habit.name}, today"
       aria-pressed={@is_done}
       disabled={not habit.can_check(clock.today, clock.today)}
-      on.click={keeper.tend(habit.id, :check(clock.today, not @is_done))}
+      on.click={bloom.set_check(habit, clock.today, not @is_done)}
     >
       <Icon name={if @is_done { icons.flower } else { icons.check }}/>
       if @is_done { "Done" } else { "Today" }

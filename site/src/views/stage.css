@@ -7,3 +7,4 @@ canvas { position: absolute; inset: 0; width: 100%; height: 100% }
 .when span { font-size: 0.75rem; letter-spacing: 0.14em; text-transform: uppercase }
 .when strong { font: 600 clamp(1.1rem, 2.4vw, 1.8rem) / 1.2 var(--font-heading) }
 .when button { margin-top: 0.4rem; border: 0; background: rgb(255 250 244 / 0.88); color: #3d2428; pointer-events: auto }
+#air { pointer-events: none }

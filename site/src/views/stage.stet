@@ -2,16 +2,19 @@
 import browser
 import locale
 import extra/gestures
+import ../paint/air { paint_air }
 import ../paint/scene { Scene, paint_scene }
 import ../rules/calendar { Week, date_of, month_of }
 import ../rules/geometry { Point }
 import ../rules/layout { Frame }
 import ../rules/pointing { tree_at, twig_near }
 import ../rules/season { season_of }
+import ../state/motion
 import ../state/picture
 import ../state/replay
 import ../state/shake
 import ../state/viewing
+import ./bloom { Bloom }
 import ./canvas { pen_for }
 import ./marker { Marker }
 import ./pile_labels { PileLabels }
@@ -42,6 +45,15 @@ task repaint {
     piles: picture.piles,
     fall: shake.fall,
   })
+}
+
+// The air has a canvas of its own, since it moves on every frame.
+fn drift(canvas: HTMLCanvasElement) {
+  while not motion.is_reduced() {
+    now = await Window.next_frame()
+    pen = pen_for(canvas, picture.frame) else continue
+    paint_air(pen, picture.frame, season_of(replay.day), now / 1000.0)
+  }
 }
 
 fn measure(canvas: HTMLCanvasElement) {
@@ -104,6 +116,8 @@ pub view Stage() {
         shake.let_go()
       }
     ></canvas>
+    <canvas id="air" aria-hidden="true" on.mount={await drift(element)}></canvas>
+    <Bloom/>
     if shake.is_shaken { <PileLabels/> } else { <Marker/> }
     if replay.is_past { <When/> }
   </div>

@@ -32,6 +32,16 @@ test "checking today paints its blossom, and leaves the older limb as it was" {
   expect older.map(point => color_on(tab, plot, point)) == before
 }
 
+test "a ripple shows for a moment where the new blossom opened" {
+  tab = open_with([run()])
+  at = plot_of(tab, [run()], 0).place(spot(run(), on("2027-03-01")))
+  tab.click("Run, today")
+  (ripple, stage) = (tab.bounding_box(css(".bloom")), tab.bounding_box(css("#orchard")))
+  expect (Point { x: ripple.x - stage.x, y: ripple.y - stage.y } - at).length() < 2.0
+  wait(2s)
+  expect tab.count(css(".bloom")) == 0
+}
+
 fn is_icy(color: TestColor) -> Bool { color.b > 240 and color.g > 235 and color.r < color.b }
 
 test "only the twig of the week that had frost is iced" {
