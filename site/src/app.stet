@@ -1,23 +1,23 @@
-import icons { Icon }
+import widgets/dialog
 import widgets/toasts
 import widgets/tooltips
+import ./state/keeper
 import ./state/viewing
+import ./views/backups
 import ./views/controls { Controls }
 import ./views/habit_form
 import ./views/habit_list { HabitList }
 import ./views/habit_page { HabitPage }
 import ./views/legend { Legend }
+import ./views/masthead { Masthead }
 import ./views/stage { Stage }
+
+// A backup replaces the saved orchard only after its keeper has agreed.
+claim before keeper.replace_own(_) { dialog.confirm returned true }
 
 view Page() {
   <div class="app">
-    <header class="masthead">
-      <h1>"The Habit Orchard"</h1>
-      <button class="primary" aria-label="Plant a habit" on.click={habit_form.open_new()}>
-        <Icon name={icons.sprout}/>
-        <span>"Plant" <span class="wide-only">" a habit"</span></span>
-      </button>
-    </header>
+    <Masthead/>
     <main>
       <section class="scenery" aria-label="Orchard"><Stage/><Controls/></section>
       <aside class="panel" aria-label="Habits" tabindex="-1">
@@ -26,6 +26,8 @@ view Page() {
       </aside>
     </main>
     <habit_form.HabitDialog/>
+    <backups.BackupDialog/>
+    <dialog.ConfirmDialog/>
     <toasts.ToastList/>
     <tooltips.Tooltips/>
   </div>

@@ -5,16 +5,26 @@ import ../rules/orchard { Change, Orchard }
 import ../rules/sample
 import ./clock
 import ./replay
+import ./viewing
 
 live saved = storage.slot("orchard", Orchard())
 
 // The sample can be tended like any orchard, but is never saved.
 var sample_orchard = sample.orchard_until(clock.today)
 
+var is_visiting_sample = false
+
 pub live own = @saved.value
 pub live is_unreadable = @saved.is_unreadable
-pub live is_sample = @saved.found is none
+pub live has_own = @saved.found is not none
+pub live is_sample = @is_visiting_sample or not @has_own
 pub live orchard = if @is_sample { @sample_orchard } else { @own }
+
+pub fn visit_sample(is_visiting: Bool) {
+  replay.return_to_today()
+  viewing.close()
+  @is_visiting_sample = is_visiting
+}
 
 // A change brings the picture back from the past, where it might not show.
 pub fn tend(id: Int, change: Change) {
@@ -29,7 +39,7 @@ pub fn tend(id: Int, change: Change) {
 
 // A new habit always goes in the keeper's own orchard.
 pub fn plant(habit: Habit) {
-  replay.return_to_today()
+  visit_sample(false)
   @saved.change(it => it.plant(habit, it.habits.size))
 }
 
@@ -48,4 +58,9 @@ pub fn put_back(removal: Removal) {
   } else {
     @saved.change(it => it.plant(removal.habit, removal.place))
   }
+}
+
+pub fn replace_own(backup: Orchard) {
+  visit_sample(false)
+  @saved.set(backup)
 }

@@ -22,6 +22,11 @@ view Welcome() {
     if keeper.is_unreadable {
       <strong>"Your saved orchard couldn't be read"</strong>
       <p>"So this is the sample. If you have a backup, restore it from the menu."</p>
+    } else if keeper.has_own {
+      <strong>"This is a sample orchard"</strong>
+      <p>
+        <button class="link" on.click={keeper.visit_sample(false)}>"Back to my orchard"</button>
+      </p>
     } else {
       <strong>"This is a sample orchard"</strong>
       <p>"Check off today, open a tree or give it a shake. Then plant a habit of your own."</p>

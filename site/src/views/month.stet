@@ -60,7 +60,8 @@ view WeekRow(habit: Habit, verdicts: [Verdict], week: Week) {
     class.resting={@is_rest}
     class.pointed={viewing.week == week}
     on.pointerenter={viewing.point_at(week)}
-    on.pointerleave={if not event.touch { viewing.point_at(none) }} on.focusin={viewing.point_at(week)}
+    on.pointerleave={if not event.touch { viewing.point_at(none) }}
+    on.focusin={viewing.point_at(week)}
   >
     for day in max(0, monday_of(week))..monday_of(week) + 7 {
       <DayButton habit={habit} day={day}>"{date_of(day).day}"</DayButton>

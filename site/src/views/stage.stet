@@ -56,6 +56,13 @@ fn drift(canvas: HTMLCanvasElement) {
   }
 }
 
+pub action save_picture() {
+  skip if running
+
+  image = await document.element("canvas#orchard").blob("image/png") else return
+  Files.download(File([image], "orchard-{date_of(replay.day)}.png"))
+}
+
 fn measure(canvas: HTMLCanvasElement) {
   ResizeObserver(_ => {
     picture.resize(Frame { width: F64(canvas.client_width), height: F64(canvas.client_height) })

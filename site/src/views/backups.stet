@@ -1,0 +1,69 @@
+// Keeping a copy of the orchard in a file, and bringing it back.
+import browser
+import json
+import uploads
+import widgets/dialog
+import ../rules/calendar { date_of }
+import ../rules/orchard { Orchard }
+import ../state/clock
+import ../state/keeper
+
+var is_open = false
+var advice = ""
+
+pub fn open() {
+  @is_open = true
+  @advice = ""
+}
+
+fn download() {
+  Files.download(File([json.encode(keeper.own)], "orchard-{date_of(clock.today)}.json"))
+}
+
+action restore(file: File) {
+  skip if running
+
+  text = await Files.read_text(file) else ""
+  backup = json.try_decode<Orchard>(text) else {
+    @advice = "That file isn't a backup of an orchard, so nothing was changed."
+    return
+  }
+
+  @is_open = false
+  question = "Replace your orchard with this backup?"
+  detail = "You have {contents(keeper.own)}. The backup has {contents(backup)}."
+  if await dialog.confirm(question, detail: detail, accept: "Replace", is_destructive: true) {
+    keeper.replace_own(backup)
+  }
+}
+
+fn contents(orchard: Orchard) -> Text {
+  marks = orchard.habits.sum(habit => habit.checks.size).with_noun("check mark", "check marks")
+  "{orchard.habits.size.with_noun("tree", "trees")} with {marks}"
+}
+
+pub view BackupDialog() {
+  if not @is_open { return }
+  <dialog.Dialog aria-label="Backups" on.close={@is_open = false}>
+    <div class="stack">
+      <h2>"Backups"</h2>
+      <p>
+        "Your orchard is kept only in this browser. A backup keeps it safe, or takes it to another device."
+      </p>
+      if not @advice.is_empty() { <p class="alert danger" role="alert">{@advice}</p> }
+      <div class="row">
+        <button class="primary" disabled={keeper.own.habits.is_empty()} on.click={download()}>
+          "Download a backup"
+        </button>
+        <uploads.FileButton
+          accept=".json,application/json"
+          multiple={false}
+          on.files={for file in value { restore(file) }}
+        >
+          "Restore one"
+        </uploads.FileButton>
+        <button class="ghost end" on.click={@is_open = false}>"Close"</button>
+      </div>
+    </div>
+  </dialog.Dialog>
+}

@@ -1,0 +1,60 @@
+import test_tabs { BrowserTab, becomes_true, css, open_tab }
+import ../rules/fixtures { kept }
+import ../steps { open_with }
+
+with test_tabs
+
+fn choose(tab: BrowserTab, item: Str) {
+  tab.click("More")
+  tab.click(item)
+}
+
+fn restore(tab: BrowserTab, contents: [u8]) {
+  choose(tab, "Back up or restore…")
+  tab.add_file("backup.json", "application/json", contents)
+  tab.type(css("[type=file]"), "backup.json")
+}
+
+test "a backup takes the orchard to another browser" {
+  tab = open_with([kept("2027-02-22", 2, "x.x.x..")])
+  choose(tab, "Back up or restore…")
+  tab.click("Download a backup")
+  expect tab.downloads()[0].name == "orchard-2027-03-01.json"
+
+  phone = open_tab("/", browser: "phone")
+  restore(phone, tab.downloads()[0].body)
+  expect phone.is_visible(
+    "You have 0 trees with 0 check marks. The backup has 1 tree with 3 check marks."
+  )
+  phone.click("Replace")
+  expect phone.stored(:local, "orchard") == tab.stored(:local, "orchard")
+  expect phone.texts(css(".habit h3")) == ["Run"]
+}
+
+test "the wrong file, or a change of mind, leaves the orchard as it was" {
+  tab = open_with([kept("2027-02-22", 2, "x.x.x..")])
+  saved = tab.stored(:local, "orchard")
+  restore(tab, `{"name": "something else"}`)
+  expect tab.is_visible("That file isn't a backup of an orchard, so nothing was changed.")
+  tab.click("Close")
+  restore(tab, `{"habits": []}`)
+  tab.click("Cancel")
+  expect tab.stored(:local, "orchard") == saved
+}
+
+test "a visit to the sample leaves one's own orchard alone" {
+  tab = open_with([kept("2027-03-01", 2, "")])
+  saved = tab.stored(:local, "orchard")
+  choose(tab, "Visit the sample orchard")
+  tab.click("Morning run, today")
+  tab.click("Back to my orchard")
+  expect tab.texts(css(".habit h3")) == ["Run"] and tab.stored(:local, "orchard") == saved
+}
+
+test "the picture can be saved as a PNG" {
+  tab = open_with([kept("2027-03-01", 2, "x")])
+  choose(tab, "Save as a picture")
+  expect becomes_true(5s, () => tab.downloads().size == 1)
+  expect tab.downloads()[0].name == "orchard-2027-03-01.png"
+  expect tab.downloads()[0].body[1..].starts_with("PNG")
+}
