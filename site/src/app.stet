@@ -8,6 +8,7 @@ import ./views/controls { Controls }
 import ./views/habit_form
 import ./views/habit_list { HabitList }
 import ./views/habit_page { HabitPage }
+import ./views/keys
 import ./views/legend { Legend }
 import ./views/masthead { Masthead }
 import ./views/stage { Stage }
@@ -16,7 +17,7 @@ import ./views/stage { Stage }
 claim before keeper.replace_own(_) { dialog.confirm returned true }
 
 view Page() {
-  <div class="app">
+  <div class="app" on.keydown={keys.press(event)}>
     <Masthead/>
     <main>
       <section class="scenery" aria-label="Orchard"><Stage/><Controls/></section>
@@ -27,6 +28,7 @@ view Page() {
     </main>
     <habit_form.HabitDialog/>
     <backups.BackupDialog/>
+    <keys.KeysDialog/>
     <dialog.ConfirmDialog/>
     <toasts.ToastList/>
     <tooltips.Tooltips/>

@@ -3,6 +3,7 @@ import widgets/menus { Menu, MenuItem }
 import ../state/keeper
 import ./backups
 import ./habit_form
+import ./keys
 import ./stage
 
 pub view Masthead() {
@@ -16,6 +17,7 @@ pub view Masthead() {
       view label() { <Icon name={icons.ellipsis}/> }
       <MenuItem on.click={stage.save_picture()}>"Save as a picture"</MenuItem>
       <MenuItem on.click={backups.open()}>"Back up or restore…"</MenuItem>
+      <MenuItem on.click={keys.show_sheet()}>"Keyboard shortcuts"</MenuItem>
       if not keeper.is_sample {
         <MenuItem on.click={keeper.visit_sample(true)}>"Visit the sample orchard"</MenuItem>
       }
