@@ -53,12 +53,18 @@ fn paint_butterfly(pen: Pen, frame: Frame, index: Int, seconds: F64) {
   }
 
   spread = 1.0 + 3.0 * (time * 11.0).sin().abs()
-  placed(pen, roaming + toward(time * 1.9, 9.0), 0.7 * (time * 0.09).cos(), 1.0, () => {
-    for side in [-1.0, 1.0] {
-      pen.begin_path()
-      pen.ellipse(side * spread, -2, spread, 3.6, side * 0.4, 0, tau)
-      pen.ellipse(side * spread * 0.7, 3, spread * 0.7, 2.4, -side * 0.4, 0, tau)
-      fill_with(pen, if index % 2 == 0 { "#f08a24" } else { "#4d7fe0" })
-    }
-  })
+  placed(
+    pen,
+    roaming + toward(time * 1.9, 9.0),
+    0.7 * (time * 0.09).cos(),
+    frame.height / 760.0,
+    () => {
+      for side in [-1.0, 1.0] {
+        pen.begin_path()
+        pen.ellipse(side * spread, -2, spread, 3.6, side * 0.4, 0, tau)
+        pen.ellipse(side * spread * 0.7, 3, spread * 0.7, 2.4, -side * 0.4, 0, tau)
+        fill_with(pen, if index % 2 == 0 { "#f08a24" } else { "#4d7fe0" })
+      }
+    },
+  )
 }

@@ -35,7 +35,7 @@ pub fn paint_scene(pen: Pen, scene: Scene) {
   // Signs go over all the trees. A close-up names the months instead, and piles need their room.
   for i in standing {
     pen.global_alpha = scene.plots[i].opacity * (1.0 - scene.closeness) * (1.0 - scene.fall)
-    paint_name(pen, scene.trees[i], scene.plots[i])
+    paint_name(pen, scene.trees[i], scene.plots[i], scene.frame)
     pen.global_alpha = scene.plots[i].opacity * scene.closeness
     if scene.closeness > 0.0 { paint_months(pen, scene.trees[i], scene.plots[i]) }
   }

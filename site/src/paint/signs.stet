@@ -3,19 +3,23 @@ import browser
 import locale
 import ../rules/calendar { first_of, month_of }
 import ../rules/geometry { Point }
-import ../rules/layout { Plot }
+import ../rules/layout { Frame, Plot }
 import ../rules/tree { Tree }
 import ./brush { Pen, fill_with }
 
-pub fn paint_name(pen: Pen, tree: Tree, plot: Plot) {
-  size = (9.0 + 8.0 * plot.scale).clamp(10.0, 15.0)
-  paint_sign(
-    pen,
-    tree.name,
-    plot.base + Point { y: size * 1.7 },
-    size,
-    max(90.0, 330.0 * plot.scale),
-  )
+pub fn paint_name(pen: Pen, tree: Tree, plot: Plot, frame: Frame) {
+  size = (min(frame.width, frame.height) / 48.0).clamp(10.0, 15.0)
+  paint_sign(pen, shortened(tree.name), plot.base + Point { y: size * 1.7 }, size)
+}
+
+fn shortened(name: Str) -> Text {
+  if name.char_count() <= 22 { return name }
+  var start = ""
+  for letter in name.chars {
+    if start.char_count() < 20 { start.push_char(letter) }
+  }
+
+  "{start.trim()}…"
 }
 
 // Each limb's tag is tied halfway along it, or at its tip until it has grown that far. Tags too
@@ -30,18 +34,18 @@ pub fn paint_months(pen: Pen, tree: Tree, plot: Plot) {
     first = first_of(month_of(twig.week))
     name = locale.month_name(first.month, short: true)
     label = if first.month == 1 { "{name} {first.year}" } else { name }
-    paint_sign(pen, label, plot.place(twig.wood.to), size, 90.0)
+    paint_sign(pen, label, plot.place(twig.wood.to), size)
   }
 }
 
-fn paint_sign(pen: Pen, text: Str, middle: Point, size: F64, widest: F64) {
+fn paint_sign(pen: Pen, text: Str, middle: Point, size: F64) {
   pen.font = "italic {size}px Georgia, serif"
   pen.text_align = :center
   pen.text_baseline = :middle
-  width = min(pen.measure_text(text).width, widest) + size * 1.2
+  width = pen.measure_text(text).width + size * 1.2
   pen.begin_path()
   pen.round_rect(middle.x - width / 2.0, middle.y - size * 0.8, width, size * 1.6, size)
   fill_with(pen, "rgb(70 44 42 / 0.9)")
   pen.fill_style = "#fff6ea"
-  pen.fill_text(text, middle.x, middle.y + 0.5, widest)
+  pen.fill_text(text, middle.x, middle.y + 0.5)
 }

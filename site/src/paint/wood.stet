@@ -22,7 +22,7 @@ pub fn paint_wood(pen: Pen, tree: Tree) {
 }
 
 fn paint_trunk(pen: Pen, line: Curve, girth_at_fork: F64) {
-  paint_bough(pen, line.part(0.1, 1.0), girth_at_fork * 1.35, girth_at_fork * 1.1, bark)
+  paint_bough(pen, line.part(0.25, 1.0), girth_at_fork * 1.26, girth_at_fork * 1.1, bark)
 
   // The roots flare out where the trunk meets the ground.
   (knee, across) = (line.at(0.3), Point { x: girth_at_fork * 1.25 })
@@ -34,7 +34,7 @@ fn paint_trunk(pen: Pen, line: Curve, girth_at_fork: F64) {
   fill_with(pen, bark)
 
   // The sun is on the right.
-  lit = line.part(0.06, 0.92)
+  lit = line.part(0.12, 0.92)
   shift = Point { x: girth_at_fork * 0.55 }
   light = Curve { from: lit.from + shift, bend: lit.bend + shift, to: lit.to + shift }
   paint_bough(pen, light, girth_at_fork * 0.3, girth_at_fork * 0.12, "#77503f")

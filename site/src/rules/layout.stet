@@ -50,7 +50,7 @@ pub fn whole_orchard(trees: [Tree], frame: Frame) -> List<Plot> {
   if trees.is_empty() { return [] }
   rows = roomiest_rows(trees.size, frame)
   cell = rows.cell(trees.size, frame)
-  List.filled_by(trees.size, i => {
+  plots = List.filled_by(trees.size, i => {
     x = frame.width * 0.02 + cell.width * (0.5 + F64(i) / F64(rows.count))
     y = frame.height * (rows.front - rows.step * F64(i % rows.count))
 
@@ -58,6 +58,10 @@ pub fn whole_orchard(trees: [Tree], frame: Frame) -> List<Plot> {
     is_alone = trees.size == 3 and rows == :two and i == 1
     fit(trees[i], Point { x, y }, if is_alone { cell * 1.22 } else { cell })
   })
+
+  // If each tree filled its cell, a sapling would stand as tall as its elders.
+  smallest = plots.map(plot => plot.scale).min() else panic("there's a tree")
+  plots.map(plot => Plot { ..plot, scale: (smallest * 1.3).clamp(plot.scale * 0.68, plot.scale) })
 }
 
 fn roomiest_rows(trees: Int, frame: Frame) -> Rows {

@@ -28,7 +28,8 @@ pub fn progress(verdict: Verdict) -> Text {
 pub fn monday(week: Week) -> Text { locale.date(date_of(monday_of(week)), :month_and_day) }
 
 pub fn story(verdict: Verdict, verdicts: [Verdict]) -> Text {
-  "Week of {monday(verdict.week)}: {verdict.checks} of {verdict.goal}. {ending(verdict, verdicts)}"
+  date = locale.date(date_of(monday_of(verdict.week)))
+  "Week of {date}: {verdict.checks} of {verdict.goal}. {ending(verdict, verdicts)}"
 }
 
 fn ending(verdict: Verdict, verdicts: [Verdict]) -> Text {

@@ -5,6 +5,7 @@ import ../rules/orchard { Change, Orchard }
 import ../rules/sample
 import ./clock
 import ./replay
+import ./shake
 import ./viewing
 
 live saved = storage.slot("orchard", Orchard())
@@ -22,6 +23,7 @@ pub live orchard = if @is_sample { @sample_orchard } else { @own }
 
 pub fn visit_sample(is_visiting: Bool) {
   replay.return_to_today()
+  shake.gather()
   viewing.close()
   @is_visiting_sample = is_visiting
 }

@@ -33,6 +33,8 @@ pub fn shake_or_gather() {
   if @is_shaken { sway(furthest_lean) }
 }
 
+pub fn gather() { @is_shaken = false }
+
 pub fn tug(pixels: F64) {
   sway.stop()
   @lean = (@lean + pixels * 0.0012).clamp(-furthest_lean, furthest_lean)

@@ -23,14 +23,14 @@ test "a tree's page adds up its history, and tells each week's story" {
   expect figures(tab) == "11 3 1 1"
   tab.click("Earlier month")
   expect [1, 2, 3, 4].map(row => story(tab, row)) == [
-    "Week of Feb 1: 4 of 2. It earned a fan, spent in the week of Feb 8.",
-    "Week of Feb 8: 1 of 2. Sheltered by 2 fans.",
-    "Week of Feb 15: 0 of 2. Frost, with no fan to keep it off.",
-    "Week of Feb 22: 2 of 2. Goal met.",
+    "Week of Feb 1, 2027: 4 of 2. It earned a fan, spent in the week of Feb 8.",
+    "Week of Feb 8, 2027: 1 of 2. Sheltered by 2 fans.",
+    "Week of Feb 15, 2027: 0 of 2. Frost, with no fan to keep it off.",
+    "Week of Feb 22, 2027: 2 of 2. Goal met.",
   ]
 
   tab.click("Earlier month")
-  expect story(tab, 4) == "Week of Jan 18: 1 of 2. Just planted, so no frost."
+  expect story(tab, 4) == "Week of Jan 18, 2027: 1 of 2. Just planted, so no frost."
   expect tab.is_disabled("Earlier month") and tab.is_disabled("Run, Jan 19, 2027")
 }
 
@@ -39,7 +39,7 @@ test "filling in a forgotten day passes the fans on to the next lean week" {
   tab.click("Earlier month")
   tab.click("Run, Feb 10, 2027")
   expect figures(tab) == "12 4 1 0"
-  expect story(tab, 3) == "Week of Feb 15: 0 of 2. Sheltered by 2 fans."
+  expect story(tab, 3) == "Week of Feb 15, 2027: 0 of 2. Sheltered by 2 fans."
 }
 
 test "a week of planned rest passes without frost" {
@@ -53,7 +53,7 @@ test "a week of planned rest passes without frost" {
   later = open_tab("/")
   later.click("Run")
   expect figures(later) == "11 3 1 2"
-  expect story(later, 1) == "Week of Mar 1: 0 of 2. Planned rest, so no frost."
+  expect story(later, 1) == "Week of Mar 1, 2027: 0 of 2. Planned rest, so no frost."
   expect later.count(css(".rest")) == 3
 }
 

@@ -20,3 +20,7 @@
   font-size: 0.85rem;
   text-align: center;
 }
+
+@media (max-width: 36rem) {
+  .story { bottom: 0.4rem; padding: 0.2rem 0.6rem; font-size: 0.72rem; line-height: 1.25 }
+}

@@ -69,7 +69,7 @@ test "a click on a twig tells its story, and turns the calendar to its month" {
   tab.click("Run")
   wait(1s)
   click_at(tab, plot_of(tab, [run()], 0, closeness: 1.0).place(spot(run(), on("2027-02-13"))))
-  expect tab.texts(css(".story")) == ["Week of Feb 8: 0 of 2. Sheltered by 1 fan."]
+  expect tab.texts(css(".story")) == ["Week of Feb 8, 2027: 0 of 2. Sheltered by 1 fan."]
   expect tab.texts(css(".month h3")) == ["February 2027"]
   expect tab.texts(css(".pointed .day"))[0] == "8"
 }
