@@ -85,3 +85,9 @@ pub fn Habit.set_goal(edit self, goal: Goal, today: Day) {
 
   @goal_changes.push(GoalChange { from: week_of(today), goal })
 }
+
+// They're the same but for the check mark of one day, which either may have.
+pub spec fn Habit.differs_only_on(self, day: Day, other: Habit) -> Bool {
+  identical(self, Habit { ..other, checks: @checks })
+    and every kept: Day { kept == day or @checks.has(kept) == other.checks.has(kept) }
+}

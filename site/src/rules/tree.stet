@@ -67,17 +67,10 @@ spec fn spot_of(habit: Habit, day: Day) -> Point {
   twig_of(habit.id, week_of(habit.planted), week_of(day)).spot(weekday_of(day))
 }
 
-// They're the same tree, with the same check marks on every day but this one.
-spec fn differs_only_on(today: Day, before: Habit, after: Habit) -> Bool {
-  (after.id, after.planted) == (before.id, before.planted) and every day: Day {
-    day == today or after.checks.has(day) == before.checks.has(day)
-  }
-}
-
 // Adding today never reshapes earlier growth: all that the tree had on any earlier day is still
 // there, in the same place.
 pub proof fn today_moves_nothing(before: Habit, after: Habit, earlier: Day, today: Day) {
-  require earlier < today and differs_only_on(today, before, after)
+  require earlier < today and after.differs_only_on(today, before)
 
   claim if grow(before, earlier) returns was {
     if grow(after, today) returns now { is_part_of(was, now) }

@@ -20,6 +20,9 @@ pub data Verdict { key week: Week, checks: Int, goal: Goal, outcome: Outcome, fa
 
 // The check marks of a week, as they stood on `today`.
 pub fn checks_in(habit: Habit, week: Week, today: Day) -> Int {
+  claim result == range_list(monday_of(week), monday_of(week) + 7)
+    .count(day => { 0 <= day <= today and habit.checks.has(day) })
+
   monday = monday_of(week)
   [0, 1, 2, 3, 4, 5, 6].count(weekday => is_done(habit, monday + weekday, today))
 }
@@ -89,11 +92,14 @@ spec fn is_fair(verdict: Verdict, habit: Habit, today: Day) -> Bool {
   monday = monday_of(verdict.week)
   is_whole = habit.planted <= monday and monday + 6 < today
   is_short = verdict.checks < verdict.goal
+  is_rest = habit.rests.has(verdict.week)
 
   verdict.checks == checks_in(habit, verdict.week, today)
     and verdict.goal == habit.goal_in(verdict.week)
     and (verdict.outcome == :met) == not is_short
-    and verdict.is_missed() == (is_short and is_whole and not habit.rests.has(verdict.week))
+    and verdict.is_missed() == (is_short and is_whole and not is_rest)
+    and (verdict.outcome == :resting) == (is_short and is_rest)
+    and (verdict.outcome == :settling) == (is_short and not is_rest and monday < habit.planted)
     and (verdict.fan != :unearned) == (verdict.checks > verdict.goal)
 }
 
@@ -108,5 +114,31 @@ spec fn fan_is_spent_on_first_miss(verdicts: [Verdict], earned: Int) -> Bool {
         and verdicts[spent].is_missed()
         and every between in earned + 1..spent { not verdicts[between].is_missed() }
     }
+  }
+}
+
+// Once a week is over, neither time passing nor today's check mark changes how it turned out.
+pub proof fn finished_weeks_stay(before: Habit, after: Habit, earlier: Day, today: Day) {
+  require earlier <= today and after.differs_only_on(today, before)
+  claim if judge(before, earlier) returns was {
+    if judge(after, today) returns now {
+      every i in 0..was.size - 1 { now[i].outcome == was[i].outcome }
+    }
+  }
+
+  spec was = judge(before, earlier)
+  spec now = judge(after, today)
+  prove every i in 0..was.size - 1 { now[i].checks == was[i].checks }
+  prove every i in 0..was.size - 1 { now[i].goal == was[i].goal }
+  prove every i in 0..was.size - 1 { now[i].is_missed() == was[i].is_missed() }
+  prove every i in 0..was.size - 1 { (now[i].fan == :unearned) == (was[i].fan == :unearned) }
+  prove every i in 0..was.size - 1 {
+    every j in 0..i {
+      (now[j].fan == :spent(now[i].week)) == (was[j].fan == :spent(was[i].week))
+    }
+  }
+
+  prove every i in 0..was.size - 1 {
+    (now[i].outcome == :sheltered) == (was[i].outcome == :sheltered)
   }
 }
