@@ -1,7 +1,7 @@
 import test_tabs { TestColor, css, wait }
 import ../rules/calendar { week_of, weekday_of }
 import ../rules/fixtures { kept, on }
-import ../rules/geometry { Point }
+import ../rules/geometry { Point, toward }
 import ../rules/habit { Habit }
 import ../steps { click_at, color_on, is_pollen, open_with, plot_of }
 import ../rules/shape { twig_of }
@@ -72,4 +72,32 @@ test "a click on a twig tells its story, and turns the calendar to its month" {
   expect tab.texts(css(".story")) == ["Week of Feb 8, 2027: 0 of 2. Sheltered by 1 fan."]
   expect tab.texts(css(".month h3")) == ["February 2027"]
   expect tab.texts(css(".pointed .day"))[0] == "8"
+}
+
+fn is_teal(color: TestColor) -> Bool { color.r < 60 and color.g > 140 and color.b > 130 }
+
+test "a fan is open while it waits, and folded once it's spent" {
+  habit = kept("2027-02-08", 1, "xx..... ....... xx.....")
+  tab = open_with([habit])
+  plot = plot_of(tab, [habit], 0)
+  first = week_of(habit.planted)
+  shows_fan = [(0, 0.0), (0, 0.89), (2, 0.0), (2, 0.89), (3, 0.0)].map(((week, angle)) => {
+    shoot = twig_of(1, first, first + week).shoot
+    is_teal(color_on(tab, plot, shoot.at(1.1) + toward(shoot.angle_at(1.0) + angle, 16.0)))
+  })
+
+  expect shows_fan == [true, false, true, true, false]
+}
+
+test "a week of rest has a lantern, and a month without frost has a peach" {
+  var habit = kept("2027-02-01", 1, "x...... x...... ....... x......")
+  first = week_of(habit.planted)
+  habit.set_rest(first + 2, true, habit.planted)
+  tab = open_with([habit])
+  plot = plot_of(tab, [habit], 0)
+  lantern =
+    color_on(tab, plot, twig_of(1, first, first + 2).shoot.at(0.75) + Point { x: 4.0, y: 14.0 })
+  expect (lantern.r, lantern.g, lantern.b) == (79, 74, 158)
+  peach = color_on(tab, plot, twig_of(1, first, first + 3).wood.to + Point { x: -5.0, y: 15.0 })
+  expect peach.r > 240 and 120 < peach.g < 200 and peach.b < 130
 }
