@@ -1,9 +1,8 @@
 // The words in the picture.
 import browser
-import locale
-import ../rules/calendar { first_of, month_of }
 import ../rules/geometry { Point }
 import ../rules/layout { Frame, Plot }
+import ../rules/tags { month_tags }
 import ../rules/tree { Tree }
 import ./brush { Pen, fill_with }
 
@@ -22,20 +21,11 @@ fn shortened(name: Str) -> Text {
   "{start.trim()}…"
 }
 
-// Each limb's tag is tied halfway along it, or at its tip until it has grown that far. Tags too
-// small to read are left out.
+// Tags that would be too small to read are left out.
 pub fn paint_months(pen: Pen, tree: Tree, plot: Plot) {
   size = min(9.0 * plot.scale, 12.0)
   if size < 7.5 { return }
-  for i, twig in tree.twigs {
-    halfway = twig.depths.0.floor() + 0.55
-    is_newest = i == tree.twigs.size - 1
-    if twig.depths.0 >= halfway or (twig.depths.1 < halfway and not is_newest) { continue }
-    first = first_of(month_of(twig.week))
-    name = locale.month_name(first.month, short: true)
-    label = if first.month == 1 { "{name} {first.year}" } else { name }
-    paint_sign(pen, label, plot.place(twig.wood.to), size)
-  }
+  for tag in month_tags(tree) { paint_sign(pen, tag.label, plot.place(tag.at), size) }
 }
 
 fn paint_sign(pen: Pen, text: Str, middle: Point, size: F64) {

@@ -8,7 +8,7 @@ import ./geometry { Curve, Point, toward, wobble }
 
 const trunk_height = 120.0
 const ring_width = 94.0
-pub const twig_length = 56.0
+const twig_length = 56.0
 
 pub data Twig {
   week: Week,

@@ -19,7 +19,7 @@ pub type Fan = unearned | waiting | spent(on: Week)
 pub data Verdict { key week: Week, checks: Int, goal: Goal, outcome: Outcome, fan: Fan }
 
 // The check marks of a week, as they stood on `today`.
-pub fn checks_in(habit: Habit, week: Week, today: Day) -> Int {
+fn checks_in(habit: Habit, week: Week, today: Day) -> Int {
   claim result == range_list(monday_of(week), monday_of(week) + 7)
     .count(day => { 0 <= day <= today and habit.checks.has(day) })
 
@@ -31,7 +31,7 @@ fn is_done(habit: Habit, day: Int, today: Day) -> Bool {
   0 <= day <= today and habit.checks.has(day)
 }
 
-pub fn earns_fan(habit: Habit, week: Week, today: Day) -> Bool {
+fn earns_fan(habit: Habit, week: Week, today: Day) -> Bool {
   checks_in(habit, week, today) > habit.goal_in(week)
 }
 
@@ -126,6 +126,7 @@ pub proof fn finished_weeks_stay(before: Habit, after: Habit, earlier: Day, toda
     }
   }
 
+  // The weeks that were over have the same figures, and so the same misses, fans and shelter.
   spec was = judge(before, earlier)
   spec now = judge(after, today)
   prove every i in 0..was.size - 1 { now[i].checks == was[i].checks }

@@ -9,6 +9,7 @@ pub type Kind = blossom | leaf | peach | open_fan | folded_fan | shelter | lante
 pub view Emblem(kind: Kind) {
   <canvas
     class="emblem"
+    data-kind={kind.name}
     key={kind}
     width="78"
     height="78"

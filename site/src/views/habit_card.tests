@@ -19,12 +19,14 @@ test "today's check mark is counted and saved, and a second press takes it back"
 }
 
 test "a page that's left open moves on at midnight, and an extra check mark earns a fan" {
-  tab = open_with([kept("2027-03-01", 1, "x")])
+  tab = open_with([kept("2027-03-01", 1, "")])
+  tab.click("Run, today")
   expect tab.is_disabled("Run, Mar 2, 2027")
   tab.hide()
   wait(15h)
   tab.show()
-  expect tab.is_visible("Tuesday, March 2, 2027")
+  expect tab.is_visible("Tuesday, March 2, 2027") and tab.value("Day shown") == "0"
+  expect tab.texts(css(".day[aria-pressed=true]")) == ["Mon"]
   tab.click("Run, today")
   expect tab.texts(css(".habit p")) == ["2 of 1, and a fan earned 1 fan ready"]
 }

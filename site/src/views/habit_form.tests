@@ -17,6 +17,19 @@ test "the first habit that's planted takes the sample's place, and is saved" {
   expect tab.texts(css(".progress")) == ["0 of 2 this week"]
 }
 
+test "a habit can begin in the past, with the color that was chosen" {
+  tab = open_with([])
+  tab.click("Plant a habit")
+  tab.type("Name", "Swim")
+  tab.click("lilac")
+  tab.type(css("[type=date]"), "2027-02-15")
+  tab.press_in("Name", "enter")
+  expect (tab.stored(:local, "orchard") else "").contains(`"variety":"lilac"`)
+  tab.click("Swim")
+  expect tab.is_visible("3 times a week. Planted on Feb 15, 2027.")
+  expect tab.texts(css(".figures dd")) == ["0", "0", "0", "2"]
+}
+
 test "each mistake gets its own advice, and plants nothing" {
   tab = open_with([kept("2027-03-01", 1, "")])
   tab.click("Plant a habit")

@@ -96,3 +96,18 @@ test "a tree's page closes when another tab digs it up" {
   other.click("Dig up")
   expect tab.texts(css(".habit h3")) == ["Read"]
 }
+
+test "the calendar marks each finished week, and counts only unspent fans as ready" {
+  tab = open_with([kept("2027-02-01", 2, "xxx.... x...... ....... .x.x.x.")])
+  tab.click("Run")
+  tab.click("Earlier month")
+  for (row, kind) in [
+    (1, "leaf"), (1, "folded_fan"), (2, "shelter"), (3, "frost"), (4, "open_fan"),
+  ] {
+    expect tab.count(css(".week:nth-child({row + 2}) [data-kind={kind}]")) == 1
+  }
+
+  expect tab.count(css(".month .emblem")) == 6
+  expect tab.texts(css(".day[aria-pressed=true]")) == ["1", "2", "3", "8", "23", "25", "27"]
+  expect tab.texts(css(".names span"))[0] == "Mon" and tab.texts(css(".fans")) == ["1 fan ready"]
+}
