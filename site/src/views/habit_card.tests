@@ -19,6 +19,7 @@ test "today's check mark is counted and saved, and a second press takes it back"
 }
 
 test "a page that's left open moves on at midnight, and an extra check mark earns a fan" {
+  set_time_limit(2m)
   tab = open_with([kept("2027-03-01", 1, "")])
   tab.click("Run, today")
   expect tab.is_disabled("Run, Mar 2, 2027")

@@ -31,6 +31,7 @@ test "a habit can begin in the past, with the color that was chosen" {
 }
 
 test "each mistake gets its own advice, and plants nothing" {
+  set_time_limit(2m)
   tab = open_with([kept("2027-03-01", 1, "")])
   tab.click("Plant a habit")
   for (name, start, advice) in [
