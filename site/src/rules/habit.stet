@@ -91,3 +91,14 @@ pub spec fn Habit.differs_only_on(self, day: Day, other: Habit) -> Bool {
   identical(self, Habit { ..other, checks: @checks })
     and every kept: Day { kept == day or @checks.has(kept) == other.checks.has(kept) }
 }
+
+// They're the same but for whether one week is a week of rest.
+pub spec fn Habit.differs_only_in_rest(self, week: Week, other: Habit) -> Bool {
+  identical(self, Habit { ..other, rests: @rests })
+    and every kept: Week { kept == week or @rests.has(kept) == other.rests.has(kept) }
+}
+
+// They're the same but for their names, their colors and the changes to their goals.
+pub spec fn Habit.has_same_history(self, other: Habit) -> Bool {
+  identical(self, Habit { ..other, name: @name, variety: @variety, goal_changes: @goal_changes })
+}

@@ -1,7 +1,7 @@
 // All of someone's habits. This is what's saved.
 import json { Json }
 import unicode
-import ./calendar { Day, Week, week_of }
+import ./calendar { Day, Week, monday_of, week_of }
 import ./habit { Goal, Habit, Name, Variety }
 
 pub type Orchard { pub readonly habits: List<Habit> }
@@ -44,6 +44,28 @@ pub fn Orchard.tend(edit self, id: Int, change: Change, today: Day) {
   claim @habits.size == old @habits.size
   claim every i, habit in old @habits { habit.id == id or identical(@habits[i], habit) }
 
+  // The tree that's tended takes the change, if it's allowed, and nothing else about it changes.
+  claim every i, habit in old @habits {
+    if habit.id == id { follows_change(habit, @habits[i], change, today) }
+  }
+
+  // Whatever the change is, it can't check a day that hasn't come, or excuse or spoil a week that's
+  // over by its rest or its goal.
+  claim every i, habit in old @habits {
+    every day: Day {
+      day <= today or @habits[i].checks.has(day) == habit.checks.has(day)
+    }
+  }
+
+  claim every i, habit in old @habits {
+    every week: Week {
+      if monday_of(week) + 6 < today {
+        @habits[i].rests.has(week) == habit.rests.has(week)
+          and @habits[i].goal_in(week) == habit.goal_in(week)
+      }
+    }
+  }
+
   place = @habits.find_where(habit => habit.id == id) else return
   edit habit = @habits[place]
   match change {
@@ -53,6 +75,32 @@ pub fn Orchard.tend(edit self, id: Int, change: Change, today: Day) {
       habit.name = name
       habit.variety = variety
       if goal != habit.goal_in(week_of(today)) { habit.set_goal(goal, today) }
+    }
+  }
+}
+
+spec fn follows_change(was: Habit, now: Habit, change: Change, today: Day) -> Bool {
+  match change {
+    :check(day, is_done) => if was.planted <= day <= today {
+      now.checks.has(day) == is_done and now.differs_only_on(day, was)
+    } else {
+      identical(now, was)
+    }
+    :rest(week, is_rest) => if today <= monday_of(week) + 6 {
+      now.rests.has(week) == is_rest and now.differs_only_in_rest(week, was)
+    } else {
+      identical(now, was)
+    }
+    :revise(name, variety, goal) => {
+      // Saving the goal that this week already has, as a rename does, sets no new one.
+      is_new = goal != was.goal_in(week_of(today))
+      now.name == name
+        and now.variety == variety
+        and now.has_same_history(was)
+        and every week: Week {
+          now.goal_in(week)
+            == if is_new and today <= monday_of(week) + 6 { goal } else { was.goal_in(week) }
+        }
     }
   }
 }

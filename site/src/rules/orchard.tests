@@ -25,6 +25,26 @@ test "a name is taken whatever its case, except by the habit that has it" {
   expect not three_trees().has_name("Swim", none)
 }
 
+test "tending can't check tomorrow, or change the rest of a week that's over" {
+  var orchard = three_trees()
+  week = week_of(on("2027-02-08"))
+  orchard.tend(1, :rest(week, true), on("2027-02-14"))
+  planned = copy orchard
+  expect planned.habits.map(it => it.rests.size) == [0, 1, 0]
+  for change in [Change.check(on("2027-02-16"), true), :rest(week, false), :rest(week - 1, true)] {
+    orchard.tend(1, change, on("2027-02-15"))
+    expect orchard == planned
+  }
+}
+
+test "a goal that was raised can go back to what it first was" {
+  var orchard = three_trees()
+  orchard.tend(0, :revise("Run", :blush, 5), on("2027-02-08"))
+  orchard.tend(0, :revise("Run", :blush, 3), on("2027-02-15"))
+  first = week_of(on("2027-02-01"))
+  expect [0, 1, 2, 3].map(n => orchard.habits[0].goal_in(first + n)) == [3, 5, 3, 3]
+}
+
 test "an orchard reads back as it was saved" (changes: List<(u8, Change)>, today: Day) {
   var orchard = three_trees()
   for (id, change) in changes { orchard.tend(id % 4, change, today) }
