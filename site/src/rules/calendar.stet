@@ -37,6 +37,12 @@ pub fn month_holding(day: Int) -> Int {
 // A week belongs to the month that has most of its days, which is the month of its Thursday.
 pub fn month_of(week: Week) -> Int { month_holding(monday_of(week) + 3) }
 
+// Months never go backward, so the weeks of one month are all next to each other.
+pub proof fn months_are_in_order(earlier: Week, later: Week) {
+  require earlier <= later
+  claim month_of(earlier) <= month_of(later)
+}
+
 pub fn first_of(month: Int) -> time.Date {
   time.Date.of(1970 + month / 12, month % 12 + 1, 1) else panic("a month has a first day")
 }

@@ -1,5 +1,5 @@
 // Grows a habit into its tree.
-import ./calendar { Day, month_of, week_of, weekday_of }
+import ./calendar { Day, Week, month_of, months_are_in_order, week_of, weekday_of }
 import ./geometry { Point }
 import ./habit { Habit, Variety }
 import ./shape { Twig, twig_of }
@@ -7,15 +7,19 @@ import ./weather { Verdict, judge }
 
 pub data Blossom { day: Day, at: Point }
 
-// There's a twig and a verdict for each week, in the same order.
-pub data Tree {
-  key id: Int,
-  name: Text,
-  variety: Variety,
-  twigs: List<Twig>,
-  verdicts: List<Verdict>,
-  blossoms: List<Blossom>,
+pub type Tree {
+  pub readonly key id: Int,
+  pub readonly name: Text,
+  pub readonly variety: Variety,
+  pub readonly twigs: List<Twig>,
+  pub readonly verdicts: List<Verdict>,
+  pub readonly blossoms: List<Blossom>,
 }
+  // There's a twig and a verdict for each week, in order.
+  claim @twigs.size == @verdicts.size
+  claim every i, twig in @twigs {
+    twig.week == @twigs[0].week + i and @verdicts[i].week == twig.week
+  }
 
 // The tree as it stood on `today`, which may be a day in the past.
 pub fn grow(habit: Habit, today: Day) -> Tree {
@@ -27,7 +31,6 @@ pub fn grow(habit: Habit, today: Day) -> Tree {
 
   claim every blossom in result.blossoms { identical(blossom.at, spot_of(habit, blossom.day)) }
   claim result.verdicts == judge(habit, today)
-  claim result.twigs.size == result.verdicts.size
   claim every i, twig in result.twigs {
     identical(twig, twig_of(habit.id, week_of(habit.planted), result.verdicts[i].week))
   }
@@ -52,8 +55,26 @@ pub fn grow(habit: Habit, today: Day) -> Tree {
 
 // A month that's over bears a peach on its last twig, if it met some goal and had no frost.
 pub fn Tree.fruiting_twigs(self) -> List<Twig> {
+  claim identical(result, @twigs.filter(twig => @bears_peach(twig.week)))
+
+  prove every later in 0..@twigs.size {
+    every earlier in 0..later {
+      month_of(@twigs[earlier].week) <= month_of(@twigs[later].week)
+    }
+  } by {
+    months_are_in_order(@twigs[earlier].week, @twigs[later].week)
+  }
+
   var fruiting = List<Twig>(), first = 0
   for next in 1..@twigs.size {
+    // `first` is the first twig of the month that's under way.
+    invariant 0 <= first < next
+    invariant every i in 0..next {
+      i >= @twigs.size or (month_of(@twigs[i].week) == month_of(@twigs[first].week)) == (i >= first)
+    }
+
+    invariant identical(fruiting, @twigs[..next - 1].filter(twig => @bears_peach(twig.week)))
+
     if month_of(@twigs[next].week) == month_of(@twigs[first].week) { continue }
     outcomes = @verdicts[first..next].map(verdict => verdict.outcome)
     if outcomes.has(:met) and not outcomes.has(:frosted) { fruiting.push(@twigs[next - 1]) }
@@ -61,6 +82,15 @@ pub fn Tree.fruiting_twigs(self) -> List<Twig> {
   }
 
   fruiting
+}
+
+// The week is the last of its month, a later one has begun, and that month met a goal and had no
+// frost.
+spec fn Tree.bears_peach(self, week: Week) -> Bool {
+  month = month_of(week)
+  (any next in @verdicts { next.week == week + 1 and month_of(next.week) != month })
+    and (any it in @verdicts { month_of(it.week) == month and it.outcome == :met })
+    and every it in @verdicts { month_of(it.week) != month or it.outcome != :frosted }
 }
 
 spec fn spot_of(habit: Habit, day: Day) -> Point {

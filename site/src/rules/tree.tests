@@ -51,3 +51,26 @@ test "a month bears a peach once it's over, unless it had frost" {
   fruiting = grow(habit, on("2027-03-01")).fruiting_twigs()
   expect fruiting.map(twig => twig.week) == [week_of(on("2027-02-22"))]
 }
+
+// The weeks whose twigs have a peach, counting from the planting.
+fn peaches(habit: Habit, today: Str) -> List<Int> {
+  grow(habit, on(today)).fruiting_twigs().map(twig => twig.week - week_of(habit.planted))
+}
+
+test "a month of nothing but rest bears no peach, though one goal met would do" {
+  var habit = kept("2027-02-01", 1, "")
+  for n in 0..4 {
+    habit.set_rest(week_of(habit.planted) + n, true, habit.planted)
+  }
+
+  expect peaches(habit, "2027-03-01").is_empty()
+  habit.set_check(on("2027-02-01"), true, on("2027-03-01"))
+  expect peaches(habit, "2027-03-01") == [3]
+}
+
+test "a month is over when its last week is, even if that's partway through a calendar month" {
+  december = kept("2026-12-28", 1, "x")
+  expect peaches(december, "2027-01-03").is_empty() and peaches(december, "2027-01-04") == [0]
+  march = kept("2027-03-22", 1, "x")
+  expect peaches(march, "2027-03-28").is_empty() and peaches(march, "2027-03-29") == [0]
+}
