@@ -102,3 +102,15 @@ pub spec fn Habit.differs_only_in_rest(self, week: Week, other: Habit) -> Bool {
 pub spec fn Habit.has_same_history(self, other: Habit) -> Bool {
   identical(self, Habit { ..other, name: @name, variety: @variety, goal_changes: @goal_changes })
 }
+
+// They have the same check marks, rest and goals until `week` begins.
+pub spec fn Habit.agrees_before(self, week: Week, other: Habit) -> Bool {
+  @planted == other.planted
+    and (every day: Day {
+      day >= monday_of(week) or @checks.has(day) == other.checks.has(day)
+    })
+    and every past: Week {
+      past >= week
+        or @rests.has(past) == other.rests.has(past) and @goal_in(past) == other.goal_in(past)
+    }
+}

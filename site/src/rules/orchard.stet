@@ -3,6 +3,8 @@ import json { Json }
 import unicode
 import ./calendar { Day, Week, monday_of, week_of }
 import ./habit { Goal, Habit, Name, Variety }
+import ./tree { grow, is_part_of }
+import ./weather { finished_weeks_stay, judge, same_weather_before }
 
 pub type Orchard { pub readonly habits: List<Habit> }
   // allow(slow-guard): a person keeps only a few habits.
@@ -103,4 +105,40 @@ spec fn follows_change(was: Habit, now: Habit, change: Change, today: Day) -> Bo
         }
     }
   }
+}
+
+// No change that tending makes, and no time that has passed since `earlier`, moves a twig or a
+// blossom. A blossom goes only if its own check mark is taken back.
+pub proof fn tending_moves_nothing(
+  was: Habit,
+  now: Habit,
+  change: Change,
+  earlier: Day,
+  today: Day,
+) {
+  require earlier <= today and follows_change(was, now, change, today)
+  claim if grow(was, earlier) returns before {
+    if grow(now, today) returns after {
+      is_part_of(before, after, if change is :check(day, false) { day } else { none })
+    }
+  }
+}
+
+// Nor does it change how a finished week turned out. Only correcting a past day can do that, and
+// only from that day's week on.
+pub proof fn tending_keeps_the_past(
+  was: Habit,
+  now: Habit,
+  change: Change,
+  earlier: Day,
+  today: Day,
+) {
+  require earlier <= today and follows_change(was, now, change, today)
+
+  spec week = week_of(if change is :check(day, _) { min(day, earlier) } else { earlier })
+  claim if judge(was, earlier) returns before {
+    if judge(now, today) returns after { same_weather_before(week, before, after) }
+  }
+
+  finished_weeks_stay(was, now, earlier, today, week)
 }

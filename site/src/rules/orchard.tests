@@ -45,6 +45,17 @@ test "a goal that was raised can go back to what it first was" {
   expect [0, 1, 2, 3].map(n => orchard.habits[0].goal_in(first + n)) == [3, 5, 3, 3]
 }
 
+test "correcting a past day passes a fan on, and leaves the weeks before it alone" {
+  var orchard = Orchard()
+  orchard.plant(kept("2027-02-01", 1, "....... xx..... ....... ......."), 0)
+  today = on("2027-03-01")
+  expect judge(orchard.habits[0], today).map(it => it.outcome)
+    == [:frosted, :met, :sheltered, :frosted, :unfinished]
+  orchard.tend(1, :check(on("2027-02-21"), true), today)
+  expect judge(orchard.habits[0], today).map(it => it.outcome)
+    == [:frosted, :met, :met, :sheltered, :unfinished]
+}
+
 test "an orchard reads back as it was saved" (changes: List<(u8, Change)>, today: Day) {
   var orchard = three_trees()
   for (id, change) in changes { orchard.tend(id % 4, change, today) }

@@ -103,14 +103,15 @@ pub proof fn today_moves_nothing(before: Habit, after: Habit, earlier: Day, toda
   require earlier < today and after.differs_only_on(today, before)
 
   claim if grow(before, earlier) returns was {
-    if grow(after, today) returns now { is_part_of(was, now) }
+    if grow(after, today) returns now { is_part_of(was, now, none) }
   }
 }
 
-spec fn is_part_of(was: Tree, now: Tree) -> Bool {
+// All of `was` is in the same place on `now`, apart from the blossom of the day `except`.
+pub spec fn is_part_of(was: Tree, now: Tree, except: Day?) -> Bool {
   was.twigs.size <= now.twigs.size
     and (every i, twig in was.twigs { identical(now.twigs[i], twig) })
     and every blossom in was.blossoms {
-      any kept in now.blossoms { identical(kept, blossom) }
+      except == blossom.day or any kept in now.blossoms { identical(kept, blossom) }
     }
 }

@@ -117,29 +117,48 @@ spec fn fan_is_spent_on_first_miss(verdicts: [Verdict], earned: Int) -> Bool {
   }
 }
 
-// Once a week is over, neither time passing nor today's check mark changes how it turned out.
-pub proof fn finished_weeks_stay(before: Habit, after: Habit, earlier: Day, today: Day) {
-  require earlier <= today and after.differs_only_on(today, before)
-  claim if judge(before, earlier) returns was {
-    if judge(after, today) returns now {
-      every i in 0..was.size - 1 { now[i].outcome == was[i].outcome }
+// The weeks before `week` have turned out the same way, and the fans that they spent stay spent.
+pub spec fn same_weather_before(week: Week, was: [Verdict], now: [Verdict]) -> Bool {
+  was.size <= now.size and every i, verdict in was {
+    if verdict.week < week {
+      now[i] == Verdict { ..verdict, fan: now[i].fan }
+        and (now[i].fan == :unearned) == (verdict.fan == :unearned)
+        and every lean: Week {
+          lean >= week or (now[i].fan == :spent(lean)) == (verdict.fan == :spent(lean))
+        }
     }
   }
+}
 
-  // The weeks that were over have the same figures, and so the same misses, fans and shelter.
+// Once a week is over, neither time passing nor anything that's entered for a later week changes
+// how it turned out.
+pub proof fn finished_weeks_stay(
+  before: Habit,
+  after: Habit,
+  earlier: Day,
+  today: Day,
+  week: Week,
+) {
+  require earlier <= today and week <= week_of(earlier) and after.agrees_before(week, before)
+  claim if judge(before, earlier) returns was {
+    if judge(after, today) returns now { same_weather_before(week, was, now) }
+  }
+
+  // Those weeks have the same figures, and so the same misses, fans and shelter.
   spec was = judge(before, earlier)
   spec now = judge(after, today)
-  prove every i in 0..was.size - 1 { now[i].checks == was[i].checks }
-  prove every i in 0..was.size - 1 { now[i].goal == was[i].goal }
-  prove every i in 0..was.size - 1 { now[i].is_missed() == was[i].is_missed() }
-  prove every i in 0..was.size - 1 { (now[i].fan == :unearned) == (was[i].fan == :unearned) }
-  prove every i in 0..was.size - 1 {
+  spec over = min(was.size, week - week_of(before.planted))
+  prove every i in 0..over { now[i].checks == was[i].checks }
+  prove every i in 0..over { now[i].goal == was[i].goal }
+  prove every i in 0..over { now[i].is_missed() == was[i].is_missed() }
+  prove every i in 0..over { (now[i].fan == :unearned) == (was[i].fan == :unearned) }
+  prove every i in 0..over {
     every j in 0..i {
       (now[j].fan == :spent(now[i].week)) == (was[j].fan == :spent(was[i].week))
     }
   }
 
-  prove every i in 0..was.size - 1 {
+  prove every i in 0..over {
     (now[i].outcome == :sheltered) == (was[i].outcome == :sheltered)
   }
 }
