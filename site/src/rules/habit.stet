@@ -31,6 +31,10 @@ pub type Habit {
 pub Habit is Json
 
 pub fn Habit.new(id: Int, name: Name, variety: Variety, planted: Day, goal: Goal) -> Habit {
+  claim (result.id, result.name, result.variety, result.planted) == (id, name, variety, planted)
+  claim result.checks.is_empty() and result.rests.is_empty()
+  claim every week: Week { result.goal_in(week) == goal }
+
   Habit { id, name, variety, planted, first_goal: goal }
 }
 

@@ -33,11 +33,20 @@ pub fn Orchard.has_name(self, name: Str, except: Int?) -> Bool {
 
 // Puts the habit at `place`, or last if there are fewer than that. One that's there already stays.
 pub fn Orchard.plant(edit self, take habit: Habit, place: Size) {
+  spec at = min(place, old @habits.size)
+  claim if (old @habits).any(other => other.id == habit.id) {
+    identical(self, old self)
+  } else {
+    identical(@habits, (old @habits)[..at] + [habit] + (old @habits)[at..])
+  }
+
   if @habits.any(other => other.id == habit.id) { return }
   @habits.insert(min(place, @habits.size), habit)
 }
 
 pub fn Orchard.remove(edit self, id: Int) {
+  claim identical(@habits, (old @habits).filter(habit => habit.id != id))
+
   if @habits.find_where(habit => habit.id == id) is some(place) { _ = @habits.remove(place) }
 }
 

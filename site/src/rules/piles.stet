@@ -11,6 +11,19 @@ pub data Petal { tree_id: Int, day: Day, from: Point }
 pub fn petals_of(trees: [Tree]) -> List<Petal> {
   claim result.size == trees.sum(tree => tree.blossoms.size)
 
+  // A petal keeps its blossom's day, so it falls into that weekday's pile.
+  claim every weekday: Weekday {
+    result.count(petal => weekday_of(petal.day) == weekday)
+      == trees.sum(tree => tree.blossoms.count(it => weekday_of(it.day) == weekday))
+  }
+
+  claim every petal in result {
+    any tree in trees {
+      tree.id == petal.tree_id
+        and any it in tree.blossoms { it.day == petal.day and identical(it.at, petal.from) }
+    }
+  }
+
   trees.flat_map(tree => tree.blossoms.map(it => Petal {
     tree_id: tree.id,
     day: it.day,

@@ -30,6 +30,7 @@ pub fn grow(habit: Habit, today: Day) -> Tree {
   }
 
   claim every blossom in result.blossoms { identical(blossom.at, spot_of(habit, blossom.day)) }
+  claim (result.id, result.name, result.variety) == (habit.id, habit.name, habit.variety)
   claim result.verdicts == judge(habit, today)
   claim every i, twig in result.twigs {
     identical(twig, twig_of(habit.id, week_of(habit.planted), result.verdicts[i].week))
