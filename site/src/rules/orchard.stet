@@ -3,7 +3,7 @@ import json { Json }
 import unicode
 import ./calendar { Day, Week, monday_of, week_of }
 import ./habit { Goal, Habit, Name, Variety }
-import ./tree { grow, is_part_of }
+import ./tree { grow, growth_stays, is_part_of }
 import ./weather { finished_weeks_stay, judge, same_weather_before }
 
 pub type Orchard { pub readonly habits: List<Habit> }
@@ -33,6 +33,7 @@ pub fn Orchard.has_name(self, name: Str, except: Int?) -> Bool {
 
 // Puts the habit at `place`, or last if there are fewer than that. One that's there already stays.
 pub fn Orchard.plant(edit self, take habit: Habit, place: Size) {
+  claim never panics
   spec at = min(place, old @habits.size)
   claim if (old @habits).any(other => other.id == habit.id) {
     identical(self, old self)
@@ -45,12 +46,15 @@ pub fn Orchard.plant(edit self, take habit: Habit, place: Size) {
 }
 
 pub fn Orchard.remove(edit self, id: Int) {
+  claim never panics
   claim identical(@habits, (old @habits).filter(habit => habit.id != id))
 
   if @habits.find_where(habit => habit.id == id) is some(place) { _ = @habits.remove(place) }
 }
 
 pub fn Orchard.tend(edit self, id: Int, change: Change, today: Day) {
+  claim never panics
+
   // Tending one tree leaves the others as they were.
   claim @habits.size == old @habits.size
   claim every i, habit in old @habits { habit.id == id or identical(@habits[i], habit) }
@@ -126,11 +130,13 @@ pub proof fn tending_moves_nothing(
   today: Day,
 ) {
   require earlier <= today and follows_change(was, now, change, today)
+
+  spec unchecked = if change is :check(day, false) { day } else { none }
   claim if grow(was, earlier) returns before {
-    if grow(now, today) returns after {
-      is_part_of(before, after, if change is :check(day, false) { day } else { none })
-    }
+    if grow(now, today) returns after { is_part_of(before, after, unchecked) }
   }
+
+  growth_stays(was, now, earlier, today, unchecked)
 }
 
 // Nor does it change how a finished week turned out. Only correcting a past day can do that, and

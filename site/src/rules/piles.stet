@@ -9,6 +9,7 @@ import ./tree { Tree }
 pub data Petal { tree_id: Int, day: Day, from: Point }
 
 pub fn petals_of(trees: [Tree]) -> List<Petal> {
+  claim never panics
   claim result.size == trees.sum(tree => tree.blossoms.size)
 
   // A petal keeps its blossom's day, so it falls into that weekday's pile.
@@ -33,6 +34,7 @@ pub fn petals_of(trees: [Tree]) -> List<Petal> {
 
 // Monday's pile is first, and each has its oldest petal at the bottom.
 pub fn sort_into_piles(petals: [Petal]) -> List<List<Petal>> {
+  claim never panics
   claim result.size == 7
   claim every weekday, pile in result {
     is_permutation(pile, petals.filter(petal => weekday_of(petal.day) == weekday))

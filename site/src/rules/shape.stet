@@ -24,7 +24,7 @@ data Seat { ring: Int, side: Int }
 
 // A ring fills from the middle outward, on each side in turn, so that the crown stays balanced.
 fn seat_of(seed: Int, limb: Int) -> Seat {
-  ring = F64(limb + 1).sqrt().floor().to_int_clamped()
+  ring = (limb + 1).isqrt()
   order = limb + 1 - ring * ring
   distance = (order + 1) / 2
   is_left = (order % 2 == 0) == (wobble(seed, ring, 1) < 0.0)
@@ -38,7 +38,8 @@ fn Seat.parent(self) -> Seat {
 }
 
 fn Seat.wobble(self, seed: Int, salt: u32) -> F64 {
-  wobble(seed, @ring * (@ring + 1) + @side, salt)
+  // The seat's number is only hashed, so it may wrap.
+  wobble(seed, (@ring * (@ring + 1)) +% @side, salt)
 }
 
 pub fn trunk(seed: Int) -> Curve {
@@ -74,6 +75,8 @@ fn joint(limb: Curve, t: F64, side: F64) -> Point {
 }
 
 pub fn twig_of(seed: Int, planted: Week, week: Week) -> Twig {
+  require planted <= week
+
   month = month_of(week)
   seat = seat_of(seed, month - month_of(planted))
   first = max(first_week_of(month), planted)

@@ -23,13 +23,18 @@ pub type Tree {
 
 // The tree as it stood on `today`, which may be a day in the past.
 pub fn grow(habit: Habit, today: Day) -> Tree {
+  claim never panics
+
   // Each check mark makes exactly one blossom, and nothing else makes any.
   claim every day: Day {
     result.blossoms.count(it => it.day == day)
       == if day <= today and habit.checks.has(day) { 1 } else { 0 }
   }
 
-  claim every blossom in result.blossoms { identical(blossom.at, spot_of(habit, blossom.day)) }
+  claim every blossom in result.blossoms {
+    blossom.day >= habit.planted and identical(blossom.at, spot_of(habit, blossom.day))
+  }
+
   claim (result.id, result.name, result.variety) == (habit.id, habit.name, habit.variety)
   claim result.verdicts == judge(habit, today)
   claim every i, twig in result.twigs {
@@ -56,6 +61,7 @@ pub fn grow(habit: Habit, today: Day) -> Tree {
 
 // A month that's over bears a peach on its last twig, if it met some goal and had no frost.
 pub fn Tree.fruiting_twigs(self) -> List<Twig> {
+  claim never panics
   claim identical(result, @twigs.filter(twig => @bears_peach(twig.week)))
 
   prove every later in 0..@twigs.size {
@@ -95,6 +101,8 @@ spec fn Tree.bears_peach(self, week: Week) -> Bool {
 }
 
 spec fn spot_of(habit: Habit, day: Day) -> Point {
+  require day >= habit.planted
+
   twig_of(habit.id, week_of(habit.planted), week_of(day)).spot(weekday_of(day))
 }
 
@@ -105,6 +113,25 @@ pub proof fn today_moves_nothing(before: Habit, after: Habit, earlier: Day, toda
 
   claim if grow(before, earlier) returns was {
     if grow(after, today) returns now { is_part_of(was, now, none) }
+  }
+
+  growth_stays(before, after, earlier, today, none)
+}
+
+// Where things grow depends only on a tree's id and its planting.
+pub proof fn growth_stays(before: Habit, after: Habit, earlier: Day, today: Day, except: Day?) {
+  require earlier <= today and after.id == before.id and after.planted == before.planted
+  require every day in before.checks { day > earlier or except == day or after.checks.has(day) }
+  claim if grow(before, earlier) returns was {
+    if grow(after, today) returns now { is_part_of(was, now, except) }
+  }
+
+  // Each blossom's day is still checked, so it has a blossom now too, which is on the same spot.
+  spec was = grow(before, earlier)
+  spec now = grow(after, today)
+  prove every blossom in was.blossoms { blossom.day <= earlier and before.checks.has(blossom.day) }
+  prove every blossom in was.blossoms {
+    except == blossom.day or any kept in now.blossoms { kept.day == blossom.day }
   }
 }
 

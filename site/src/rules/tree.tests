@@ -74,3 +74,15 @@ test "a month is over when its last week is, even if that's partway through a ca
   march = kept("2027-03-22", 1, "x")
   expect peaches(march, "2027-03-28").is_empty() and peaches(march, "2027-03-29") == [0]
 }
+
+// The proofs say that a blossom is on its day's spot, which would be so if all days shared one.
+test "the days of a week bloom apart, by their twig, at any date" (id: Int, today: Day, age: u16) {
+  planted = max(0, today - age)
+  twig = twig_of(id, week_of(planted), week_of(today))
+  for weekday in 0..7 {
+    expect (twig.spot(weekday) - twig.shoot.at(0.6)).length() < 30.0
+    for other in 0..weekday {
+      expect (twig.spot(weekday) - twig.spot(other)).length() > 7.5
+    }
+  }
+}

@@ -45,6 +45,7 @@ fn bare_outcome(habit: Habit, week: Week, today: Day) -> Outcome {
 
 // A verdict on every week from the planting until `today`, which may be a day in the past.
 pub fn judge(habit: Habit, today: Day) -> List<Verdict> {
+  claim never panics
   claim result.size
     == if today < habit.planted { 0 } else { week_of(today) - week_of(habit.planted) + 1 }
   claim every i, verdict in result { verdict.week == week_of(habit.planted) + i }
