@@ -1,6 +1,8 @@
 import widgets/dialog
 import widgets/toasts
 import widgets/tooltips
+import ./rules/orchard { Orchard }
+import ./state/clock
 import ./state/keeper
 import ./state/viewing
 import ./views/backups
@@ -15,6 +17,18 @@ import ./views/stage { Stage }
 
 // A backup replaces the saved orchard only after its keeper has agreed.
 claim before keeper.replace_own(_) { dialog.confirm returned true }
+
+// Nothing else in the page can write over it.
+claim never uses Storage.set except [
+  keeper.tend,
+  keeper.plant,
+  keeper.remove,
+  keeper.put_back,
+  keeper.replace_own,
+]
+
+// A tree is tended by the device's date, which has just been read, and never by the day on show.
+claim before Orchard.tend(_, _, _, today) { clock.look returned today }
 
 view Page() {
   <div class="app" on.keydown={keys.press(event)}>

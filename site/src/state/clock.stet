@@ -9,6 +9,12 @@ fn read_date() -> Day {
   day_of(date) else panic("the device's clock is before 1970")
 }
 
+// `today` can be a minute behind, as when a laptop has just woken, so a change goes by this.
+pub fn look() -> Day {
+  @today = read_date()
+  @today
+}
+
 // The date is read as each minute begins.
 task follow_the_clock {
   loop {

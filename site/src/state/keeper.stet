@@ -30,8 +30,8 @@ pub fn visit_sample(is_visiting: Bool) {
 
 // A change brings the picture back from the past, where it might not show.
 pub fn tend(id: Int, change: Change) {
+  today = clock.look()
   replay.return_to_today()
-  today = clock.today
   if @is_sample {
     @sample_orchard.tend(id, change, today)
   } else {

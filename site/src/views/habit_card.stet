@@ -47,7 +47,7 @@ pub view HabitCard(habit: Habit, is_open: Bool = false) {
       aria-label="{habit.name}, today"
       aria-pressed={@is_done}
       disabled={not habit.can_check(clock.today, clock.today)}
-      on.click={bloom.set_check(habit, clock.today, not @is_done)}
+      on.click={bloom.set_check(habit, clock.look(), not @is_done)}
     >
       <Icon name={if @is_done { icons.flower } else { icons.check }}/>
       if @is_done { "Done" } else { "Today" }

@@ -43,7 +43,7 @@ pub fn press(event: KeyEvent) {
   if event.repeat { return }
   match @listener.press(event, @commands) else return {
     :check(id) => if keeper.orchard.find(id) is some(habit) {
-      bloom.set_check(habit, clock.today, true)
+      bloom.set_check(habit, clock.look(), true)
     }
     :plant => habit_form.open_new()
     :replay => replay.play_or_pause()
