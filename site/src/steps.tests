@@ -8,12 +8,17 @@ import ./rules/layout { Frame, Plot, close_in, whole_orchard }
 import ./rules/orchard { Orchard }
 import ./rules/tree { grow }
 
-// Opens the page in a browser where these habits are saved.
-pub fn open_with(habits: [Habit]) -> BrowserTab {
+// What a browser keeps for an orchard of these habits.
+pub fn saved_text(habits: [Habit]) -> Text {
   var orchard = Orchard()
   for place, habit in habits { orchard.plant(habit, place) }
+  json.encode(orchard)
+}
+
+// Opens the page in a browser where these habits are saved.
+pub fn open_with(habits: [Habit]) -> BrowserTab {
   tab = open_blank_tab()
-  tab.store(:local, "orchard", json.encode(orchard))
+  tab.store(:local, "orchard", saved_text(habits))
   tab.set_frame_rate(10)
   tab.visit("/")
   tab

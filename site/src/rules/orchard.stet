@@ -45,11 +45,18 @@ pub fn Orchard.plant(edit self, take habit: Habit, place: Size) {
   @habits.insert(min(place, @habits.size), habit)
 }
 
-pub fn Orchard.remove(edit self, id: Int) {
+// Returns the habit and the place that it had, which is all that it takes to put it back.
+pub fn Orchard.remove(edit self, id: Int) -> (Habit, Size)? {
   claim never panics
   claim identical(@habits, (old @habits).filter(habit => habit.id != id))
+  claim match result {
+    some((habit, place)) => place <= @habits.size
+      and identical(old @habits, @habits[..place] + [habit] + @habits[place..])
+    none => identical(self, old self)
+  }
 
-  if @habits.find_where(habit => habit.id == id) is some(place) { _ = @habits.remove(place) }
+  place = try @habits.find_where(habit => habit.id == id)
+  (@habits.remove(place), place)
 }
 
 pub fn Orchard.tend(edit self, id: Int, change: Change, today: Day) {

@@ -12,7 +12,7 @@ fn three_trees() -> Orchard {
 test "a tree that's removed can be put back in its place, but only once" {
   var orchard = three_trees()
   second = orchard.habits[1]
-  orchard.remove(second.id)
+  expect orchard.remove(second.id) == some((second, 1))
   expect orchard.habits.map(it => it.name) == ["Run", "Élan"]
   orchard.plant(second, 1)
   orchard.plant(second, 1)

@@ -48,10 +48,15 @@ pub fn plant(habit: Habit) {
 pub data Removal { habit: Habit, place: Size, was_in_sample: Bool }
 
 pub fn remove(id: Int) -> Removal? {
-  place = try @orchard.habits.find_where(habit => habit.id == id)
-  removal = Removal { habit: @orchard.habits[place], place, was_in_sample: @is_sample }
-  if @is_sample { @sample_orchard.remove(id) } else { @saved.change(it => it.remove(id)) }
-  removal
+  was_in_sample = @is_sample
+  removed = if was_in_sample {
+    @sample_orchard.remove(id)
+  } else {
+    @saved.change(it => it.remove(id))
+  }
+
+  (habit, place) = try removed
+  Removal { habit, place, was_in_sample }
 }
 
 pub fn put_back(removal: Removal) {

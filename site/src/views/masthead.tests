@@ -51,6 +51,14 @@ test "a visit to the sample leaves one's own orchard alone" {
   expect tab.texts(css(".habit h3")) == ["Run"] and tab.stored(:local, "orchard") == saved
 }
 
+test "a backup that's made while visiting the sample has one's own orchard" {
+  tab = open_with([kept("2027-02-22", 2, "x.x")])
+  choose(tab, "Visit the sample orchard")
+  choose(tab, "Back up or restore…")
+  tab.click("Download a backup")
+  expect tab.stored(:local, "orchard") == tab.downloads()[0].text()
+}
+
 test "the picture can be saved as a PNG" {
   tab = open_with([kept("2027-03-01", 2, "x")])
   choose(tab, "Save as a picture")

@@ -1,0 +1,74 @@
+import test_tabs { BrowserTab, css }
+import ../rules/fixtures { kept }
+import ../steps { open_with, saved_text }
+
+with test_tabs
+
+fn run() -> Habit { kept("2027-02-22", 2, "x.x") }
+fn read(diary: Str) -> Habit { kept("2027-02-22", 1, diary, name: "Read", id: 2) }
+
+fn plant_named(tab: BrowserTab, name: Str) {
+  tab.click("Plant a habit")
+  tab.type("Name", name)
+  tab.click("Plant it")
+}
+
+fn blossoms(tab: BrowserTab) -> Text { tab.name_of(css("#orchard")) }
+
+// Another tab saves these habits, a moment before this one hears of it.
+fn save_unheard(tab: BrowserTab, habits: [Habit]) {
+  tab.store(:local, "orchard", saved_text(habits), is_heard: false)
+}
+
+test "each new tree is planted after the others, which keep their history" {
+  tab = open_with([run()])
+  plant_named(tab, "Swim")
+  plant_named(tab, "Cook")
+  tab.reload()
+  expect blossoms(tab)
+    == "The orchard. Run has 2 blossoms. Swim has 0 blossoms. Cook has 0 blossoms."
+}
+
+test "a check mark or a planting keeps what another tab has only just saved" {
+  tab = open_with([run(), read("")])
+  save_unheard(tab, [run(), read("x")])
+  tab.click("Run, today")
+  expect blossoms(tab) == "The orchard. Run has 3 blossoms. Read has 1 blossom."
+  save_unheard(tab, [run(), read("xx")])
+  plant_named(tab, "Swim")
+  expect blossoms(tab)
+    == "The orchard. Run has 2 blossoms. Read has 2 blossoms. Swim has 0 blossoms."
+}
+
+test "digging up, and undoing that, keep what another tab has only just saved" {
+  tab = open_with([run(), read("")])
+  tab.click("Run")
+  save_unheard(tab, [run(), read("x")])
+  tab.click("Dig up")
+  expect tab.stored(:local, "orchard") == saved_text([read("x")])
+  save_unheard(tab, [read("xx")])
+  tab.click("Undo")
+  expect tab.stored(:local, "orchard") == saved_text([run(), read("xx")])
+}
+
+test "Undo brings back a check mark that another tab gave the tree just before it was dug up" {
+  tab = open_with([read("")])
+  tab.click("Read")
+  save_unheard(tab, [read("x")])
+  tab.click("Dig up")
+  tab.click("Undo")
+  expect tab.stored(:local, "orchard") == saved_text([read("x")])
+}
+
+test "a sample tree can be dug up and put back, and one's own tree with the same id stays" {
+  mine = kept("2027-02-22", 2, "x.x", id: sample.orchard_until(run().planted).habits[1].id)
+  tab = open_with([mine])
+  tab.click("More")
+  tab.click("Visit the sample orchard")
+  tab.click("Morning run")
+  tab.click("Dig up")
+  expect tab.texts(css(".habit h3")) == ["Practice piano", "Read before bed"]
+  expect tab.stored(:local, "orchard") == saved_text([mine])
+  tab.click("Undo")
+  expect tab.texts(css(".habit h3")) == ["Practice piano", "Morning run", "Read before bed"]
+}
