@@ -1,6 +1,6 @@
-import test_tabs { css, open_tab, wait }
+import test_tabs { css, open_blank_tab, open_tab, wait }
 import ../rules/fixtures { kept }
-import ../steps { open_with }
+import ../steps { open_with, saved_text }
 
 with test_tabs
 
@@ -30,6 +30,25 @@ test "a page that's left open moves on at midnight, and an extra check mark earn
   expect tab.texts(css(".day[aria-pressed=true]")) == ["Mon"]
   tab.click("Run, today")
   expect tab.texts(css(".habit p")) == ["2 of 1, and a fan earned 1 fan ready"]
+}
+
+test "a page that stays in view brings frost at Sunday's midnight, and not before" {
+  set_time_limit(2m)
+
+  // In Honolulu, a test starts at 23:00 on Sunday. With less motion, there are no frames to wait
+  // on.
+  tab = open_blank_tab()
+  tab.store(:local, "orchard", saved_text([kept("2027-02-22", 2, "x")]))
+  tab.set_time_zone("Pacific/Honolulu")
+  tab.set_reduced_motion(true)
+  tab.visit("/")
+  tab.click("Run")
+  wait(59m)
+  expect tab.texts(css(".figures dd")) == ["1", "0", "0", "0"]
+  expect tab.is_enabled("Rest in the week of Feb 22")
+  wait(1m)
+  expect tab.texts(css(".figures dd")) == ["1", "0", "0", "1"]
+  expect not tab.is_visible("Rest in the week of Feb 22")
 }
 
 test "two tabs keep each other's check marks" {

@@ -1,6 +1,6 @@
 import test_tabs { BrowserTab, css, open_tab, wait }
-import ../rules/fixtures { kept }
-import ../steps { open_with }
+import ../rules/fixtures { kept, on }
+import ../steps { open_with, saved_text }
 
 with test_tabs
 
@@ -42,6 +42,27 @@ test "filling in a forgotten day passes the fans on to the next lean week" {
   expect story(tab, 3) == "Week of Feb 15, 2027: 0 of 2. Sheltered by 2 fans."
 }
 
+test "taking back a past day's check mark takes its fan too" {
+  tab = open_run()
+  tab.click("Earlier month")
+  for date in ["Feb 1", "Feb 2"] { tab.click("Run, {date}, 2027") }
+  expect figures(tab) == "9 3 1 1"
+  expect story(tab, 2) == "Week of Feb 8, 2027: 1 of 2. Sheltered by 1 fan."
+}
+
+test "rest that's planned for a later month is kept for just that week" {
+  tab = open_run()
+  tab.click("Later month")
+  expect tab.texts(css(".month h3")) == ["April 2027"]
+  tab.click("Rest in the week of Apr 12")
+  tab.close()
+  wait(24h * 56)
+  later = open_tab("/")
+  later.click("Run")
+  expect figures(later) == "11 3 1 8"
+  expect story(later, 3) == "Week of Apr 12, 2027: 0 of 2. Planned rest, so no frost."
+}
+
 test "a week of planned rest passes without frost" {
   tab = open_run()
   tab.click("Rest in the week of Mar 1")
@@ -66,6 +87,23 @@ test "a higher goal counts from this week, and brings no frost to the past" {
   expect tab.texts(css(".habit h3")) == ["Jog"] and figures(tab) == "11 3 1 1"
   expect tab.texts(css(".progress")) == ["0 of 7 this week"]
   expect tab.is_visible("Every day. Planted on Jan 20, 2027.")
+}
+
+test "a new name leaves the goal and the color alone, and a goal can go back to what it was" {
+  var habit = kept("2027-02-01", 3, "")
+  habit.variety = :lilac
+  habit.set_goal(5, on("2027-02-15"))
+  tab = open_with([habit])
+  tab.click("Run")
+  tab.click("Change")
+  tab.type("Name", "Jog")
+  tab.click("Save")
+  habit.name = "Jog"
+  expect tab.stored(:local, "orchard") == saved_text([habit])
+  tab.click("Change")
+  tab.click("3 times a week")
+  tab.click("Save")
+  expect tab.texts(css(".progress")) == ["0 of 3 this week"]
 }
 
 test "a tree that's dug up by mistake comes back whole" {
@@ -110,4 +148,14 @@ test "the calendar marks each finished week, and counts only unspent fans as rea
   expect tab.count(css(".month .emblem")) == 6
   expect tab.texts(css(".day[aria-pressed=true]")) == ["1", "2", "3", "8", "23", "25", "27"]
   expect tab.texts(css(".names span"))[0] == "Mon" and tab.texts(css(".fans")) == ["1 fan ready"]
+}
+
+test "the calendar shows no frost for a first, short week or a week of rest" {
+  var habit = kept("2027-02-17", 2, "")
+  habit.set_rest(week_of(on("2027-02-22")), true, habit.planted)
+  tab = open_with([habit])
+  tab.click("Run")
+  tab.click("Earlier month")
+  expect tab.count(css(".month .verdict")) == 2 and tab.count(css(".month .emblem")) == 1
+  expect tab.count(css(".week:nth-child(6) [data-kind=lantern]")) == 1
 }
