@@ -22,3 +22,17 @@ test "every blossom of every tree is inside the frame" (count: TreeCount, is_pho
     }
   }
 }
+
+test "check marks never move a tree or change its size" (marks: List<Bool>, id: Int, age: u8) {
+  frame = Frame { width: 900.0, height: 620.0 }
+  diary = marks.map(is_done => if is_done { "x" } else { "." }).join("")
+  views = ["", diary].map(checked => {
+    trees = [kept("2027-01-20", 2, checked, id: id), kept("2026-12-01", 2, "x")].map(
+      habit => grow(habit, on("2027-01-20") + age)
+    )
+    far = whole_orchard(trees, frame)
+    (far, close_in(far, 0, trees[0], frame, 1.0))
+  })
+
+  expect views[0] == views[1]
+}

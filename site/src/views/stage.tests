@@ -1,8 +1,9 @@
-import test_tabs { TestColor, css, wait }
+import test_tabs { BrowserTab, TestColor, css, wait }
 import ../rules/calendar { week_of, weekday_of }
 import ../rules/fixtures { kept, on }
 import ../rules/geometry { Point, toward }
 import ../rules/habit { Habit }
+import ../rules/layout { Plot }
 import ../steps { click_at, color_on, is_pollen, open_with, plot_of }
 import ../rules/shape { twig_of }
 
@@ -20,6 +21,27 @@ test "the canvas has a blossom for each check mark, and none for any other day" 
   days = List.filled_by(29, offset => on("2027-02-01") + offset)
   blooming = days.filter(day => is_pollen(color_on(tab, plot, spot(run(), day))))
   expect blooming.map(day => day - on("2027-01-31")) == [1, 3, 7, 16, 25, 26]
+}
+
+// The days, counting the planting as 0, whose spots have a blossom on the canvas.
+fn blooming(tab: BrowserTab, plot: Plot, habit: Habit, days: [Int]) -> List<Int> {
+  days.filter(offset => is_pollen(color_on(tab, plot, spot(habit, habit.planted + offset))))
+}
+
+test "each tree is painted with its own blossoms" {
+  habits = [kept("2027-02-22", 2, "x.x"), kept("2027-02-22", 2, ".x..x", name: "Read", id: 2)]
+  tab = open_with(habits)
+  painted = [0, 1].map(i => blooming(tab, plot_of(tab, habits, i), habits[i], [0, 1, 2, 3, 4]))
+  expect painted == [[0, 2], [1, 4]]
+}
+
+test "a replay paints the blossoms up to its day, just where they are today" {
+  habit = kept("2026-09-07", 1, "x.x...x .x.....")
+  tab = open_with([habit])
+  plot = plot_of(tab, [habit], 0)
+  expect blooming(tab, plot, habit, [0, 1, 2, 6, 8]) == [0, 2, 6, 8]
+  tab.type("Day shown", "{on("2026-09-09") - on("2027-03-01")}")
+  expect blooming(tab, plot, habit, [0, 1, 2, 6, 8]) == [0, 2]
 }
 
 test "checking today paints its blossom, and leaves the older limb as it was" {
@@ -99,5 +121,25 @@ test "a week of rest has a lantern, and a month without frost has a peach" {
     color_on(tab, plot, twig_of(1, first, first + 2).shoot.at(0.75) + Point { x: 4.0, y: 14.0 })
   expect (lantern.r, lantern.g, lantern.b) == (79, 74, 158)
   peach = color_on(tab, plot, twig_of(1, first, first + 3).wood.to + Point { x: -5.0, y: 15.0 })
-  expect peach.r > 240 and 120 < peach.g < 200 and peach.b < 130
+  expect is_peach(peach)
+}
+
+fn is_peach(color: TestColor) -> Bool { color.r > 240 and 120 < color.g < 200 and color.b < 130 }
+
+test "of all the ways that a week can turn out, only a miss with no fan is painted with frost" {
+  // Its weeks are settling, frosted, met with a fan, resting, sheltered, met and unfinished.
+  var habit = kept("2027-01-20", 1, "..... ....... xx..... ....... ....... x......")
+  first = week_of(habit.planted)
+  habit.set_rest(first + 3, true, habit.planted)
+  tab = open_with([habit])
+  plot = plot_of(tab, [habit], 0)
+  weeks = [0, 1, 2, 3, 4, 5, 6]
+  twigs = weeks.map(n => twig_of(1, first, first + n))
+  expect weeks.filter(n => is_icy(color_on(tab, plot, twigs[n].shoot.at(0.08)))) == [1]
+
+  // Only the sheltered week has a breeze, and only February a peach.
+  gust = Point { y: -15.3 }
+  expect weeks.filter(n => is_teal(color_on(tab, plot, twigs[n].shoot.at(0.6) + gust))) == [4]
+  cheek = Point { x: -5.0, y: 15.0 }
+  expect weeks.filter(n => is_peach(color_on(tab, plot, twigs[n].wood.to + cheek))) == [5]
 }
