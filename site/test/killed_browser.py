@@ -1,0 +1,103 @@
+#!/usr/bin/env python3
+"""A check mark outlasts a browser that's killed soon after it. A page test can't kill its browser."""
+import functools
+import http.server
+import json
+import os
+import shutil
+import signal
+import subprocess
+import sys
+import tempfile
+import threading
+import time
+
+CHROMIUM = os.environ.get("CHROME_PATH") or shutil.which("chromium")
+PICTURE = "document.querySelector('#orchard')?.ariaLabel"
+
+# Chromium has no sandbox for root.
+SANDBOX_FLAGS = ["--no-sandbox"] if os.geteuid() == 0 else []
+
+# Chromium holds its local storage back from the disk for at least five seconds.
+SECONDS_BEFORE_THE_KILL = 3
+
+
+class Browser:
+    """Chromium with the page open, driven over its debugging pipe. It's killed on the way out."""
+
+    def __init__(self, profile, url):
+        # Chromium takes commands on descriptor 3, and answers on 4.
+        self.process = subprocess.Popen(
+            ["sh", "-c", 'exec "$@" 3<&0 4>&1 >/dev/null 2>&1', "sh", CHROMIUM, "--headless",
+             "--disable-background-networking", "--remote-debugging-pipe",
+             f"--user-data-dir={profile}", *SANDBOX_FLAGS],
+            stdin=subprocess.PIPE, stdout=subprocess.PIPE, start_new_session=True)
+        self.url = url
+        self.tab = {}
+
+    def __enter__(self):
+        target = self.call("Target.createTarget", url=self.url)
+        self.tab = self.call("Target.attachToTarget", flatten=True, **target)
+        return self
+
+    def __exit__(self, *_):
+        os.killpg(self.process.pid, signal.SIGKILL)
+        self.process.wait()
+
+    def call(self, method, **params):
+        command = {"id": 1, "method": method, "params": params, **self.tab}
+        self.process.stdin.write(json.dumps(command).encode() + b"\0")
+        self.process.stdin.flush()
+        while True:
+            reply = b""
+            while not reply.endswith(b"\0"):
+                reply += self.process.stdout.read(1) or sys.exit("Chromium has gone.")
+            message = json.loads(reply[:-1])
+            if "id" in message:
+                return message.get("result", {})
+
+    def run(self, script):
+        return self.call("Runtime.evaluate", expression=script).get("result", {}).get("value")
+
+    def wait_for(self, script, wanted):
+        deadline = time.monotonic() + 20
+        while (found := self.run(script)) != wanted:
+            if time.monotonic() > deadline:
+                sys.exit(f"Wanted {wanted!r}, but found {found!r}.")
+            time.sleep(0.1)
+
+    def click(self, selector):
+        self.wait_for(f"!!document.querySelector('{selector}')", True)
+        self.run(f"document.querySelector('{selector}').click()")
+
+
+def serve_site():
+    handler = functools.partial(http.server.SimpleHTTPRequestHandler, directory=os.environ["SITE"])
+    server = http.server.ThreadingHTTPServer(("127.0.0.1", 0), handler)
+    threading.Thread(target=server.serve_forever, daemon=True).start()
+    return f"http://127.0.0.1:{server.server_port}/"
+
+
+def plant_and_check(browser):
+    browser.wait_for(f"!!{PICTURE}", True)
+    browser.click(".masthead .primary")
+    browser.wait_for("document.activeElement.matches('form input')", True)
+    browser.call("Input.insertText", text="Run")
+    browser.click("form .primary")
+    browser.click('[aria-label="Run, today"]')
+
+
+if not CHROMIUM:
+    with open(os.environ["SKIP_FILE"], "w") as skip:
+        skip.write("There's no Chromium.")
+    sys.exit()
+
+url = serve_site()
+with tempfile.TemporaryDirectory(ignore_cleanup_errors=True) as profile:
+    with Browser(profile, url) as browser:
+        plant_and_check(browser)
+        browser.wait_for(PICTURE, "The orchard. Run has 1 blossom.")
+        time.sleep(SECONDS_BEFORE_THE_KILL)
+
+    with Browser(profile, url) as browser:
+        browser.wait_for(PICTURE, "The orchard. Run has 1 blossom.")
