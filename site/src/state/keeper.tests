@@ -1,4 +1,4 @@
-import test_tabs { BrowserTab, css }
+import test_tabs { BrowserTab, css, open_tab }
 import ../rules/fixtures { kept }
 import ../steps { open_with, saved_text }
 
@@ -27,6 +27,26 @@ test "each new tree is planted after the others, which keep their history" {
   tab.reload()
   expect blossoms(tab)
     == "The orchard. Run has 2 blossoms. Swim has 0 blossoms. Cook has 0 blossoms."
+}
+
+test "every kind of change is saved where it outlasts a killed browser, and nowhere else" {
+  set_time_limit(2m)
+  tab = open_tab("/")
+  plant_named(tab, "Run")
+  tab.click("Run")
+  var earlier: Text? = none
+  for presses in [
+    List<Text>(),
+    ["Run, today"],
+    ["Rest in the week of Mar 8"],
+    ["Change", "Every day", "Save"],
+    ["Dig up"],
+    ["Undo"],
+  ] {
+    for label in presses { tab.click(label) }
+    expect tab.stored(:unsent, "orchard") != earlier and tab.stored_keys(:local).is_empty()
+    earlier = tab.stored(:unsent, "orchard")
+  }
 }
 
 test "a check mark or a planting keeps what another tab has only just saved" {
