@@ -18,10 +18,16 @@ pub fn saved_text(habits: [Habit]) -> Text {
 // Opens the page in a browser where these habits are saved.
 pub fn open_with(habits: [Habit]) -> BrowserTab {
   tab = open_blank_tab()
-  tab.store(:local, "orchard", saved_text(habits))
   tab.set_frame_rate(10)
-  tab.visit("/")
+  visit_with(tab, habits)
   tab
+}
+
+// Only a page that's open can be given what's in `:unsent`, so it's loaded twice.
+pub fn visit_with(tab: BrowserTab, habits: [Habit]) {
+  tab.visit("/")
+  tab.store(:unsent, "orchard", saved_text(habits))
+  tab.reload()
 }
 
 pub fn frame_of(tab: BrowserTab) -> Frame {

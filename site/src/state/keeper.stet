@@ -8,7 +8,12 @@ import ./replay
 import ./shake
 import ./viewing
 
-live saved = storage.slot("orchard", Orchard())
+// Older versions of the page saved here. It's only read, and stands in until the first save.
+live older = storage.slot("orchard", Orchard(), area: :local)
+
+// A browser that's killed can lose its last minute of saves in any area but `:unsent`.
+live saved = storage.slot("orchard", @older.value, area: :unsent)
+live goes_by_older = @saved.found is none and not @saved.is_unreadable
 
 // The sample can be tended like any orchard, but is never saved.
 var sample_orchard = sample.orchard_until(clock.today)
@@ -16,8 +21,8 @@ var sample_orchard = sample.orchard_until(clock.today)
 var is_visiting_sample = false
 
 pub live own = @saved.value
-pub live is_unreadable = @saved.is_unreadable
-pub live has_own = @saved.found is not none
+pub live is_unreadable = if @goes_by_older { @older.is_unreadable } else { @saved.is_unreadable }
+pub live has_own = (if @goes_by_older { @older.found } else { @saved.found }) is not none
 pub live is_sample = @is_visiting_sample or not @has_own
 pub live orchard = if @is_sample { @sample_orchard } else { @own }
 

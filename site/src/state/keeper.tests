@@ -1,4 +1,4 @@
-import test_tabs { BrowserTab, css, open_tab }
+import test_tabs { BrowserTab, css, open_blank_tab, open_tab }
 import ../rules/fixtures { kept }
 import ../steps { open_with, saved_text }
 
@@ -17,7 +17,7 @@ fn blossoms(tab: BrowserTab) -> Text { tab.name_of(css("#orchard")) }
 
 // Another tab saves these habits, a moment before this one hears of it.
 fn save_unheard(tab: BrowserTab, habits: [Habit]) {
-  tab.store(:local, "orchard", saved_text(habits), is_heard: false)
+  tab.store(:unsent, "orchard", saved_text(habits), is_heard: false)
 }
 
 test "each new tree is planted after the others, which keep their history" {
@@ -65,10 +65,10 @@ test "digging up, and undoing that, keep what another tab has only just saved" {
   tab.click("Run")
   save_unheard(tab, [run(), read("x")])
   tab.click("Dig up")
-  expect tab.stored(:local, "orchard") == saved_text([read("x")])
+  expect tab.stored(:unsent, "orchard") == saved_text([read("x")])
   save_unheard(tab, [read("xx")])
   tab.click("Undo")
-  expect tab.stored(:local, "orchard") == saved_text([run(), read("xx")])
+  expect tab.stored(:unsent, "orchard") == saved_text([run(), read("xx")])
 }
 
 test "Undo brings back a check mark that another tab gave the tree just before it was dug up" {
@@ -77,7 +77,7 @@ test "Undo brings back a check mark that another tab gave the tree just before i
   save_unheard(tab, [read("x")])
   tab.click("Dig up")
   tab.click("Undo")
-  expect tab.stored(:local, "orchard") == saved_text([read("x")])
+  expect tab.stored(:unsent, "orchard") == saved_text([read("x")])
 }
 
 test "a sample tree can be dug up and put back, and one's own tree with the same id stays" {
@@ -88,7 +88,45 @@ test "a sample tree can be dug up and put back, and one's own tree with the same
   tab.click("Morning run")
   tab.click("Dig up")
   expect tab.texts(css(".habit h3")) == ["Practice piano", "Read before bed"]
-  expect tab.stored(:local, "orchard") == saved_text([mine])
+  expect tab.stored(:unsent, "orchard") == saved_text([mine])
   tab.click("Undo")
   expect tab.texts(css(".habit h3")) == ["Practice piano", "Morning run", "Read before bed"]
+}
+
+// Opens the page in a browser where an older version of it saved this text.
+fn open_with_older(text: Str) -> BrowserTab {
+  tab = open_blank_tab()
+  tab.store(:local, "orchard", text)
+  tab.visit("/")
+  tab
+}
+
+test "an orchard that an older version saved is shown, and goes on from where it was" {
+  tab = open_with_older(saved_text([run(), read("x")]))
+  expect blossoms(tab) == "The orchard. Run has 2 blossoms. Read has 1 blossom."
+
+  // The older version is still open in another tab.
+  tab.store(:local, "orchard", saved_text([run(), read("xx")]))
+  tab.click("Run, today")
+  tab.reload()
+  expect blossoms(tab) == "The orchard. Run has 3 blossoms. Read has 2 blossoms."
+}
+
+test "what an older version saved doesn't come back once it's dug up, or hide a damaged save" {
+  tab = open_with_older(saved_text([run()]))
+  tab.click("Run")
+  tab.click("Dig up")
+  tab.reload()
+  expect tab.has_text(css(".empty"), "Nothing grows here yet")
+  tab.store(:unsent, "orchard", "\{broken")
+  tab.reload()
+  expect tab.is_visible("Your saved orchard couldn't be read")
+}
+
+test "an older version's save that can't be read is reported, and planting doesn't erase it" {
+  tab = open_with_older("\{broken")
+  expect tab.is_visible("Your saved orchard couldn't be read")
+  plant_named(tab, "Swim")
+  expect blossoms(tab) == "The orchard. Swim has 0 blossoms."
+  expect tab.stored(:local, "orchard") == "\{broken"
 }

@@ -27,7 +27,7 @@ test "the slider shows the orchard as it stood on a day" {
 
 test "a replay starts at the first planting, can be paused, and ends on today" {
   tab = open_two()
-  saved = tab.stored(:local, "orchard")
+  saved = tab.stored(:unsent, "orchard")
   tab.click("Replay")
   expect picture(tab) == "The orchard. Run has 1 blossom."
   wait(1s)
@@ -39,7 +39,7 @@ test "a replay starts at the first planting, can be paused, and ends on today" {
   tab.click("Go on")
   wait(3s)
   expect picture(tab) == in_full and tab.is_visible("Replay")
-  expect tab.stored(:local, "orchard") == saved
+  expect tab.stored(:unsent, "orchard") == saved
 }
 
 test "a check mark during a replay counts for the real today, and brings the picture back" {

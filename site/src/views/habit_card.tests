@@ -1,6 +1,6 @@
 import test_tabs { css, open_blank_tab, open_tab, wait }
 import ../rules/fixtures { kept }
-import ../steps { open_with, saved_text }
+import ../steps { open_with, visit_with }
 
 with test_tabs
 
@@ -38,10 +38,9 @@ test "a page that stays in view brings frost at Sunday's midnight, and not befor
   // In Honolulu, a test starts at 23:00 on Sunday. With less motion, there are no frames to wait
   // on.
   tab = open_blank_tab()
-  tab.store(:local, "orchard", saved_text([kept("2027-02-22", 2, "x")]))
   tab.set_time_zone("Pacific/Honolulu")
   tab.set_reduced_motion(true)
-  tab.visit("/")
+  visit_with(tab, [kept("2027-02-22", 2, "x")])
   tab.click("Run")
   wait(59m)
   expect tab.texts(css(".figures dd")) == ["1", "0", "0", "0"]
@@ -65,5 +64,5 @@ test "the sample can be checked, and isn't saved" {
   tab = open_tab("/")
   tab.click("Morning run, today")
   expect tab.texts(css(".progress"))[1] == "1 of 4 this week"
-  expect tab.stored(:local, "orchard") is none
+  expect tab.stored(:unsent, "orchard") is none
 }

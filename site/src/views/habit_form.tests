@@ -24,7 +24,7 @@ test "a habit can begin in the past, with the color that was chosen" {
   tab.click("lilac")
   tab.type(css("[type=date]"), "2027-02-15")
   tab.press_in("Name", "enter")
-  expect (tab.stored(:local, "orchard") else "").contains(`"variety":"lilac"`)
+  expect (tab.stored(:unsent, "orchard") else "").contains(`"variety":"lilac"`)
   tab.click("Swim")
   expect tab.is_visible("3 times a week. Planted on Feb 15, 2027.")
   expect tab.texts(css(".figures dd")) == ["0", "0", "0", "2"]
@@ -64,10 +64,10 @@ test "a form that's left half filled starts afresh" {
 
 test "a saved orchard that can't be read is reported, and planting doesn't erase it" {
   tab = open_tab("/")
-  tab.store(:local, "orchard", "\{broken")
+  tab.store(:unsent, "orchard", "\{broken")
   expect tab.is_visible("Your saved orchard couldn't be read")
   tab.click("Plant a habit")
   tab.type("Name", "Swim")
   tab.click("Plant it")
-  expect tab.stored(:local, "orchard.unread") == "\{broken"
+  expect tab.stored(:unsent, "orchard.unread") == "\{broken"
 }

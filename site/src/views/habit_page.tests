@@ -99,7 +99,7 @@ test "a new name leaves the goal and the color alone, and a goal can go back to 
   tab.type("Name", "Jog")
   tab.click("Save")
   habit.name = "Jog"
-  expect tab.stored(:local, "orchard") == saved_text([habit])
+  expect tab.stored(:unsent, "orchard") == saved_text([habit])
   tab.click("Change")
   tab.click("3 times a week")
   tab.click("Save")

@@ -27,28 +27,28 @@ test "a backup takes the orchard to another browser" {
     "You have 0 trees with 0 check marks. The backup has 1 tree with 3 check marks."
   )
   phone.click("Replace")
-  expect phone.stored(:local, "orchard") == tab.stored(:local, "orchard")
+  expect phone.stored(:unsent, "orchard") == tab.stored(:unsent, "orchard")
   expect phone.texts(css(".habit h3")) == ["Run"]
 }
 
 test "the wrong file, or a change of mind, leaves the orchard as it was" {
   tab = open_with([kept("2027-02-22", 2, "x.x.x..")])
-  saved = tab.stored(:local, "orchard")
+  saved = tab.stored(:unsent, "orchard")
   restore(tab, `{"name": "something else"}`)
   expect tab.is_visible("That file isn't a backup of an orchard, so nothing was changed.")
   tab.click("Close")
   restore(tab, `{"habits": []}`)
   tab.click("Cancel")
-  expect tab.stored(:local, "orchard") == saved
+  expect tab.stored(:unsent, "orchard") == saved
 }
 
 test "a visit to the sample leaves one's own orchard alone" {
   tab = open_with([kept("2027-03-01", 2, "")])
-  saved = tab.stored(:local, "orchard")
+  saved = tab.stored(:unsent, "orchard")
   choose(tab, "Visit the sample orchard")
   tab.click("Morning run, today")
   tab.click("Back to my orchard")
-  expect tab.texts(css(".habit h3")) == ["Run"] and tab.stored(:local, "orchard") == saved
+  expect tab.texts(css(".habit h3")) == ["Run"] and tab.stored(:unsent, "orchard") == saved
 }
 
 test "a backup that's made while visiting the sample has one's own orchard" {
@@ -56,7 +56,7 @@ test "a backup that's made while visiting the sample has one's own orchard" {
   choose(tab, "Visit the sample orchard")
   choose(tab, "Back up or restore…")
   tab.click("Download a backup")
-  expect tab.stored(:local, "orchard") == tab.downloads()[0].text()
+  expect tab.stored(:unsent, "orchard") == tab.downloads()[0].text()
 }
 
 test "the picture can be saved as a PNG" {
