@@ -106,6 +106,16 @@ test "a new name leaves the goal and the color alone, and a goal can go back to 
   expect tab.texts(css(".progress")) == ["0 of 3 this week"]
 }
 
+test "a new name keeps the goal that another tab set while the form was open" {
+  tab = open_run()
+  tab.click("Change")
+  other = open_tab("/")
+  for label in ["Run", "Change", "Every day", "Save"] { other.click(label) }
+  tab.type("Name", "Jog")
+  tab.click("Save")
+  expect tab.texts(css(".habit h3, .progress")) == ["Jog", "0 of 7 this week"]
+}
+
 test "a tree that's dug up by mistake comes back whole" {
   tab = open_run()
   tab.click("Dig up")
