@@ -1,6 +1,6 @@
 import test_tabs { css, open_tab, role }
-import ../rules/fixtures { kept }
-import ../steps { open_with }
+import ../rules/fixtures { kept, on }
+import ../steps { open_with, saved_text }
 
 with test_tabs
 
@@ -50,6 +50,39 @@ test "each mistake gets its own advice, and plants nothing" {
 
   tab.click("Cancel")
   expect tab.texts(css(".habit h3")) == ["Run"]
+}
+
+test "saving the form changes just the fields that were edited, whatever else has been saved" {
+  set_time_limit(2m)
+  edited = each("nothing", "name", "color", "goal")
+  tab = open_with([kept("2027-02-22", 2, "x")])
+  tab.click("Run")
+  tab.click("Change")
+
+  // Meanwhile, another tab changes everything about the tree.
+  var habit = kept("2027-02-22", 2, "xx", name: "Sprint")
+  habit.variety = :coral
+  habit.set_goal(5, on("2027-03-01"))
+  tab.store(:unsent, "orchard", saved_text([habit]), is_heard: false)
+
+  match edited {
+    "name" => {
+      tab.type("Name", "Jog")
+      habit.name = "Jog"
+    }
+    "color" => {
+      tab.click("lilac")
+      habit.variety = :lilac
+    }
+    "goal" => {
+      tab.click("Every day")
+      habit.set_goal(7, on("2027-03-01"))
+    }
+    else => {}
+  }
+
+  tab.click("Save")
+  expect tab.stored(:unsent, "orchard") == saved_text([habit])
 }
 
 test "a form that's left half filled starts afresh" {
