@@ -102,9 +102,16 @@ pub spec fn Habit.differs_only_in_rest(self, week: Week, other: Habit) -> Bool {
     and every kept: Week { kept == week or @rests.has(kept) == other.rests.has(kept) }
 }
 
-// They're the same but for their names, their colors and the changes to their goals.
-pub spec fn Habit.has_same_history(self, other: Habit) -> Bool {
-  identical(self, Habit { ..other, name: @name, variety: @variety, goal_changes: @goal_changes })
+pub spec fn Habit.differs_only_in_name(self, other: Habit) -> Bool {
+  identical(self, Habit { ..other, name: @name })
+}
+
+pub spec fn Habit.differs_only_in_color(self, other: Habit) -> Bool {
+  identical(self, Habit { ..other, variety: @variety })
+}
+
+pub spec fn Habit.differs_only_in_goals(self, other: Habit) -> Bool {
+  identical(self, Habit { ..other, goal_changes: @goal_changes })
 }
 
 // They have the same check marks, rest and goals until `week` begins.

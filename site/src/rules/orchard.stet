@@ -14,11 +14,14 @@ pub type Orchard { pub readonly habits: List<Habit> }
 
 pub Orchard is Json
 
-// A change says what should be so, and doesn't toggle. Making it twice then does no harm.
+// A change says what should be so, and doesn't toggle. Making it twice then does no harm. Each is
+// about one thing, so it can't put back what another tab has done to the rest.
 pub type Change =
   | check(day: Day, is_done: Bool)
   | rest(week: Week, is_rest: Bool)
-  | revise(name: Name, variety: Variety, goal: Goal)
+  | rename(Name)
+  | recolor(Variety)
+  | aim_for(Goal)
 
 pub fn Orchard.new() -> Orchard { Orchard { habits: [] } }
 
@@ -93,11 +96,9 @@ pub fn Orchard.tend(edit self, id: Int, change: Change, today: Day) {
   match change {
     :check(day, is_done) => habit.set_check(day, is_done, today)
     :rest(week, is_rest) => habit.set_rest(week, is_rest, today)
-    :revise(name, variety, goal) => {
-      habit.name = name
-      habit.variety = variety
-      if goal != habit.goal_in(week_of(today)) { habit.set_goal(goal, today) }
-    }
+    :rename(name) => habit.name = name
+    :recolor(variety) => habit.variety = variety
+    :aim_for(goal) => habit.set_goal(goal, today)
   }
 }
 
@@ -113,16 +114,10 @@ spec fn follows_change(was: Habit, now: Habit, change: Change, today: Day) -> Bo
     } else {
       identical(now, was)
     }
-    :revise(name, variety, goal) => {
-      // Saving the goal that this week already has, as a rename does, sets no new one.
-      is_new = goal != was.goal_in(week_of(today))
-      now.name == name
-        and now.variety == variety
-        and now.has_same_history(was)
-        and every week: Week {
-          now.goal_in(week)
-            == if is_new and today <= monday_of(week) + 6 { goal } else { was.goal_in(week) }
-        }
+    :rename(name) => now.name == name and now.differs_only_in_name(was)
+    :recolor(variety) => now.variety == variety and now.differs_only_in_color(was)
+    :aim_for(goal) => now.differs_only_in_goals(was) and every week: Week {
+      now.goal_in(week) == if today <= monday_of(week) + 6 { goal } else { was.goal_in(week) }
     }
   }
 }

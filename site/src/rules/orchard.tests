@@ -39,8 +39,8 @@ test "tending can't check tomorrow, or change the rest of a week that's over" {
 
 test "a goal that was raised can go back to what it first was" {
   var orchard = three_trees()
-  orchard.tend(0, :revise("Run", :blush, 5), on("2027-02-08"))
-  orchard.tend(0, :revise("Run", :blush, 3), on("2027-02-15"))
+  orchard.tend(0, :aim_for(5), on("2027-02-08"))
+  orchard.tend(0, :aim_for(3), on("2027-02-15"))
   first = week_of(on("2027-02-01"))
   expect [0, 1, 2, 3].map(n => orchard.habits[0].goal_in(first + n)) == [3, 5, 3, 3]
 }

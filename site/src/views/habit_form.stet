@@ -12,24 +12,23 @@ import ../state/keeper
 // A start that's further back than ten years is much likelier to be a slip in typing the year.
 const furthest_back = 3653
 
-// `id` is none for a habit that's yet to be planted.
-data Draft { id: Int?, name: Text, goal: Goal, variety: Variety, start: time.Date? }
+// The tree that's being changed, as the form first showed it.
+data Original { id: Int, name: Name, goal: Goal, variety: Variety }
+
+// `original` is none for a habit that's yet to be planted.
+data Draft { original: Original?, name: Text, goal: Goal, variety: Variety, start: time.Date? }
 
 var draft: Draft? = none
 
 pub fn open_new() {
   variety = Variety.all[keeper.own.habits.size % Variety.all.size]
-  @draft = Draft { id: none, name: "", goal: 3, variety, start: date_of(clock.today) }
+  @draft = Draft { original: none, name: "", goal: 3, variety, start: date_of(clock.today) }
 }
 
 pub fn open_for(habit: Habit) {
-  @draft = Draft {
-    id: habit.id,
-    name: habit.name,
-    goal: habit.goal_in(week_of(clock.today)),
-    variety: habit.variety,
-    start: date_of(habit.planted),
-  }
+  (name, goal, variety) = (habit.name, habit.goal_in(week_of(clock.today)), habit.variety)
+  original = Original { id: habit.id, name, goal, variety }
+  @draft = Draft { original, name, goal, variety, start: date_of(habit.planted) }
 }
 
 type Mistake { advice: Text }
@@ -37,8 +36,8 @@ type Mistake { advice: Text }
 fn name_in(entered: Draft) -> Name {
   typed = unicode.trim(entered.name)
   if typed.is_empty() { fail Mistake { advice: "Give the habit a name." } }
-  neighbors = if entered.id is none { keeper.own } else { keeper.orchard }
-  if neighbors.has_name(typed, entered.id) {
+  neighbors = if entered.original is none { keeper.own } else { keeper.orchard }
+  if neighbors.has_name(typed, entered.original?.id) {
     fail Mistake { advice: "Another tree has that name." }
   }
 
@@ -58,8 +57,11 @@ fn start_in(entered: Draft) -> Day {
 fn save() {
   entered = @draft else return
   name = name_in(entered)
-  if entered.id is some(id) {
-    keeper.tend(id, :revise(name, entered.variety, entered.goal))
+  if entered.original is some(was) {
+    // Only what was edited is saved, since another tab may have changed the rest.
+    if name != was.name { keeper.tend(was.id, :rename(name)) }
+    if entered.variety != was.variety { keeper.tend(was.id, :recolor(entered.variety)) }
+    if entered.goal != was.goal { keeper.tend(was.id, :aim_for(entered.goal)) }
   } else {
     keeper.plant(
       Habit(Random.below(1 << 31), name, entered.variety, start_in(entered), entered.goal)
@@ -71,7 +73,7 @@ fn save() {
 
 pub view HabitDialog() {
   if @draft is some(entered) {
-    title = if entered.id is none { "Plant a habit" } else { "Change this habit" }
+    title = if entered.original is none { "Plant a habit" } else { "Change this habit" }
     <dialog.Dialog aria-label={title} on.close={@draft = none}>
       <h2>{title}</h2>
       <Form entered={edit entered}/>
@@ -82,7 +84,7 @@ pub view HabitDialog() {
 view Form(edit entered: Draft) {
   var advice = ""
 
-  live is_new = @entered.id is none
+  live is_new = @entered.original is none
 
   <form
     novalidate
