@@ -126,6 +126,18 @@ test "a tree that's dug up by mistake comes back whole" {
   expect figures(tab) == "11 3 1 1"
 }
 
+test "a tree that Undo brings back beside a new one of its name can still be given a goal" {
+  tab = open_run()
+  tab.click("Dig up")
+  tab.click("Plant a habit")
+  tab.type("Name", "Run")
+  for target in ["Plant it", "Undo", css("#open-1"), "Change", "Every day", "Save"] {
+    tab.click(target)
+  }
+
+  expect tab.texts(css("form .alert, .progress")) == ["0 of 7 this week"]
+}
+
 test "undoing in the sample never puts a sample tree in one's own orchard" {
   tab = open_tab("/")
   tab.click("Morning run")
