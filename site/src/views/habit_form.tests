@@ -85,6 +85,25 @@ test "saving the form changes just the fields that were edited, whatever else ha
   expect tab.stored(:unsent, "orchard") == saved_text([habit])
 }
 
+test "whatever the trees are called, only a name that's edited can be refused or changed" {
+  set_time_limit(2m)
+  name = each("Run", "RUN", " Run ", " Swim ")
+  other = kept("2027-02-22", 2, "", name: "Run", id: 2)
+  var habit = kept("2027-02-22", 2, "x", name: name)
+  tab = open_with([habit, other])
+  for target in [css("#open-1"), "Change", "lilac", "Every day", "Save"] { tab.click(target) }
+  habit.variety = :lilac
+  habit.set_goal(7, on("2027-03-01"))
+  expect tab.stored(:unsent, "orchard") == saved_text([habit, other])
+
+  tab.click("Change")
+  tab.type("Name", "run")
+  tab.click("blush")
+  tab.click("Save")
+  expect tab.texts(css("form .alert")) == ["Another tree has that name."]
+  expect tab.stored(:unsent, "orchard") == saved_text([habit, other])
+}
+
 test "a form that's left half filled starts afresh" {
   tab = open_tab("/")
   tab.click("Plant a habit")
