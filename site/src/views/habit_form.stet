@@ -56,13 +56,14 @@ fn start_in(entered: Draft) -> Day {
 
 fn save() {
   entered = @draft else return
-  name = name_in(entered)
   if entered.original is some(was) {
-    // Only what was edited is saved, since another tab may have changed the rest.
-    if name != was.name { keeper.tend(was.id, :rename(name)) }
+    // Only what was edited is saved, since another tab may have changed the rest. The name comes
+    // first, so that nothing is saved if it's refused.
+    if entered.name != was.name { keeper.tend(was.id, :rename(name_in(entered))) }
     if entered.variety != was.variety { keeper.tend(was.id, :recolor(entered.variety)) }
     if entered.goal != was.goal { keeper.tend(was.id, :aim_for(entered.goal)) }
   } else {
+    name = name_in(entered)
     keeper.plant(
       Habit(Random.below(1 << 31), name, entered.variety, start_in(entered), entered.goal)
     )
