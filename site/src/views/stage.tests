@@ -4,7 +4,7 @@ import ../rules/fixtures { kept, on }
 import ../rules/geometry { Point, toward }
 import ../rules/habit { Habit }
 import ../rules/layout { Plot }
-import ../steps { click_at, color_on, is_pollen, open_with, plot_of }
+import ../steps { click_at, color_on, frame_of, is_pollen, open_with, plot_of }
 import ../rules/shape { twig_of }
 
 with test_tabs
@@ -84,6 +84,23 @@ test "a click on a tree opens it, and one on the sky goes back" {
   wait(1s)
   click_at(tab, Point { x: 20.0, y: 20.0 })
   expect tab.texts(css(".habit h3")) == ["Read", "Run"]
+}
+
+fn numbered(count: Int) -> List<Habit> {
+  List.filled_by(count, id => kept("2026-03-02", 2, "", name: "Habit {id}", id: id))
+}
+
+// The middle of the sign that has a tree's name.
+fn sign_of(tab: BrowserTab, habits: [Habit], place: Int) -> Point {
+  frame = frame_of(tab)
+  drop = 1.7 * (min(frame.width, frame.height) / 48.0).clamp(10.0, 15.0)
+  plot_of(tab, habits, place).base + Point { y: drop }
+}
+
+test "a click on a tree's sign opens that tree, and not the one whose crown is behind it" {
+  tab = open_with(numbered(8))
+  click_at(tab, sign_of(tab, numbered(8), 1))
+  expect tab.texts(css(".habit h3")) == ["Habit 1"]
 }
 
 test "a click on a twig tells its story, and turns the calendar to its month" {
