@@ -103,6 +103,22 @@ test "a click on a tree's sign opens that tree, and not the one whose crown is b
   expect tab.texts(css(".habit h3")) == ["Habit 1"]
 }
 
+test "each sign opens its own tree from either end, in any orchard and on any screen" {
+  set_time_limit(3m)
+  (count, width) = each((1, 1280), (4, 360), (9, 1280), (9, 360))
+  habits = numbered(count)
+  tab = open_with(habits)
+  tab.set_reduced_motion(true)
+  tab.resize(width, 800)
+  for place, habit in habits {
+    end = Point { x: if place % 2 == 0 { -18.0 } else { 18.0 } }
+    click_at(tab, sign_of(tab, habits, place) + end)
+    expect tab.texts(css(".habit h3")) == [habit.name]
+    tab.press("escape")
+    wait(1s)
+  }
+}
+
 test "a click on a twig tells its story, and turns the calendar to its month" {
   tab = open_with([run()])
   tab.click("Run")
