@@ -1,6 +1,7 @@
 // Paints the whole picture, from the back to the front.
 import browser
 import ../rules/calendar { Day }
+import ../rules/geometry { Point }
 import ../rules/layout { Frame, Plot }
 import ../rules/piles { Petal }
 import ../rules/season { Palette, palette_on }
@@ -9,7 +10,7 @@ import ./brush { Pen, placed }
 import ./crown { paint_blossoms, paint_branches, paint_shadow }
 import ./land { paint_land }
 import ./petals { paint_petals }
-import ./signs { paint_months, paint_name }
+import ./signs { name_sign, paint_months }
 
 // There's a plot for each tree, in the same order.
 pub data Scene {
@@ -34,14 +35,22 @@ pub fn paint_scene(pen: Pen, scene: Scene) {
 
   // Signs go over all the trees. A close-up names the months instead, and piles need their room.
   for i in standing {
-    pen.global_alpha = scene.plots[i].opacity * (1.0 - scene.closeness) * (1.0 - scene.fall)
-    paint_name(pen, scene.trees[i], scene.plots[i], scene.frame)
+    pen.global_alpha = scene.plots[i].opacity * scene.name_opacity()
+    name_sign(scene.trees[i], scene.plots[i], scene.frame).paint(pen)
     pen.global_alpha = scene.plots[i].opacity * scene.closeness
     if scene.closeness > 0.0 { paint_months(pen, scene.trees[i], scene.plots[i]) }
   }
 
   pen.global_alpha = 1.0
   if scene.fall > 0.0 { paint_petals(pen, scene) }
+}
+
+fn Scene.name_opacity(self) -> F64 { (1.0 - @closeness) * (1.0 - @fall) }
+
+// The position of the tree whose name shows at a pixel.
+pub fn Scene.named_at(self, pen: Pen, pixel: Point) -> Int? {
+  if @name_opacity() == 0.0 { return none }
+  @standing().last_where(i => name_sign(@trees[i], @plots[i], @frame).covers(pen, pixel))
 }
 
 // The positions of the trees that show, with the furthest first.

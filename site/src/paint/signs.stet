@@ -6,9 +6,11 @@ import ../rules/tags { month_tags }
 import ../rules/tree { Tree }
 import ./brush { Pen, fill_with }
 
-pub fn paint_name(pen: Pen, tree: Tree, plot: Plot, frame: Frame) {
+pub type Sign { text: Text, middle: Point, size: F64 }
+
+pub fn name_sign(tree: Tree, plot: Plot, frame: Frame) -> Sign {
   size = (min(frame.width, frame.height) / 48.0).clamp(10.0, 15.0)
-  paint_sign(pen, shortened(tree.name), plot.base + Point { y: size * 1.7 }, size)
+  Sign { text: shortened(tree.name), middle: plot.base + Point { y: size * 1.7 }, size }
 }
 
 fn shortened(name: Str) -> Text {
@@ -25,17 +27,29 @@ fn shortened(name: Str) -> Text {
 pub fn paint_months(pen: Pen, tree: Tree, plot: Plot) {
   size = min(9.0 * plot.scale, 12.0)
   if size < 7.5 { return }
-  for tag in month_tags(tree) { paint_sign(pen, tag.label, plot.place(tag.at), size) }
+  for tag in month_tags(tree) {
+    Sign { text: tag.label, middle: plot.place(tag.at), size }.paint(pen)
+  }
 }
 
-fn paint_sign(pen: Pen, text: Str, middle: Point, size: F64) {
-  pen.font = "italic {size}px Georgia, serif"
+// Gives the pen the sign's lettering, and returns how far its board reaches across and down.
+fn Sign.measure(self, pen: Pen) -> Point {
+  pen.font = "italic {@size}px Georgia, serif"
+  Point { x: pen.measure_text(@text).width / 2.0 + @size * 0.6, y: @size * 0.8 }
+}
+
+pub fn Sign.covers(self, pen: Pen, pixel: Point) -> Bool {
+  (reach, offset) = (@measure(pen), pixel - @middle)
+  offset.x.abs() <= reach.x and offset.y.abs() <= reach.y
+}
+
+pub fn Sign.paint(self, pen: Pen) {
+  reach = @measure(pen)
   pen.text_align = :center
   pen.text_baseline = :middle
-  width = pen.measure_text(text).width + size * 1.2
   pen.begin_path()
-  pen.round_rect(middle.x - width / 2.0, middle.y - size * 0.8, width, size * 1.6, size)
+  pen.round_rect(@middle.x - reach.x, @middle.y - reach.y, 2.0 * reach.x, 2.0 * reach.y, @size)
   fill_with(pen, "rgb(70 44 42 / 0.9)")
   pen.fill_style = "#fff6ea"
-  pen.fill_text(text, middle.x, middle.y + 0.5)
+  pen.fill_text(@text, @middle.x, @middle.y + 0.5)
 }

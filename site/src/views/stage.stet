@@ -35,7 +35,12 @@ task repaint {
 
   await next_draw()
   pen = pen_for(document.element("canvas#orchard"), picture.frame) else return
-  paint_scene(pen, Scene {
+  with_scene(scene => paint_scene(pen, scene))
+}
+
+// A scene borrows the page's state, so it can be lent but not returned.
+fn with_scene<R: Owned>(look: fn(Scene) -> R) -> R {
+  look(Scene {
     frame: picture.frame,
     day: replay.day,
     trees: picture.trees,
@@ -69,8 +74,11 @@ fn measure(canvas: HTMLCanvasElement) {
   }).observe(canvas)
 }
 
+// Signs are painted over all the trees, so they come first.
 fn tree_under(event: PointerEvent) -> Int? {
-  tree_at(picture.trees, picture.plots, Point { x: event.x, y: event.y })
+  pen = try document.element("canvas#orchard").get_context("2d")
+  pixel = Point { x: event.x, y: event.y }
+  with_scene(scene => scene.named_at(pen, pixel) else tree_at(scene.trees, scene.plots, pixel))
 }
 
 fn week_under(event: PointerEvent) -> Week? {
