@@ -49,6 +49,11 @@ pub fn color_on(tab: BrowserTab, plot: Plot, point: Point) -> TestColor {
 // The middle of a blossom is the only thing that has this color.
 pub fn is_pollen(color: TestColor) -> Bool { (color.r, color.g, color.b) == (245, 183, 49) }
 
+pub fn double_click_at(tab: BrowserTab, pixel: Point) {
+  tab.point_at(css("#orchard"), pixel.x, pixel.y)
+  tab.double_click(css("#orchard"))
+}
+
 pub fn click_at(tab: BrowserTab, pixel: Point) {
   tab.point_at(css("#orchard"), pixel.x, pixel.y)
   tab.pointer_down()

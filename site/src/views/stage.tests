@@ -4,7 +4,7 @@ import ../rules/fixtures { kept, on }
 import ../rules/geometry { Point, toward }
 import ../rules/habit { Habit }
 import ../rules/layout { Plot }
-import ../steps { click_at, color_on, frame_of, is_pollen, open_with, plot_of }
+import ../steps { click_at, color_on, double_click_at, frame_of, is_pollen, open_with, plot_of }
 import ../rules/shape { twig_of }
 
 with test_tabs
@@ -117,6 +117,13 @@ test "each sign opens its own tree from either end, in any orchard and on any sc
     tab.press("escape")
     wait(1s)
   }
+}
+
+test "a double click on a crown opens its tree at this month" {
+  tab = open_with(numbered(3))
+  double_click_at(tab, plot_of(tab, numbered(3), 0).place(Point { y: -200.0 }))
+  wait(1s)
+  expect tab.texts(css(".habit h3, .month h3")) == ["Habit 0", "March 2027"]
 }
 
 test "a click on a twig tells its story, and turns the calendar to its month" {
