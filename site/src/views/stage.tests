@@ -126,6 +126,24 @@ test "a double click on a crown opens its tree at this month" {
   expect tab.texts(css(".habit h3, .month h3")) == ["Habit 0", "March 2027"]
 }
 
+test "a double click on the picture does just what a click does, with or without motion" {
+  set_time_limit(3m)
+  (is_reduced, is_open, height) = (each(false, true), each(false, true), each(60.0, 200.0))
+  tab = open_with(numbered(3))
+  tab.set_reduced_motion(is_reduced)
+  pixel = plot_of(tab, numbered(3), 0).place(Point { y: -height })
+  screens = [false, true].map(is_double => {
+    tab.reload()
+    if is_open { tab.click("Habit 1") }
+    wait(1s)
+    if is_double { double_click_at(tab, pixel) } else { click_at(tab, pixel) }
+    wait(1s)
+    tab.texts(css(".habit h3, .month h3"))
+  })
+
+  expect screens[1] == screens[0]
+}
+
 test "a click on a twig tells its story, and turns the calendar to its month" {
   tab = open_with([run()])
   tab.click("Run")
