@@ -20,6 +20,7 @@ import ./marker { Marker }
 import ./pile_labels { PileLabels }
 
 var pointers = gestures.Pointers.new()
+var taps = gestures.Taps.new()
 var is_over_tree = false
 
 // The picture is painted only when something in it has changed.
@@ -95,13 +96,15 @@ fn hover(event: PointerEvent) {
 }
 
 fn tap(event: PointerEvent) {
+  // The first half of a double click changes the view, so the second wasn't aimed at what it hits.
+  if @taps.is_double(event) { return }
   if viewing.focus is none {
     if tree_under(event) is some(place) { viewing.open(picture.trees[place].id) }
   } else if week_under(event) is some(week) {
     viewing.point_at(week)
     viewing.turn_to(month_of(week))
   } else if tree_under(event) is none and picture.closeness == 1.0 {
-    // The second half of a double click comes before the close-up has arrived, and doesn't count.
+    // Until the close-up has arrived, a click on the sky may have been meant for the moving tree.
     viewing.close()
   }
 }
