@@ -36,6 +36,7 @@ test "each mistake gets its own advice, and plants nothing" {
   tab.click("Plant a habit")
   for (name, start, advice) in [
     (" ", "2027-03-01", "Give the habit a name."),
+    ("\u{200b}", "2027-03-01", "Give the habit a name."),
     ("RUN", "2027-03-01", "Another tree has that name."),
     ("Run, and run, and run, and run, and run on", "2027-03-01", "Keep the name to 40 characters."),
     ("Swim", "2027-03-02", "Choose a first day in the last ten years, up to today."),
