@@ -35,7 +35,7 @@ type Mistake { advice: Text }
 
 fn name_in(entered: Draft) -> Name {
   typed = unicode.trim(entered.name)
-  if typed.is_empty() { fail Mistake { advice: "Give the habit a name." } }
+  if typed.is_blank() { fail Mistake { advice: "Give the habit a name." } }
   neighbors = if entered.original is none { keeper.own } else { keeper.orchard }
   if neighbors.has_name(typed, entered.original?.id) {
     fail Mistake { advice: "Another tree has that name." }
