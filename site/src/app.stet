@@ -28,7 +28,7 @@ claim never uses Storage.set except [
 ]
 
 // A tree is tended by the device's date, which has just been read, and never by the day on show.
-claim before Orchard.tend(_, _, _, today) { clock.look returned today }
+claim before Orchard.tend(_, _, _, today) { clock.look returned today and Clock.now called }
 
 view Page() {
   <div class="app" on.keydown={keys.press(event)}>

@@ -1,5 +1,5 @@
 #!/usr/bin/env python3
-"""A check mark outlasts a browser that's killed soon after it. A page test can't kill its browser."""
+"""What a page test can't do to its browser: kill it, and make its date jump."""
 import functools
 import http.server
 import json
@@ -85,6 +85,28 @@ def plant_and_check(browser):
     browser.call("Input.insertText", text="Run")
     browser.click("form .primary")
     browser.click('[aria-label="Run, today"]')
+    browser.wait_for(PICTURE, "The orchard. Run has 1 blossom.")
+
+
+def a_check_mark_outlasts_a_kill(profile, url):
+    with Browser(profile, url) as browser:
+        plant_and_check(browser)
+        time.sleep(SECONDS_BEFORE_THE_KILL)
+
+    with Browser(profile, url) as browser:
+        browser.wait_for(PICTURE, "The orchard. Run has 1 blossom.")
+
+
+def today_is_the_new_day_just_after_waking(profile, url):
+    sleep_two_days = "{ const now = Date.now; Date.now = () => now() + 48 * 3600 * 1000 }"
+    with Browser(profile, url) as browser:
+        plant_and_check(browser)
+        browser.run(sleep_two_days)
+        browser.click('[aria-label="Run, today"]')
+        browser.wait_for(PICTURE, "The orchard. Run has 2 blossoms.")
+        browser.run(sleep_two_days)
+        browser.call("Input.dispatchKeyEvent", type="keyDown", key="1", code="Digit1")
+        browser.wait_for(PICTURE, "The orchard. Run has 3 blossoms.")
 
 
 if not CHROMIUM:
@@ -93,11 +115,7 @@ if not CHROMIUM:
     sys.exit()
 
 url = serve_site()
-with tempfile.TemporaryDirectory(ignore_cleanup_errors=True) as profile:
-    with Browser(profile, url) as browser:
-        plant_and_check(browser)
-        browser.wait_for(PICTURE, "The orchard. Run has 1 blossom.")
-        time.sleep(SECONDS_BEFORE_THE_KILL)
-
-    with Browser(profile, url) as browser:
-        browser.wait_for(PICTURE, "The orchard. Run has 1 blossom.")
+for check in [a_check_mark_outlasts_a_kill, today_is_the_new_day_just_after_waking]:
+    print(check.__name__, flush=True)
+    with tempfile.TemporaryDirectory(ignore_cleanup_errors=True) as profile:
+        check(profile, url)
