@@ -30,6 +30,26 @@ pub fn visit_with(tab: BrowserTab, habits: [Habit]) {
   tab.reload()
 }
 
+pub fn plant_named(tab: BrowserTab, name: Str) {
+  tab.click("Plant a habit")
+  tab.type("Name", name)
+  tab.click("Plant it")
+}
+
+pub fn choose(tab: BrowserTab, item: Str) {
+  tab.click("More")
+  tab.click(item)
+}
+
+// Goes as far as the question, and leaves it open.
+pub fn restore(tab: BrowserTab, contents: [u8]) {
+  choose(tab, "Back up or restore…")
+  tab.add_file("backup.json", "application/json", contents)
+  tab.type(css("[type=file]"), "backup.json")
+}
+
+pub fn blossoms(tab: BrowserTab) -> Text { tab.name_of(css("#orchard")) }
+
 pub fn frame_of(tab: BrowserTab) -> Frame {
   box = tab.bounding_box(css("#orchard"))
   Frame { width: box.width.round(), height: box.height.round() }

@@ -1,19 +1,11 @@
 import test_tabs { BrowserTab, css, open_blank_tab, open_tab }
 import ../rules/fixtures { kept }
-import ../steps { open_with, saved_text }
+import ../steps { blossoms, choose, open_with, plant_named, restore, saved_text }
 
 with test_tabs
 
 fn run() -> Habit { kept("2027-02-22", 2, "x.x") }
 fn read(diary: Str) -> Habit { kept("2027-02-22", 1, diary, name: "Read", id: 2) }
-
-fn plant_named(tab: BrowserTab, name: Str) {
-  tab.click("Plant a habit")
-  tab.type("Name", name)
-  tab.click("Plant it")
-}
-
-fn blossoms(tab: BrowserTab) -> Text { tab.name_of(css("#orchard")) }
 
 // Another tab saves these habits, a moment before this one hears of it.
 fn save_unheard(tab: BrowserTab, habits: [Habit]) {
@@ -78,6 +70,30 @@ test "Undo brings back a check mark that another tab gave the tree just before i
   tab.click("Dig up")
   tab.click("Undo")
   expect tab.stored(:unsent, "orchard") == saved_text([read("x")])
+}
+
+test "Undo keeps both the tree that was dug up and an older copy that was restored meanwhile" {
+  tab = open_with([kept("2027-02-22", 2, "x.x.x")])
+  tab.click("Run")
+  tab.click("Dig up")
+  restore(tab, saved_text([kept("2027-02-22", 2, "x")]))
+  tab.click("Replace")
+  tab.click("Undo")
+  expect blossoms(tab) == "The orchard. Run has 3 blossoms. Run has 1 blossom."
+  tab.click(css(".habit:first-child .today"))
+  tab.reload()
+  expect blossoms(tab) == "The orchard. Run has 4 blossoms. Run has 1 blossom."
+}
+
+test "Undo leaves one tree if the copy that was restored is just the same" {
+  tab = open_with([kept("2027-02-22", 2, "x.x.x")])
+  choose(tab, "Back up or restore…")
+  for label in ["Download a backup", "Close", "Run"] { tab.click(label) }
+  tab.click("Dig up")
+  restore(tab, tab.downloads()[0].body)
+  tab.click("Replace")
+  tab.click("Undo")
+  expect blossoms(tab) == "The orchard. Run has 3 blossoms."
 }
 
 test "a sample tree can be dug up and put back, and one's own tree with the same id stays" {

@@ -1,19 +1,8 @@
-import test_tabs { BrowserTab, becomes_true, css, open_tab }
+import test_tabs { becomes_true, css, open_tab }
 import ../rules/fixtures { kept }
-import ../steps { open_with }
+import ../steps { choose, open_with, restore }
 
 with test_tabs
-
-fn choose(tab: BrowserTab, item: Str) {
-  tab.click("More")
-  tab.click(item)
-}
-
-fn restore(tab: BrowserTab, contents: [u8]) {
-  choose(tab, "Back up or restore…")
-  tab.add_file("backup.json", "application/json", contents)
-  tab.type(css("[type=file]"), "backup.json")
-}
 
 test "a backup takes the orchard to another browser" {
   tab = open_with([kept("2027-02-22", 2, "x.x.x..")])
