@@ -102,6 +102,10 @@ pub spec fn Habit.differs_only_in_rest(self, week: Week, other: Habit) -> Bool {
     and every kept: Week { kept == week or @rests.has(kept) == other.rests.has(kept) }
 }
 
+pub spec fn Habit.differs_only_in_id(self, other: Habit) -> Bool {
+  identical(self, Habit { ..other, id: @id })
+}
+
 pub spec fn Habit.differs_only_in_name(self, other: Habit) -> Bool {
   identical(self, Habit { ..other, name: @name })
 }

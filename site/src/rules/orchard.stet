@@ -34,15 +34,17 @@ pub fn Orchard.has_name(self, name: Str, except: Int?) -> Bool {
   )
 }
 
-// Puts the habit at `place`, or last if there are fewer than that. One that's there already stays.
+// Puts the habit at `place`, or last if there are fewer than that. A copy that's there already
+// stays too, as a separate tree, unless it's just the same.
 pub fn Orchard.plant(edit self, take habit: Habit, place: Size) {
   claim never panics
-  spec at = min(place, old @habits.size)
-  claim if (old @habits).any(other => other.id == habit.id) {
-    identical(self, old self)
-  } else {
-    identical(@habits, (old @habits)[..at] + [habit] + (old @habits)[at..])
-  }
+
+  // Whatever the orchard holds, the whole tree goes in, and no other is lost or changed.
+  spec others = (old @habits).filter(other => other != old habit)
+  spec at = min(place, others.size)
+  claim @habits.size == others.size + 1 and @habits[at].differs_only_in_id(habit)
+  claim identical(@habits, others[..at] + [@habits[at]] + others[at..])
+  claim others.any(other => other.id == habit.id) or identical(@habits[at], habit)
 
   if @habits.any(other => other.id == habit.id) { return }
   @habits.insert(min(place, @habits.size), habit)
