@@ -40,7 +40,7 @@ fn paint_haze(pen: Pen, tree: Tree, palette: Palette) {
   for radius in [42.0, 29.0] {
     pen.begin_path()
     for twig in tree.twigs {
-      add_circle(pen, twig.shoot.at(0.55), radius + 7.0 * wobble(tree.id, twig.week, 7))
+      add_circle(pen, twig.shoot.at(0.55), radius + 7.0 * wobble(tree.seed, twig.week, 7))
     }
 
     fill_with(pen, palette.leaf.css(opacity: 0.55 * (palette.leafiness - 0.55)))
@@ -55,7 +55,7 @@ fn paint_leaves(pen: Pen, tree: Tree, palette: Palette) {
       for leaf in 0..4 {
         t = 0.25 * F64(leaf + 1) - 0.12 * F64(layer)
         side = if (leaf + layer) % 2 == 0 { 1.0 } else { -1.0 }
-        chance = wobble(tree.id, twig.week, u32(10 + 4 * layer + leaf))
+        chance = wobble(tree.seed, twig.week, u32(10 + 4 * layer + leaf))
         angle = twig.shoot.angle_at(t) + side * (1.25 - 0.8 * t) + 0.3 * chance
         add_leaf(pen, twig.shoot.at(t), angle, (29.0 + 5.0 * chance) * palette.leafiness)
       }
@@ -68,7 +68,7 @@ fn paint_leaves(pen: Pen, tree: Tree, palette: Palette) {
 // A tree in its first season has little crown, so it has a stake to lean on and leaves at its fork.
 fn paint_nursling(pen: Pen, tree: Tree, palette: Palette) {
   if tree.twigs.size > 13 { return }
-  stem = trunk(tree.id)
+  stem = trunk(tree.seed)
   tie = stem.at(0.55)
   pen.begin_path()
   add_line(pen, Point { x: tie.x - 20.0, y: 2.0 }, tie + Point { x: -14.0, y: -16.0 })

@@ -13,7 +13,7 @@ fn girth(weeks: Int, depth: F64) -> F64 { 1.3 + 1.15 * F64(weeks).sqrt() / (1.0 
 
 pub fn paint_wood(pen: Pen, tree: Tree) {
   age = tree.twigs.size
-  paint_trunk(pen, trunk(tree.id), girth(age, 0.0))
+  paint_trunk(pen, trunk(tree.seed), girth(age, 0.0))
   for i, twig in tree.twigs {
     end = girth(age - i - 1, twig.depths.1)
     paint_bough(pen, twig.wood, girth(age - i, twig.depths.0), end, bark)

@@ -15,7 +15,6 @@ pub type Variety = blush | crimson | ivory | coral | lilac
 pub data GoalChange { from: Week, goal: Goal }
 
 pub type Habit {
-  // The id also seeds the tree's shape.
   pub readonly id: Int,
   pub name: Name,
   pub variety: Variety,
@@ -37,6 +36,12 @@ pub fn Habit.new(id: Int, name: Name, variety: Variety, planted: Day, goal: Goal
 
   Habit { id, name, variety, planted, first_goal: goal }
 }
+
+// A tree's shape comes from its id's low 32 bits.
+pub fn Habit.seed(self) -> u32 { u32.wrap(@id) }
+
+// The seed stays, so that a tree can stand beside a copy of itself without either changing shape.
+pub fn Habit.take_next_id(edit self) { @id = @id +% (1 << 32) }
 
 pub fn Habit.goal_in(self, week: Week) -> Goal {
   @goal_changes.last_where(change => change.from <= week)?.goal else @first_goal

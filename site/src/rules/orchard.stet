@@ -46,7 +46,16 @@ pub fn Orchard.plant(edit self, take habit: Habit, place: Size) {
   claim identical(@habits, others[..at] + [@habits[at]] + others[at..])
   claim others.any(other => other.id == habit.id) or identical(@habits[at], habit)
 
-  if @habits.any(other => other.id == habit.id) { return }
+  // Even under another id it has the same seed, so by `growth_stays` nothing on it moves.
+  claim @habits[at].seed() == habit.seed()
+
+  @habits.retain(other => other != habit)
+  while @habits.any(other => other.id == habit.id) {
+    invariant habit.seed() == (old habit).seed()
+
+    habit.take_next_id()
+  }
+
   @habits.insert(min(place, @habits.size), habit)
 }
 

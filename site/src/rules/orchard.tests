@@ -19,6 +19,40 @@ test "a tree that's removed can be put back in its place, but only once" {
   expect orchard == three_trees()
 }
 
+test "a tree goes back beside a copy that differs in any way, and keeps its shape" (
+  change: Change,
+  id: Int,
+) {
+  today = on("2027-03-01")
+  dug_up = kept("2027-02-01", 3, "x.x", id: id)
+  var orchard = Orchard()
+  orchard.plant(dug_up, 0)
+  orchard.tend(id, change, today)
+  restored = copy orchard.habits[0]
+  orchard.plant(dug_up, 0)
+  expect orchard.habits[1..] == if restored == dug_up { List<Habit>() } else { [restored] }
+  (was, now) = (grow(dug_up, today), grow(orchard.habits[0], today))
+  expect now.twigs == was.twigs and now.blossoms == was.blossoms
+  expect json.try_decode<Orchard>(json.encode(orchard)) == orchard
+}
+
+test "a tree goes back beside several copies of itself" {
+  var orchard = Orchard()
+  for diary in ["x", "xx", "xxx"] { orchard.plant(kept("2027-02-01", 3, diary), 0) }
+  expect orchard.habits.map(it => it.checks.size) == [3, 2, 1]
+}
+
+test "a copy is just the same whatever order it was checked in, and goes to the tree's old place" {
+  var orchard = three_trees()
+  dug_up = copy orchard.habits[2]
+  for is_done in [false, true] {
+    orchard.tend(2, :check(dug_up.planted, is_done), dug_up.planted)
+  }
+
+  orchard.plant(dug_up, 0)
+  expect orchard.habits.map(it => it.name) == ["Élan", "Run", "Read"]
+}
+
 test "a name is taken whatever its case, except by the habit that has it" {
   expect three_trees().has_name("élan", none)
   expect not three_trees().has_name("élan", 2)

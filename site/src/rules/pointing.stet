@@ -24,6 +24,6 @@ pub fn tree_at(trees: [Tree], plots: [Plot], pixel: Point) -> Int? {
 }
 
 fn touches(tree: Tree, point: Point) -> Bool {
-  is_by_trunk = point.x.abs() < 60.0 and trunk(tree.id).to.y - 40.0 < point.y < 55.0
+  is_by_trunk = point.x.abs() < 60.0 and trunk(tree.seed).to.y - 40.0 < point.y < 55.0
   not tree.twigs.is_empty() and (is_by_trunk or twig_near(tree, point) is not none)
 }

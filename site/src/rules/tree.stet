@@ -9,6 +9,7 @@ pub data Blossom { day: Day, at: Point }
 
 pub type Tree {
   pub readonly key id: Int,
+  pub readonly seed: u32,
   pub readonly name: Text,
   pub readonly variety: Variety,
   pub readonly twigs: List<Twig>,
@@ -36,14 +37,15 @@ pub fn grow(habit: Habit, today: Day) -> Tree {
   }
 
   claim (result.id, result.name, result.variety) == (habit.id, habit.name, habit.variety)
+  claim result.seed == habit.seed()
   claim result.verdicts == judge(habit, today)
   claim every i, twig in result.twigs {
-    identical(twig, twig_of(habit.id, week_of(habit.planted), result.verdicts[i].week))
+    identical(twig, twig_of(habit.seed(), week_of(habit.planted), result.verdicts[i].week))
   }
 
   first_week = week_of(habit.planted)
   verdicts = judge(habit, today)
-  twigs = verdicts.map(verdict => twig_of(habit.id, first_week, verdict.week))
+  twigs = verdicts.map(verdict => twig_of(habit.seed(), first_week, verdict.week))
   var blossoms = List<Blossom>()
   for day in habit.planted..=today {
     invariant every other: Day {
@@ -56,7 +58,15 @@ pub fn grow(habit: Habit, today: Day) -> Tree {
     }
   }
 
-  Tree { id: habit.id, name: habit.name, variety: habit.variety, twigs, verdicts, blossoms }
+  Tree {
+    id: habit.id,
+    seed: habit.seed(),
+    name: habit.name,
+    variety: habit.variety,
+    twigs,
+    verdicts,
+    blossoms,
+  }
 }
 
 // A month that's over bears a peach on its last twig, if it met some goal and had no frost.
@@ -103,7 +113,7 @@ spec fn Tree.bears_peach(self, week: Week) -> Bool {
 spec fn spot_of(habit: Habit, day: Day) -> Point {
   require day >= habit.planted
 
-  twig_of(habit.id, week_of(habit.planted), week_of(day)).spot(weekday_of(day))
+  twig_of(habit.seed(), week_of(habit.planted), week_of(day)).spot(weekday_of(day))
 }
 
 // Adding today never reshapes earlier growth: all that the tree had on any earlier day is still
@@ -118,9 +128,9 @@ pub proof fn today_moves_nothing(before: Habit, after: Habit, earlier: Day, toda
   growth_stays(before, after, earlier, today, none)
 }
 
-// Where things grow depends only on a tree's id and its planting.
+// Where things grow depends only on a tree's seed and its planting.
 pub proof fn growth_stays(before: Habit, after: Habit, earlier: Day, today: Day, except: Day?) {
-  require earlier <= today and after.id == before.id and after.planted == before.planted
+  require earlier <= today and after.seed() == before.seed() and after.planted == before.planted
   require every day in before.checks { day > earlier or except == day or after.checks.has(day) }
   claim if grow(before, earlier) returns was {
     if grow(after, today) returns now { is_part_of(was, now, except) }

@@ -4,7 +4,7 @@ import ../rules/fixtures { kept, on }
 import ../rules/geometry { Point, toward }
 import ../rules/habit { Habit }
 import ../rules/layout { Plot }
-import ../steps { click_at, color_on, double_click_at, frame_of, is_pollen, open_with, plot_of }
+import ../steps { click_at, color_on, double_click_at, frame_of, is_pollen, open_with, plot_of, restore, saved_text }
 import ../rules/shape { twig_of }
 
 with test_tabs
@@ -33,6 +33,18 @@ test "each tree is painted with its own blossoms" {
   tab = open_with(habits)
   painted = [0, 1].map(i => blooming(tab, plot_of(tab, habits, i), habits[i], [0, 1, 2, 3, 4]))
   expect painted == [[0, 2], [1, 4]]
+}
+
+test "a tree that Undo brings back beside a copy is painted just as it was" {
+  habits = [run(), kept("2027-02-01", 2, "x")]
+  tab = open_with([run()])
+  tab.click("Run")
+  tab.click("Dig up")
+  restore(tab, saved_text([habits[1]]))
+  for label in ["Replace", "Undo"] { tab.click(label) }
+  wait(1s)
+  painted = [0, 1].map(i => blooming(tab, plot_of(tab, habits, i), habits[i], [0, 1, 2, 6, 15]))
+  expect painted == [[0, 2, 6, 15], [0]]
 }
 
 test "a replay paints the blossoms up to its day, just where they are today" {
