@@ -1,6 +1,6 @@
 import test_tabs { becomes_true, css, open_tab }
 import ../rules/fixtures { kept }
-import ../steps { choose, open_with, restore }
+import ../steps { choose, open_with, restore, saved_text }
 
 with test_tabs
 
@@ -54,4 +54,12 @@ test "the picture can be saved as a PNG" {
   expect becomes_true(5s, () => tab.downloads().size == 1)
   expect tab.downloads()[0].name == "orchard-2027-03-01.png"
   expect tab.downloads()[0].body[1..].starts_with("PNG")
+}
+
+test "restoring over a save that can't be read says so" {
+  tab = open_tab("/")
+  tab.store(:unsent, "orchard", `{"habits":[{"name":"Café`)
+  restore(tab, saved_text([kept("2027-02-22", 2, "x")]))
+  expect tab.texts(css(".confirm p"))
+    == ["Your saved orchard couldn't be read. The backup has 1 tree with 1 check mark."]
 }
