@@ -1,4 +1,4 @@
-import test_tabs { becomes_true, css, open_tab }
+import test_tabs { becomes_true, css, open_blank_tab, open_tab }
 import ../rules/fixtures { kept }
 import ../steps { choose, open_with, restore, saved_text }
 
@@ -62,4 +62,36 @@ test "restoring over a save that can't be read says so" {
   restore(tab, saved_text([kept("2027-02-22", 2, "x")]))
   expect tab.texts(css(".confirm p"))
     == ["Your saved orchard couldn't be read. The backup has 1 tree with 1 check mark."]
+}
+
+// What a browser may hold, with what there is to say of it.
+const saves: List<(Text?, Text)> = [
+  (none, "You have 0 trees with 0 check marks."),
+  (saved_text([kept("2027-02-22", 2, "x.x")]), "You have 1 tree with 2 check marks."),
+  ("\{broken", "Your saved orchard couldn't be read."),
+]
+
+test "Restore says what would be replaced, whichever version saved it" {
+  set_time_limit(3m)
+  (older, newer) = (saves[each(0..3)], saves[each(0..3)])
+  tab = open_blank_tab()
+  tab.store(:local, "orchard", older.0)
+  tab.visit("/")
+  tab.store(:unsent, "orchard", newer.0)
+  tab.reload()
+  restore(tab, saved_text([]))
+  at_stake = if newer.0 is none { older.1 } else { newer.1 }
+  expect tab.texts(css(".confirm p")) == ["{at_stake} The backup has 0 trees with 0 check marks."]
+}
+
+test "Restore keeps up with a save that changes while it asks" {
+  tab = open_tab("/")
+  restore(tab, saved_text([]))
+  for (text, at_stake) in saves {
+    tab.store(:unsent, "orchard", text)
+    expect tab.texts(css(".confirm p")) == ["{at_stake} The backup has 0 trees with 0 check marks."]
+  }
+
+  tab.click("Replace")
+  expect tab.stored(:unsent, "orchard") == saved_text([]) and tab.count(css(".confirm")) == 0
 }
