@@ -11,6 +11,15 @@ import ../state/keeper
 var is_open = false
 var advice = ""
 
+// The backup that has been chosen, until its question is answered.
+var chosen: Orchard? = none
+
+live at_stake = if keeper.is_unreadable {
+  "Your saved orchard couldn't be read."
+} else {
+  "You have {contents(keeper.own)}."
+}
+
 pub fn open() {
   @is_open = true
   @advice = ""
@@ -30,11 +39,22 @@ action restore(file: File) {
   }
 
   @is_open = false
+  @chosen = backup
+}
+
+// Undo or another tab can change what's at stake while the question is open.
+task ask_to_replace {
+  run while @chosen is not none
+  restart on @at_stake
+
+  backup = @chosen else return
   question = "Replace your orchard with this backup?"
-  detail = "You have {contents(keeper.own)}. The backup has {contents(backup)}."
+  detail = "{@at_stake} The backup has {contents(backup)}."
   if await dialog.confirm(question, detail: detail, accept: "Replace", is_destructive: true) {
     keeper.replace_own(backup)
   }
+
+  @chosen = none
 }
 
 fn contents(orchard: Orchard) -> Text {
