@@ -18,3 +18,7 @@ pub fn kept(planted: Str, goal: Goal, diary: Str, name: Str = "Run", id: Int = 1
 
   habit
 }
+
+pub fn numbered(count: Int) -> List<Habit> {
+  List.filled_by(count, id => kept("2026-03-02", 2, "", name: "Habit {id}", id: id))
+}

@@ -1,6 +1,6 @@
 import test_tabs { BrowserTab, TestColor, css, wait }
 import ../rules/calendar { week_of, weekday_of }
-import ../rules/fixtures { kept, on }
+import ../rules/fixtures { kept, numbered, on }
 import ../rules/geometry { Point, toward }
 import ../rules/habit { Habit }
 import ../rules/layout { Plot }
@@ -96,10 +96,6 @@ test "a click on a tree opens it, and one on the sky goes back" {
   wait(1s)
   click_at(tab, Point { x: 20.0, y: 20.0 })
   expect tab.texts(css(".habit h3")) == ["Read", "Run"]
-}
-
-fn numbered(count: Int) -> List<Habit> {
-  List.filled_by(count, id => kept("2026-03-02", 2, "", name: "Habit {id}", id: id))
 }
 
 // The middle of the sign that has a tree's name.
