@@ -35,7 +35,7 @@ view Page() {
     <Masthead/>
     <main>
       <section class="scenery" aria-label="Orchard"><Stage/><Controls/></section>
-      <aside class="panel" aria-label="Habits" tabindex="-1">
+      <aside id="panel" class="panel" aria-label="Habits" tabindex="-1">
         if viewing.focus is some(habit) { <HabitPage habit={habit}/> } else { <HabitList/> }
         <Legend/>
       </aside>

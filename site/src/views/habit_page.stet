@@ -27,7 +27,7 @@ pub view HabitPage(habit: Habit) {
   live verdicts = judge(habit, clock.today)
 
   <div class="tools">
-    <button id="back" class="ghost" on.click={viewing.close()}>
+    <button id="back" class="ghost" on.click={viewing.go_back()}>
       <Icon name={icons.arrow_left}/>"Whole orchard"
     </button>
     <button

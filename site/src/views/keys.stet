@@ -48,7 +48,7 @@ pub fn press(event: KeyEvent) {
     :plant => habit_form.open_new()
     :replay => replay.play_or_pause()
     :shake => shake.shake_or_gather()
-    :back => viewing.close()
+    :back => viewing.go_back()
     :help => show_sheet()
   }
 }

@@ -105,7 +105,7 @@ fn tap(event: PointerEvent) {
     viewing.turn_to(month_of(week))
   } else if tree_under(event) is none and picture.closeness == 1.0 {
     // Until the close-up has arrived, a click on the sky may have been meant for the moving tree.
-    viewing.close()
+    viewing.go_back()
   }
 }
 
