@@ -7,6 +7,7 @@ import ./state/keeper
 import ./state/viewing
 import ./views/backups
 import ./views/controls { Controls }
+import ./views/dig_up
 import ./views/habit_form
 import ./views/habit_list { HabitList }
 import ./views/habit_page { HabitPage }
@@ -18,7 +19,14 @@ import ./views/stage { Stage }
 // A backup replaces the saved orchard only after its keeper has agreed.
 claim before keeper.replace_own(_) { dialog.confirm returned true }
 
-// Nothing else in the page can write over it.
+// A tree is dug up only after a yes to the question about that tree.
+claim before keeper.remove(id) {
+  any dig_up.agrees_to_lose(habit) returned true { habit.id == id }
+}
+
+claim never uses Orchard.remove except [keeper.remove]
+
+// Nothing else in the page can write over the saved orchard.
 claim never uses Storage.set except [
   keeper.tend,
   keeper.plant,

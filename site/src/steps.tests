@@ -36,6 +36,12 @@ pub fn plant_named(tab: BrowserTab, name: Str) {
   tab.click("Plant it")
 }
 
+// Digs up the tree that's open.
+pub fn dig_up(tab: BrowserTab) {
+  tab.click("Dig up")
+  tab.click("Dig it up")
+}
+
 pub fn choose(tab: BrowserTab, item: Str) {
   tab.click("More")
   tab.click(item)

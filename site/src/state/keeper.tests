@@ -1,6 +1,6 @@
 import test_tabs { BrowserTab, css, open_blank_tab, open_tab }
 import ../rules/fixtures { kept }
-import ../steps { blossoms, choose, open_with, plant_named, restore, saved_text }
+import ../steps { blossoms, choose, dig_up, open_with, plant_named, restore, saved_text }
 
 with test_tabs
 
@@ -32,7 +32,7 @@ test "every kind of change is saved where it outlasts a killed browser, and nowh
     ["Run, today"],
     ["Rest in the week of Mar 8"],
     ["Change", "Every day", "Save"],
-    ["Dig up"],
+    ["Dig up", "Dig it up"],
     ["Undo"],
   ] {
     for label in presses { tab.click(label) }
@@ -56,7 +56,7 @@ test "digging up, and undoing that, keep what another tab has only just saved" {
   tab = open_with([run(), read("")])
   tab.click("Run")
   save_unheard(tab, [run(), read("x")])
-  tab.click("Dig up")
+  dig_up(tab)
   expect tab.stored(:unsent, "orchard") == saved_text([read("x")])
   save_unheard(tab, [read("xx")])
   tab.click("Undo")
@@ -67,7 +67,7 @@ test "Undo brings back a check mark that another tab gave the tree just before i
   tab = open_with([read("")])
   tab.click("Read")
   save_unheard(tab, [read("x")])
-  tab.click("Dig up")
+  dig_up(tab)
   tab.click("Undo")
   expect tab.stored(:unsent, "orchard") == saved_text([read("x")])
 }
@@ -75,7 +75,7 @@ test "Undo brings back a check mark that another tab gave the tree just before i
 test "Undo keeps both the tree that was dug up and an older copy that was restored meanwhile" {
   tab = open_with([kept("2027-02-22", 2, "x.x.x")])
   tab.click("Run")
-  tab.click("Dig up")
+  dig_up(tab)
   restore(tab, saved_text([kept("2027-02-22", 2, "x")]))
   tab.click("Replace")
   tab.click("Undo")
@@ -89,7 +89,7 @@ test "Undo leaves one tree if the copy that was restored is just the same" {
   tab = open_with([kept("2027-02-22", 2, "x.x.x")])
   choose(tab, "Back up or restore…")
   for label in ["Download a backup", "Close", "Run"] { tab.click(label) }
-  tab.click("Dig up")
+  dig_up(tab)
   restore(tab, tab.downloads()[0].body)
   tab.click("Replace")
   tab.click("Undo")
@@ -102,7 +102,7 @@ test "a sample tree can be dug up and put back, and one's own tree with the same
   tab.click("More")
   tab.click("Visit the sample orchard")
   tab.click("Morning run")
-  tab.click("Dig up")
+  dig_up(tab)
   expect tab.texts(css(".habit h3")) == ["Practice piano", "Read before bed"]
   expect tab.stored(:unsent, "orchard") == saved_text([mine])
   tab.click("Undo")
@@ -131,7 +131,7 @@ test "an orchard that an older version saved is shown, and goes on from where it
 test "what an older version saved doesn't come back once it's dug up, or hide a damaged save" {
   tab = open_with_older(saved_text([run()]))
   tab.click("Run")
-  tab.click("Dig up")
+  dig_up(tab)
   tab.reload()
   expect tab.has_text(css(".empty"), "Nothing grows here yet")
   tab.store(:unsent, "orchard", "\{broken")

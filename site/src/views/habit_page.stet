@@ -1,27 +1,16 @@
 // All about the tree that's being looked at.
 import icons { Icon }
 import locale
-import widgets/toasts
 import ../rules/calendar { date_of, week_of }
 import ../rules/habit { Habit }
 import ../rules/weather { judge }
 import ../rules/words
 import ../state/clock
-import ../state/keeper
 import ../state/viewing
+import ./dig_up { DigUp }
 import ./habit_card { HabitCard }
 import ./habit_form
 import ./month { Month }
-
-action remove(id: Int) {
-  overlap if running
-
-  removed = keeper.remove(id) else return
-  viewing.close()
-  if await toasts.show_with_button("{removed.habit.name} was dug up.", "Undo", duration: 20s) {
-    keeper.put_back(removed)
-  }
-}
 
 pub view HabitPage(habit: Habit) {
   live verdicts = judge(habit, clock.today)
@@ -38,14 +27,7 @@ pub view HabitPage(habit: Habit) {
     >
       <Icon name={icons.pencil}/>
     </button>
-    <button
-      class="ghost icon"
-      aria-label="Dig up"
-      data-tip="Dig up this tree"
-      on.click={remove(habit.id)}
-    >
-      <Icon name={icons.trash_2}/>
-    </button>
+    <DigUp habit={habit}/>
   </div>
   <ul class="cards"><HabitCard habit={habit} is_open={true}/></ul>
   <Month habit={habit} verdicts={@verdicts}/>

@@ -1,6 +1,6 @@
 import test_tabs { BrowserTab, css, open_tab, wait }
 import ../rules/fixtures { kept, on }
-import ../steps { open_with, saved_text }
+import ../steps { dig_up, open_with, saved_text }
 
 with test_tabs
 
@@ -118,7 +118,7 @@ test "a new name keeps the goal that another tab set while the form was open" {
 
 test "a tree that's dug up by mistake comes back whole" {
   tab = open_run()
-  tab.click("Dig up")
+  dig_up(tab)
   expect tab.texts(css(".habit h3")) == ["Read"]
   tab.click("Undo")
   expect tab.texts(css(".habit h3")) == ["Run", "Read"]
@@ -128,7 +128,7 @@ test "a tree that's dug up by mistake comes back whole" {
 
 test "a tree that Undo brings back beside a new one of its name can still be given a goal" {
   tab = open_run()
-  tab.click("Dig up")
+  dig_up(tab)
   tab.click("Plant a habit")
   tab.type("Name", "Run")
   for target in ["Plant it", "Undo", css("#open-1"), "Change", "Every day", "Save"] {
@@ -141,7 +141,7 @@ test "a tree that Undo brings back beside a new one of its name can still be giv
 test "undoing in the sample never puts a sample tree in one's own orchard" {
   tab = open_tab("/")
   tab.click("Morning run")
-  tab.click("Dig up")
+  dig_up(tab)
   tab.click("Plant a habit")
   tab.type("Name", "Swim")
   tab.click("Plant it")
@@ -153,7 +153,7 @@ test "a tree's page closes when another tab digs it up" {
   tab = open_run()
   other = open_tab("/")
   other.click("Run")
-  other.click("Dig up")
+  dig_up(other)
   expect tab.texts(css(".habit h3")) == ["Read"]
 }
 

@@ -4,7 +4,10 @@ import ../rules/fixtures { kept, numbered, on }
 import ../rules/geometry { Point, toward }
 import ../rules/habit { Habit }
 import ../rules/layout { Plot }
-import ../steps { click_at, color_on, double_click_at, frame_of, is_pollen, open_with, plot_of, restore, saved_text }
+import ../steps {
+  click_at, color_on, dig_up, double_click_at, frame_of, is_pollen, open_with, plot_of, restore,
+  saved_text,
+}
 import ../rules/shape { twig_of }
 
 with test_tabs
@@ -39,7 +42,7 @@ test "a tree that Undo brings back beside a copy is painted just as it was" {
   habits = [run(), kept("2027-02-01", 2, "x")]
   tab = open_with([run()])
   tab.click("Run")
-  tab.click("Dig up")
+  dig_up(tab)
   restore(tab, saved_text([habits[1]]))
   for label in ["Replace", "Undo"] { tab.click(label) }
   wait(1s)

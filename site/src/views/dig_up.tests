@@ -1,0 +1,99 @@
+import test_tabs { BrowserTab, css, open_tab, wait }
+import ../rules/fixtures { kept }
+import ../rules/sample
+import ../steps { blossoms, dig_up, open_with, saved_text }
+
+with test_tabs
+
+fn run() -> Habit { kept("2027-02-22", 2, "x.x.x") }
+
+fn open_run() -> BrowserTab {
+  tab = open_with([run()])
+  tab.click("Run")
+  tab
+}
+
+fn question(tab: BrowserTab) -> Text { tab.texts(css(".confirm :is(h2, p)")).join(" ") }
+
+fn is_untouched(tab: BrowserTab) -> Bool {
+  tab.stored(:unsent, "orchard") == saved_text([run()]) and tab.count(css("#back")) == 1
+}
+
+test "digging up asks first, and only a yes takes the tree, which Undo brings back" {
+  tab = open_run()
+  tab.click("Dig up")
+  expect question(tab) == "Dig up Run? It has 3 check marks."
+  tab.click("Cancel")
+  expect question(tab) == "" and is_untouched(tab) and tab.is_focused("Dig up")
+  tab.click("Dig up")
+  tab.press("escape")
+  expect question(tab) == "" and is_untouched(tab)
+  dig_up(tab)
+  expect tab.has_text(css(".empty"), "Nothing grows here yet") and tab.is_focused(css(".panel"))
+  wait(19s)
+  tab.click("Undo")
+  expect blossoms(tab) == "The orchard. Run has 3 blossoms."
+}
+
+test "a second Enter or Space isn't a yes, and nor is one that's held down" {
+  tab = open_run()
+  for key in ["enter", "space"] {
+    tab.press_in("Dig up", key)
+    expect question(tab) != ""
+    tab.press(key)
+    expect question(tab) == "" and is_untouched(tab)
+  }
+
+  tab.key_down("enter")
+  for _ in 0..3 { tab.key_repeat("enter") }
+  tab.key_up("enter")
+  expect is_untouched(tab)
+}
+
+test "a double click isn't a yes, even where the answer opens under the pointer" {
+  tab = open_run()
+  tab.double_click("Dig up")
+  expect question(tab) != "" and is_untouched(tab)
+  tab.press("escape")
+
+  // On a phone, scrolling can bring the one button to just where the other will be.
+  tab.resize(390, 640)
+  tab.click("Dig up")
+  wait(1s)
+  yes = tab.bounding_box("Dig it up")
+  tab.press("escape")
+  tab.scroll_by("Dig up", 0.0, tab.bounding_box("Dig up").y - yes.y)
+  button = tab.bounding_box("Dig up")
+  expect yes.x < button.x + 1.0 < yes.x + yes.width and (button.y - yes.y).abs() < 2.0
+  tab.point_at("Dig up", 1.0, button.height / 2.0)
+  tab.double_click("Dig up")
+  expect question(tab) != "" and is_untouched(tab)
+}
+
+test "the question keeps up with another tab's check mark, and Undo brings that back too" {
+  tab = open_run()
+  tab.click("Dig up")
+  open_tab("/").click("Run, today")
+  expect question(tab) == "Dig up Run? It has 4 check marks."
+  tab.click("Dig it up")
+  tab.click("Undo")
+  expect blossoms(tab) == "The orchard. Run has 4 blossoms."
+}
+
+test "the question goes if another tab takes its tree away, or puts another in its place" {
+  other = kept("2027-02-22", 2, "x.x.x", name: "Swim", id: each(1, 2))
+  tab = open_run()
+  tab.click("Dig up")
+  tab.store(:unsent, "orchard", saved_text([other]))
+  expect question(tab) == "" and tab.stored(:unsent, "orchard") == saved_text([other])
+}
+
+test "the sample asks too, and its question never reaches a tree of one's own" {
+  twin = copy sample.orchard_until(run().planted + 7).habits[1]
+  tab = open_tab("/")
+  tab.click("Morning run")
+  tab.click("Dig up")
+  expect question(tab) == "Dig up Morning run? It has {twin.checks.size} check marks."
+  tab.store(:unsent, "orchard", saved_text([twin]))
+  expect question(tab) == "" and tab.stored(:unsent, "orchard") == saved_text([twin])
+}
