@@ -6,6 +6,7 @@ import ../rules/sample
 import ./clock
 import ./replay
 import ./shake
+import ./unreadable
 import ./viewing
 
 // Older versions of the page saved here. It's only read, and stands in until the first save.
@@ -26,6 +27,13 @@ pub live has_own = (if @goes_by_older { @older.found } else { @saved.found }) is
 pub live is_sample = @is_visiting_sample or not @has_own
 pub live orchard = if @is_sample { @sample_orchard } else { @own }
 
+// Every save goes through here, since any of them may be over a text that can't be read.
+fn change_own<R: Owned>(make_change: pure fn(edit Orchard) -> R) -> R {
+  @saved.read_again()
+  if @saved.is_unreadable { unreadable.set_aside() }
+  @saved.change(make_change)
+}
+
 pub fn visit_sample(is_visiting: Bool) {
   replay.return_to_today()
   shake.gather()
@@ -40,25 +48,21 @@ pub fn tend(id: Int, change: Change) {
   if @is_sample {
     @sample_orchard.tend(id, change, today)
   } else {
-    @saved.change(it => it.tend(id, change, today))
+    change_own(it => it.tend(id, change, today))
   }
 }
 
 // A new habit always goes in the keeper's own orchard.
 pub fn plant(habit: Habit) {
   visit_sample(false)
-  @saved.change(it => it.plant(habit, it.habits.size))
+  change_own(it => it.plant(habit, it.habits.size))
 }
 
 pub data Removal { habit: Habit, place: Size, was_in_sample: Bool }
 
 pub fn remove(id: Int) -> Removal? {
   was_in_sample = @is_sample
-  removed = if was_in_sample {
-    @sample_orchard.remove(id)
-  } else {
-    @saved.change(it => it.remove(id))
-  }
+  removed = if was_in_sample { @sample_orchard.remove(id) } else { change_own(it => it.remove(id)) }
 
   (habit, place) = try removed
   Removal { habit, place, was_in_sample }
@@ -68,11 +72,11 @@ pub fn put_back(removal: Removal) {
   if removal.was_in_sample {
     @sample_orchard.plant(removal.habit, removal.place)
   } else {
-    @saved.change(it => it.plant(removal.habit, removal.place))
+    change_own(it => it.plant(removal.habit, removal.place))
   }
 }
 
 pub fn replace_own(backup: Orchard) {
   visit_sample(false)
-  @saved.set(backup)
+  change_own(it => it = copy backup)
 }

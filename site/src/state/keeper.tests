@@ -94,6 +94,8 @@ test "Undo leaves one tree if the copy that was restored is just the same" {
   tab.click("Replace")
   tab.click("Undo")
   expect blossoms(tab) == "The orchard. Run has 3 blossoms."
+  choose(tab, "Back up or restore…")
+  expect not tab.is_visible("Download the unreadable save")
 }
 
 test "a sample tree can be dug up and put back, and one's own tree with the same id stays" {

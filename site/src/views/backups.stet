@@ -7,6 +7,7 @@ import ../rules/calendar { date_of }
 import ../rules/orchard { Orchard }
 import ../state/clock
 import ../state/keeper
+import ../state/unreadable
 
 var is_open = false
 var advice = ""
@@ -27,6 +28,11 @@ pub fn open() {
 
 fn download() {
   Files.download(File([json.encode(keeper.own)], "orchard-{date_of(clock.today)}.json"))
+}
+
+pub fn download_unreadable() {
+  text = unreadable.latest() else return
+  Files.download(File([text], "orchard-unreadable-{date_of(clock.look())}.txt"))
 }
 
 action restore(file: File) {
@@ -71,6 +77,7 @@ pub view BackupDialog() {
         "Your orchard is kept only in this browser. A backup keeps it safe, or takes it to another device."
       </p>
       if not @advice.is_empty() { <p class="alert danger" role="alert">{@advice}</p> }
+      <UnreadableOffer key={keeper.is_unreadable}/>
       <div class="row">
         <button class="primary" disabled={keeper.own.habits.is_empty()} on.click={download()}>
           "Download a backup"
@@ -86,4 +93,16 @@ pub view BackupDialog() {
       </div>
     </div>
   </dialog.Dialog>
+}
+
+// Storage is read as this appears.
+view UnreadableOffer() {
+  var has_any = unreadable.latest() is not none
+
+  if @has_any {
+    <p>
+      "This browser also has a save that couldn't be read. "
+      <button class="link" on.click={download_unreadable()}>"Download the unreadable save"</button>
+    </p>
+  }
 }

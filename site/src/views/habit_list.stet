@@ -2,6 +2,7 @@ import locale
 import ../rules/calendar { date_of }
 import ../state/clock
 import ../state/keeper
+import ./backups
 import ./habit_card { HabitCard }
 
 pub view HabitList() {
@@ -22,6 +23,11 @@ view Welcome() {
     if keeper.is_unreadable {
       <strong>"Your saved orchard couldn't be read"</strong>
       <p>"So this is the sample. If you have a backup, restore it from the menu."</p>
+      <p>
+        <button class="link" on.click={backups.download_unreadable()}>
+          "Download the unreadable save"
+        </button>
+      </p>
     } else if keeper.has_own {
       <strong>"This is a sample orchard"</strong>
       <p>
