@@ -48,6 +48,17 @@ test "Backups still offers an unreadable save after a restore" {
   expect blossoms(tab) == "The orchard. Run has 1 blossom." and offered(tab) == cut_short
 }
 
+test "any backup replaces an unreadable save for good, even one that matches an older version's" {
+  set_time_limit(2m)
+  run = saved_text([kept("2027-02-22", 2, "x")])
+  (older, backup) = (each(none, some(run)), each(run, saved_text([])))
+  tab = open_with_text(cut_short)
+  tab.store(:local, "orchard", older)
+  restore(tab, backup)
+  tab.click("Replace")
+  expect tab.stored(:unsent, "orchard") == backup and offered(tab) == cut_short
+}
+
 test "there's no offer until there's a save that can't be read" {
   tab = open_tab("/")
   expect not tab.is_visible(offer) and offered(tab) is none
