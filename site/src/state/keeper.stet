@@ -1,4 +1,5 @@
 // The orchard on show: the keeper's own, which is saved in the browser, or else the sample.
+import json
 import storage
 import ../rules/habit { Habit }
 import ../rules/orchard { Change, Orchard }
@@ -30,8 +31,15 @@ pub live orchard = if @is_sample { @sample_orchard } else { @own }
 // Every save goes through here, since any of them may be over a text that can't be read.
 fn change_own<R: Owned>(make_change: pure fn(edit Orchard) -> R) -> R {
   @saved.read_again()
-  if @saved.is_unreadable { unreadable.set_aside() }
-  @saved.change(make_change)
+  is_set_aside = @saved.is_unreadable and unreadable.set_aside()
+  outcome = @saved.change(make_change)
+
+  // A slot won't save its default over such a text, though a backup can be just that.
+  if is_set_aside and @saved.is_unreadable {
+    _ = Storage.set(:unsent, "orchard", json.encode(@saved.value))
+  }
+
+  outcome
 }
 
 pub fn visit_sample(is_visiting: Bool) {

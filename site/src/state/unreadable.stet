@@ -40,14 +40,14 @@ pub fn latest() -> Text? {
 }
 
 // Makes the save's copy the last one, if it can't be read. Left to itself, the slot copies no text
-// twice, so one that has come back would pass for an old one. If there's no room for the copy, the
-// slot finds none either, and won't save over the text.
-pub fn set_aside() {
-  text = unreadable_in(:unsent) else return
+// twice, so one that has come back would pass for an old one. Returns whether it made the copy. If
+// there's no room, the slot finds none either, and won't save over the text.
+pub fn set_aside() -> Bool {
+  text = unreadable_in(:unsent) else return false
   copies = copies_in(:unsent)
   for key in copies.map(key_of) {
     if Storage.get(:unsent, key) == text { _ = Storage.set(:unsent, key, none) }
   }
 
-  _ = Storage.set(:unsent, key_of((copies.last() else 0) + 1), text)
+  Storage.set(:unsent, key_of((copies.last() else 0) + 1), text)
 }
