@@ -38,7 +38,7 @@ pub view HabitCard(habit: Habit, is_open: Bool = false) {
         }
         fans = words.fans_ready(@verdicts)
         if fans > 0 {
-          <span class="fans">"{fans.with_noun("fan", "fans")} ready"</span>
+          <span class="fans">"{fans.with_noun("fan", "fans")} ready for one lean week"</span>
         }
       </p>
     </div>

@@ -1,4 +1,4 @@
-import test_tabs { css, open_blank_tab, open_tab, wait }
+import test_tabs { BrowserTab, css, open_blank_tab, open_tab, wait }
 import ../rules/fixtures { kept }
 import ../steps { open_with, visit_with }
 
@@ -9,7 +9,8 @@ test "today's check mark is counted and saved, and a second press takes it back"
     kept("2027-02-22", 2, "x.x.x.."),
     kept("2027-02-22", 1, "", name: "Read", id: 2),
   ])
-  expect tab.texts(css(".habit p")) == ["0 of 2 this week 1 fan ready", "0 of 1 this week"]
+  expect tab.texts(css(".habit p"))
+    == ["0 of 2 this week 1 fan ready for one lean week", "0 of 1 this week"]
   tab.click("Read, today")
   tab.reload()
   expect tab.texts(css(".progress")) == ["0 of 2 this week", "1 of 1, goal met"]
@@ -29,7 +30,7 @@ test "a page that's left open moves on at midnight, and an extra check mark earn
   expect tab.is_visible("Tuesday, March 2, 2027") and tab.value("Day shown") == "0"
   expect tab.texts(css(".day[aria-pressed=true]")) == ["Mon"]
   tab.click("Run, today")
-  expect tab.texts(css(".habit p")) == ["2 of 1, and a fan earned 1 fan ready"]
+  expect tab.texts(css(".habit p")) == ["2 of 1, and a fan earned 1 fan ready for one lean week"]
 }
 
 test "a page that stays in view brings frost at Sunday's midnight, and not before" {
@@ -48,6 +49,34 @@ test "a page that stays in view brings frost at Sunday's midnight, and not befor
   wait(1m)
   expect tab.texts(css(".figures dd")) == ["1", "0", "0", "1"]
   expect not tab.is_visible("Rest in the week of Feb 22")
+}
+
+fn open_read() -> BrowserTab {
+  open_with([kept("2027-02-08", 1, "xx..... xx..... xx.....", name: "Read")])
+}
+
+test "waiting fans are all for one lean week, and the card says so on a small phone" {
+  tab = open_read()
+  tab.resize(320, 640)
+  for label in ["Read", "Whole orchard"] {
+    expect tab.texts(css(".fans")) == ["3 fans ready for one lean week"]
+    expect not tab.overflows_horizontally(css("html, .habit, .about, .fans"))
+    fans = tab.bounding_box(css(".fans"))
+    expect not tab.bounding_boxes(css(".habit :is(button, .progress)")).any(it => it.overlaps(fans))
+    tab.click(label)
+  }
+}
+
+test "the fans shelter that one week, and the next has frost" {
+  open_read().close()
+  wait(24h * 14)
+  tab = open_tab("/")
+  expect tab.texts(css(".habit p")) == ["0 of 1 this week"]
+  tab.click("Read")
+  expect [3, 4].map(row => tab.name_of(css(".week:nth-child({row}) .verdict"))) == [
+    "Week of Mar 1, 2027: 0 of 1. Sheltered by 3 fans.",
+    "Week of Mar 8, 2027: 0 of 1. Frost, with no fan to keep it off.",
+  ]
 }
 
 test "two tabs keep each other's check marks" {

@@ -169,7 +169,8 @@ test "the calendar marks each finished week, and counts only unspent fans as rea
 
   expect tab.count(css(".month .emblem")) == 6
   expect tab.texts(css(".day[aria-pressed=true]")) == ["1", "2", "3", "8", "23", "25", "27"]
-  expect tab.texts(css(".names span"))[0] == "Mon" and tab.texts(css(".fans")) == ["1 fan ready"]
+  expect tab.texts(css(".names span"))[0] == "Mon"
+    and tab.texts(css(".fans")) == ["1 fan ready for one lean week"]
 }
 
 test "the calendar shows no frost for a first, short week or a week of rest" {
