@@ -17,7 +17,7 @@ test "today is the keeper's own date, and not the date in UTC" {
   expect tab.is_visible("Sunday, February 28, 2027")
 }
 
-test "the list, a tree's page and the form all fit a small phone" {
+test "the list, a tree's page and its dialogs all fit a small phone" {
   tab = open_with([kept("2027-02-01", 2, "xxx", name: "W".repeat(40))])
   tab.resize(320, 640)
   expect not tab.overflows_horizontally(css("html, .panel"))
@@ -26,6 +26,8 @@ test "the list, a tree's page and the form all fit a small phone" {
   expect tab.texts(css(".legend li"))[1] == "A fan for each week that beats its goal."
   tab.click("Change")
   expect not tab.overflows_horizontally(role(:dialog))
+  for label in ["Cancel", "Dig up"] { tab.click(label) }
+  expect not tab.overflows_horizontally(css(".confirm"))
 }
 
 test "an orchard with no trees says what to do, and can still be shaken" {
