@@ -1,5 +1,5 @@
 #!/usr/bin/env python3
-"""What a page test can't do to its browser: kill it, and make its date jump."""
+"""What a page test can't do to its browser: kill it, make its date jump, and store half an emoji."""
 import functools
 import http.server
 import json
@@ -109,13 +109,25 @@ def today_is_the_new_day_just_after_waking(profile, url):
         browser.wait_for(PICTURE, "The orchard. Run has 3 blossoms.")
 
 
+def saving_goes_on_after_a_save_that_was_cut_inside_an_emoji(profile, url):
+    save = "localStorage[Object.keys(localStorage).find(key => key.endsWith('/orchard'))]"
+    with Browser(profile, url) as browser:
+        plant_and_check(browser)
+        browser.run(save + r""" = '{"habits":[{"name":"\ud83c'""")
+        browser.call("Page.reload")
+        browser.wait_for("""document.body?.innerText.includes("couldn't be read")""", True)
+        plant_and_check(browser)
+        browser.wait_for(f"JSON.parse({save}).habits[0].checks.length", 1)
+
+
 if not CHROMIUM:
     with open(os.environ["SKIP_FILE"], "w") as skip:
         skip.write("There's no Chromium.")
     sys.exit()
 
 url = serve_site()
-for check in [a_check_mark_outlasts_a_kill, today_is_the_new_day_just_after_waking]:
+for check in [a_check_mark_outlasts_a_kill, today_is_the_new_day_just_after_waking,
+              saving_goes_on_after_a_save_that_was_cut_inside_an_emoji]:
     print(check.__name__, flush=True)
     with tempfile.TemporaryDirectory(ignore_cleanup_errors=True) as profile:
         check(profile, url)
