@@ -31,15 +31,17 @@ pub live orchard = if @is_sample { @sample_orchard } else { @own }
 // Every save goes through here, since any of them may be over a text that can't be read.
 fn change_own<R: Owned>(make_change: pure fn(edit Orchard) -> R) -> R {
   @saved.read_again()
-  is_set_aside = @saved.is_unreadable and unreadable.set_aside()
-  outcome = @saved.change(make_change)
 
-  // A slot won't save its default over such a text, though a backup can be just that.
-  if is_set_aside and @saved.is_unreadable {
-    _ = Storage.set(:unsent, "orchard", json.encode(@saved.value))
+  // Once it's copied, the text is cleared away, since the slot won't save over every such text: not
+  // with its default, which a backup can be, nor if the text has half an emoji. The slot then saves
+  // too, or after a failed save it would take this write for another tab's.
+  if @saved.is_unreadable and unreadable.set_aside() {
+    current = copy @saved.value
+    _ = Storage.set(:unsent, "orchard", json.encode(current))
+    @saved.set(current)
   }
 
-  outcome
+  @saved.change(make_change)
 }
 
 pub fn visit_sample(is_visiting: Bool) {

@@ -122,6 +122,17 @@ test "a save that's too large to copy isn't planted over" {
   expect offered(tab)?.size == large.size
 }
 
+test "what was done while there was no room is saved once there is, and so is the unreadable text" {
+  tab = open_with_text(cut_short)
+  tab.set_storage_full(true)
+  plant_named(tab, "Swim")
+  expect tab.stored(:unsent, "orchard") == cut_short
+  tab.set_storage_full(false)
+  tab.click("Swim, today")
+  tab.reload()
+  expect blossoms(tab) == "The orchard. Swim has 1 blossom." and offered(tab) == cut_short
+}
+
 test "the notice and Backups fit a small phone with the offer in them" {
   tab = open_with_text(cut_short)
   tab.resize(320, 640)
