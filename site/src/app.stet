@@ -35,8 +35,8 @@ claim never uses Storage.set except [
   keeper.replace_own,
 ]
 
-// And they all save by way of the function that first sets an unreadable save aside.
-claim never uses Storage.set except [keeper.change_own]
+// And they all save by way of the two functions that first set an unreadable save aside.
+claim never uses Storage.set except [keeper.change_own, keeper.replace_own]
 
 // A tree is tended by the device's date, which has just been read, and never by the day on show.
 claim before Orchard.tend(_, _, _, today) { clock.look returned today and Clock.now called }

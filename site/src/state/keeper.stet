@@ -28,19 +28,20 @@ pub live has_own = (if @goes_by_older { @older.found } else { @saved.found }) is
 pub live is_sample = @is_visiting_sample or not @has_own
 pub live orchard = if @is_sample { @sample_orchard } else { @own }
 
-// Every save goes through here, since any of them may be over a text that can't be read.
-fn change_own<R: Owned>(make_change: pure fn(edit Orchard) -> R) -> R {
+// Copies a save that can't be read, and clears it away. The slot won't save over every such text:
+// not with its default, which a backup can be, nor if the text has half an emoji.
+fn clear_unreadable() {
   @saved.read_again()
+  if not @saved.is_unreadable or not unreadable.set_aside() { return }
+  current = copy @saved.value
+  _ = Storage.set(:unsent, "orchard", json.encode(current))
 
-  // Once it's copied, the text is cleared away, since the slot won't save over every such text: not
-  // with its default, which a backup can be, nor if the text has half an emoji. The slot then saves
-  // too, or after a failed save it would take this write for another tab's.
-  if @saved.is_unreadable and unreadable.set_aside() {
-    current = copy @saved.value
-    _ = Storage.set(:unsent, "orchard", json.encode(current))
-    @saved.set(current)
-  }
+  // Without this, a slot whose last save failed would take that write for another tab's.
+  @saved.set(current)
+}
 
+fn change_own<R: Owned>(make_change: pure fn(edit Orchard) -> R) -> R {
+  clear_unreadable()
   @saved.change(make_change)
 }
 
@@ -88,5 +89,6 @@ pub fn put_back(removal: Removal) {
 
 pub fn replace_own(backup: Orchard) {
   visit_sample(false)
-  change_own(it => it = copy backup)
+  clear_unreadable()
+  @saved.set(backup)
 }

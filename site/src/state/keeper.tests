@@ -98,6 +98,17 @@ test "Undo leaves one tree if the copy that was restored is just the same" {
   expect not tab.is_visible("Download the unreadable save")
 }
 
+test "a restore is saved even after a save has failed and another tab has saved since" {
+  tab = open_with([run()])
+  tab.set_storage_full(true)
+  tab.click("Run, today")
+  tab.set_storage_full(false)
+  tab.store(:unsent, "orchard", saved_text([read("x")]))
+  restore(tab, saved_text([read("xx")]))
+  tab.click("Replace")
+  expect tab.stored(:unsent, "orchard") == saved_text([read("xx")])
+}
+
 test "a sample tree can be dug up and put back, and one's own tree with the same id stays" {
   mine = kept("2027-02-22", 2, "x.x", id: sample.orchard_until(run().planted).habits[1].id)
   tab = open_with([mine])
