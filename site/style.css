@@ -9,6 +9,7 @@
   --card: light-dark(#fff, #241e22);
   --well: light-dark(#f4ece4, #352d33);
   --fan-text: light-dark(#0b756e, #5fd6cb);
+  --rest-text: light-dark(#4f4a9e, #bdb8ff);
 }
 
 body { background: var(--paper) }

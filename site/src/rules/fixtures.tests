@@ -2,10 +2,13 @@
 import time
 import ./calendar { Day, day_of }
 import ./habit { Goal, Habit }
+import ./rest { Span }
 
 pub fn on(date: Str) -> Day {
   day_of(time.Date.parse(date) else panic("not a date")) else panic("out of range")
 }
+
+pub fn span(first: Str, last: Str) -> Span { Span { first: on(first), last: on(last) } }
 
 // A habit from a diary that begins on `planted`, with an x for each day that was done and a dot for
 // each that wasn't. Spaces are only there to set the weeks apart.

@@ -1,6 +1,7 @@
 // A habit, and all that its keeper has entered. Everything else is worked out from this.
 import json { Json }
 import ./calendar { Day, Week, monday_of, week_of }
+import ./rest { RestDay, Span }
 
 pub const longest_name = 40
 
@@ -22,16 +23,19 @@ pub type Habit {
   pub readonly first_goal: Goal,
   pub readonly goal_changes: List<GoalChange> = [],
   pub readonly checks: Set<Day> = Set(),
-  pub readonly rests: Set<Week> = Set(),
+  // Older versions planned whole weeks. Those are saved as they were, so that a tab which still
+  // runs one can read the save, and doesn't take it for a damaged one.
+  rest_weeks: Set<Week> = Set(),
+  rest_days: Set<RestDay> = Set(),
 }
   // A check mark from before the planting would have no twig to bloom on.
   claim every day in @checks { day >= @planted }
 
-pub Habit is Json
+pub Habit is Json { rest_weeks as "rests" }
 
 pub fn Habit.new(id: Int, name: Name, variety: Variety, planted: Day, goal: Goal) -> Habit {
   claim (result.id, result.name, result.variety, result.planted) == (id, name, variety, planted)
-  claim result.checks.is_empty() and result.rests.is_empty()
+  claim result.checks.is_empty() and every day: RestDay { not result.rests_on(day) }
   claim every week: Week { result.goal_in(week) == goal }
 
   Habit { id, name, variety, planted, first_goal: goal }
@@ -66,22 +70,41 @@ pub fn Habit.set_check(edit self, day: Day, is_done: Bool, today: Day) {
   if is_done { @checks.add(day) } else { @checks.swap_remove(day) }
 }
 
+pub fn Habit.rests_on(self, day: RestDay) -> Bool {
+  @rest_days.has(day) or @rest_weeks.has((day + 3) / 7)
+}
+
+pub fn Habit.rest_days_in(self, week: Week) -> Int {
+  claim result == range_list(monday_of(week), monday_of(week) + 7).count(day => @rests_on(day))
+
+  [0, 1, 2, 3, 4, 5, 6].count(weekday => @rests_on(monday_of(week) + weekday))
+}
+
 // Rest is planned ahead. It can't be added to a week that's over, or taken away from one.
-pub fn Habit.set_rest(edit self, week: Week, is_rest: Bool, today: Day) {
-  claim if monday_of(week) + 6 < today {
+pub fn Habit.set_rest(edit self, span: Span, is_rest: Bool, today: Day) {
+  claim if span.first < monday_of(week_of(today)) {
     identical(self, old self)
   } else {
-    @rests.has(week) == is_rest
+    @has_rest_set(span, is_rest, old self)
   }
 
-  claim every other: Week {
-    other == week or @rests.has(other) == (old @rests).has(other)
+  if span.first < monday_of(week_of(today)) { return }
+  if is_rest {
+    for day in span.first..=span.last { @rest_days.add(day) }
+  } else {
+    @split_rest_weeks(week_of(today))
+    @rest_days.retain(day => not span.has(day))
+  }
+}
+
+// Turns the whole weeks from `from` on into their days, so that some of those can be cleared.
+fn Habit.split_rest_weeks(edit self, from: Week) {
+  for week in @rest_weeks {
+    if week < from { continue }
+    for day in monday_of(week)..monday_of(week) + 7 { @rest_days.add(day) }
   }
 
-  claim identical(self, Habit { ..old self, rests: @rests })
-
-  if week < week_of(today) { return }
-  if is_rest { @rests.add(week) } else { @rests.swap_remove(week) }
+  @rest_weeks.retain(week => week < from)
 }
 
 // A new goal counts from this week on, so raising it can't bring frost to the past.
@@ -101,10 +124,15 @@ pub spec fn Habit.differs_only_on(self, day: Day, other: Habit) -> Bool {
     and every kept: Day { kept == day or @checks.has(kept) == other.checks.has(kept) }
 }
 
-// They're the same but for whether one week is a week of rest.
-pub spec fn Habit.differs_only_in_rest(self, week: Week, other: Habit) -> Bool {
-  identical(self, Habit { ..other, rests: @rests })
-    and every kept: Week { kept == week or @rests.has(kept) == other.rests.has(kept) }
+pub spec fn Habit.differs_only_in_rest(self, other: Habit) -> Bool {
+  identical(self, Habit { ..other, rest_weeks: @rest_weeks, rest_days: @rest_days })
+}
+
+// It's as it `was`, but that the span's days have been set or cleared.
+pub spec fn Habit.has_rest_set(self, span: Span, is_rest: Bool, was: Habit) -> Bool {
+  @differs_only_in_rest(was) and every day: RestDay {
+    @rests_on(day) == if span.first <= day <= span.last { is_rest } else { was.rests_on(day) }
+  }
 }
 
 pub spec fn Habit.differs_only_in_id(self, other: Habit) -> Bool {
@@ -129,8 +157,8 @@ pub spec fn Habit.agrees_before(self, week: Week, other: Habit) -> Bool {
     and (every day: Day {
       day >= monday_of(week) or @checks.has(day) == other.checks.has(day)
     })
-    and every past: Week {
-      past >= week
-        or @rests.has(past) == other.rests.has(past) and @goal_in(past) == other.goal_in(past)
-    }
+    and (every day: RestDay {
+      day >= monday_of(week) or @rests_on(day) == other.rests_on(day)
+    })
+    and every past: Week { past >= week or @goal_in(past) == other.goal_in(past) }
 }

@@ -1,4 +1,4 @@
-import ./fixtures { kept, on }
+import ./fixtures { kept, on, span }
 
 test "only days from the planting until today take a check mark" {
   var habit = kept("2027-02-10", 3, "")
@@ -21,15 +21,29 @@ test "a new goal leaves earlier weeks with the goal that they had" {
 test "rest can be planned until a week's last day, and not after" {
   var habit = kept("2027-02-01", 3, "")
   week = week_of(habit.planted)
-  habit.set_rest(week, true, on("2027-02-08"))
-  expect habit.rests.is_empty()
-  habit.set_rest(week, true, on("2027-02-07"))
-  habit.set_rest(week, false, on("2027-02-08"))
-  expect habit.rests.keys() == [week]
+  habit.set_rest(Span.of_week(week), true, on("2027-02-08"))
+  expect habit.rest_days_in(week) == 0
+  habit.set_rest(Span.of_week(week), true, on("2027-02-07"))
+  habit.set_rest(Span.of_week(week), false, on("2027-02-08"))
+  expect [-1, 0, 1].map(n => habit.rest_days_in(week + n)) == [0, 7, 0]
 }
 
 test "a saved habit with a check mark from before its planting isn't read" {
   saved = `{"id":1,"name":"Run","variety":"blush","planted":100,"first_goal":3,"checks":[100]}`
   expect json.try_decode<Habit>(saved) is not none
   expect json.try_decode<Habit>(saved.replace("[100]", "[99]")) is none
+}
+
+test "rest that reaches back into a week that's over is refused whole" {
+  var habit = kept("2027-02-01", 3, "")
+  habit.set_rest(span("2027-02-07", "2027-02-09"), true, on("2027-02-08"))
+  expect habit == kept("2027-02-01", 3, "")
+}
+
+test "an older save's week of rest is seven days, which can be cleared one at a time" {
+  saved = `{"id":1,"name":"Run","variety":"blush","planted":0,"first_goal":3,"rests":[0,2,3]}`
+  var habit = json.decode<Habit>(saved)
+  expect [0, 1, 2, 3].map(week => habit.rest_days_in(week)) == [7, 0, 7, 7]
+  habit.set_rest(span("1970-01-18", "1970-01-20"), false, on("1970-01-13"))
+  expect [0, 1, 2, 3].map(week => habit.rest_days_in(week)) == [7, 0, 6, 5]
 }

@@ -3,6 +3,7 @@ import json { Json }
 import unicode
 import ./calendar { Day, Week, monday_of, week_of }
 import ./habit { Goal, Habit, Name, Variety }
+import ./rest { RestDay, Span }
 import ./tree { grow, growth_stays, is_part_of }
 import ./weather { finished_weeks_stay, judge, same_weather_before }
 
@@ -18,7 +19,7 @@ pub Orchard is Json
 // about one thing, so it can't put back what another tab has done to the rest.
 pub type Change =
   | check(day: Day, is_done: Bool)
-  | rest(week: Week, is_rest: Bool)
+  | rest(span: Span, is_rest: Bool)
   | rename(Name)
   | recolor(Variety)
   | aim_for(Goal)
@@ -94,11 +95,14 @@ pub fn Orchard.tend(edit self, id: Int, change: Change, today: Day) {
   }
 
   claim every i, habit in old @habits {
+    every day: RestDay {
+      day >= monday_of(week_of(today)) or @habits[i].rests_on(day) == habit.rests_on(day)
+    }
+  }
+
+  claim every i, habit in old @habits {
     every week: Week {
-      if monday_of(week) + 6 < today {
-        @habits[i].rests.has(week) == habit.rests.has(week)
-          and @habits[i].goal_in(week) == habit.goal_in(week)
-      }
+      today <= monday_of(week) + 6 or @habits[i].goal_in(week) == habit.goal_in(week)
     }
   }
 
@@ -106,7 +110,7 @@ pub fn Orchard.tend(edit self, id: Int, change: Change, today: Day) {
   edit habit = @habits[place]
   match change {
     :check(day, is_done) => habit.set_check(day, is_done, today)
-    :rest(week, is_rest) => habit.set_rest(week, is_rest, today)
+    :rest(span, is_rest) => habit.set_rest(span, is_rest, today)
     :rename(name) => habit.name = name
     :recolor(variety) => habit.variety = variety
     :aim_for(goal) => habit.set_goal(goal, today)
@@ -120,8 +124,8 @@ spec fn follows_change(was: Habit, now: Habit, change: Change, today: Day) -> Bo
     } else {
       identical(now, was)
     }
-    :rest(week, is_rest) => if today <= monday_of(week) + 6 {
-      now.rests.has(week) == is_rest and now.differs_only_in_rest(week, was)
+    :rest(span, is_rest) => if span.first >= monday_of(week_of(today)) {
+      now.has_rest_set(span, is_rest, was)
     } else {
       identical(now, was)
     }

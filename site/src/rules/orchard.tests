@@ -62,10 +62,14 @@ test "a name is taken whatever its case, except by the habit that has it" {
 test "tending can't check tomorrow, or change the rest of a week that's over" {
   var orchard = three_trees()
   week = week_of(on("2027-02-08"))
-  orchard.tend(1, :rest(week, true), on("2027-02-14"))
+  orchard.tend(1, :rest(Span.of_week(week), true), on("2027-02-14"))
   planned = copy orchard
-  expect planned.habits.map(it => it.rests.size) == [0, 1, 0]
-  for change in [Change.check(on("2027-02-16"), true), :rest(week, false), :rest(week - 1, true)] {
+  expect planned.habits.map(it => it.rest_days_in(week)) == [0, 7, 0]
+  for change in [
+    Change.check(on("2027-02-16"), true),
+    :rest(Span.of_week(week), false),
+    :rest(Span.of_week(week - 1), true),
+  ] {
     orchard.tend(1, change, on("2027-02-15"))
     expect orchard == planned
   }

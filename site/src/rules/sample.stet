@@ -3,6 +3,7 @@ import ./calendar { Day, monday_of, week_of }
 import ./geometry { wobble }
 import ./habit { Goal, Habit, Name, Variety }
 import ./orchard { Orchard }
+import ./rest { Span }
 
 // `weeks` has a digit for the check marks of each past week, or an r for a week of rest. The days
 // that are likeliest to get them are first in `favorite_days`, where Monday is 0.
@@ -46,7 +47,7 @@ fn live_out(story: Story, id: Int, today: Day) -> Habit {
   for offset, mark in "{story.weeks}{story.goal}".bytes {
     week = first_week + offset
     monday = monday_of(week)
-    habit.set_rest(week, mark == 'r', monday)
+    if mark == 'r' { habit.set_rest(Span.of_week(week), true, monday) }
     for weekday in likely_days(story, week)[..(mark.to_digit(10) else 0)] {
       habit.set_check(monday + weekday, true, today - 1)
     }

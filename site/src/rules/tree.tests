@@ -1,4 +1,5 @@
-import ./fixtures { kept, on }
+import ./fixtures { kept, on, span }
+import ./rest { Span }
 import ./shape
 
 fn diary_of(marks: [Bool]) -> Text {
@@ -60,12 +61,19 @@ fn peaches(habit: Habit, today: Str) -> List<Int> {
 test "a month of nothing but rest bears no peach, though one goal met would do" {
   var habit = kept("2027-02-01", 1, "")
   for n in 0..4 {
-    habit.set_rest(week_of(habit.planted) + n, true, habit.planted)
+    habit.set_rest(Span.of_week(week_of(habit.planted) + n), true, habit.planted)
   }
 
   expect peaches(habit, "2027-03-01").is_empty()
   habit.set_check(on("2027-02-01"), true, on("2027-03-01"))
   expect peaches(habit, "2027-03-01") == [3]
+}
+
+test "an eased goal that's met counts toward a peach" {
+  var habit = kept("2027-02-22", 3, "x")
+  expect peaches(habit, "2027-03-01").is_empty()
+  habit.set_rest(span("2027-02-25", "2027-02-28"), true, habit.planted)
+  expect peaches(habit, "2027-03-01") == [0]
 }
 
 test "a month is over when its last week is, even if that's partway through a calendar month" {

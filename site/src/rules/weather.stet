@@ -4,6 +4,7 @@ import ./habit { Goal, Habit }
 
 pub type Outcome =
   | met
+  // Rest days have eased the goal to nothing.
   | resting
   // The goal isn't met yet, but the week isn't over.
   | unfinished
@@ -16,7 +17,16 @@ pub type Outcome =
 // What became of the fan that a week earned, if it earned one.
 pub type Fan = unearned | waiting | spent(on: Week)
 
-pub data Verdict { key week: Week, checks: Int, goal: Goal, outcome: Outcome, fan: Fan }
+pub data Verdict {
+  key week: Week,
+  checks: Int,
+  goal: Goal,
+  rest_days: Int,
+  // The check marks that count as meeting the goal. A week of planned rest keeps its full goal.
+  target: Goal,
+  outcome: Outcome,
+  fan: Fan,
+}
 
 // The check marks of a week, as they stood on `today`.
 fn checks_in(habit: Habit, week: Week, today: Day) -> Int {
@@ -35,10 +45,17 @@ fn earns_fan(habit: Habit, week: Week, today: Day) -> Bool {
   checks_in(habit, week, today) > habit.goal_in(week)
 }
 
+// The share of its goal that a week's other days ask for. It's none in a week of planned rest.
+fn eased_goal(habit: Habit, week: Week) -> Goal? {
+  Goal.of(habit.goal_in(week) * (7 - habit.rest_days_in(week)) / 7)
+}
+
+fn target_in(habit: Habit, week: Week) -> Goal { eased_goal(habit, week) else habit.goal_in(week) }
+
 // How a week turned out, leaving fans aside.
 fn bare_outcome(habit: Habit, week: Week, today: Day) -> Outcome {
-  if checks_in(habit, week, today) >= habit.goal_in(week) { return :met }
-  if habit.rests.has(week) { return :resting }
+  if checks_in(habit, week, today) >= target_in(habit, week) { return :met }
+  if eased_goal(habit, week) is none { return :resting }
   if monday_of(week) < habit.planted { return :settling }
   if week >= week_of(today) { :unfinished } else { :frosted }
 }
@@ -57,9 +74,14 @@ pub fn judge(habit: Habit, today: Day) -> List<Verdict> {
 
   // Planned rest and unfinished weeks never bring frost, and never use up a fan.
   claim every verdict in result {
-    if habit.rests.has(verdict.week) or today <= monday_of(verdict.week) + 6 {
+    if habit.rest_days_in(verdict.week) == 7 or today <= monday_of(verdict.week) + 6 {
       not verdict.is_missed()
     }
+  }
+
+  // Rest days ask nothing, so nobody misses a goal who checked each of the other days.
+  claim every verdict in result {
+    if verdict.checks + habit.rest_days_in(verdict.week) >= 7 { not verdict.is_missed() }
   }
 
   var verdicts = List<Verdict>()
@@ -77,6 +99,8 @@ pub fn judge(habit: Habit, today: Day) -> List<Verdict> {
       week,
       checks: checks_in(habit, week, today),
       goal: habit.goal_in(week),
+      rest_days: habit.rest_days_in(week),
+      target: target_in(habit, week),
       outcome,
       fan: if earns_fan(habit, week, today) { :waiting } else { :unearned },
     })
@@ -87,16 +111,22 @@ pub fn judge(habit: Habit, today: Day) -> List<Verdict> {
 
 pub fn Verdict.is_missed(self) -> Bool { @outcome is :sheltered | :frosted }
 
+pub fn Verdict.is_eased(self) -> Bool { @target < @goal }
+
 // A verdict has the week's own figures. It calls the goal missed just when a whole week, which
-// wasn't one of rest, has ended short of it, and it gives a fan just when the goal was beaten.
+// wasn't one of rest, has ended short of its eased goal, and it gives a fan just when the full goal
+// was beaten.
 spec fn is_fair(verdict: Verdict, habit: Habit, today: Day) -> Bool {
   monday = monday_of(verdict.week)
   is_whole = habit.planted <= monday and monday + 6 < today
-  is_short = verdict.checks < verdict.goal
-  is_rest = habit.rests.has(verdict.week)
+  eased = verdict.goal * (7 - verdict.rest_days) / 7
+  is_rest = eased == 0
+  is_short = verdict.checks < verdict.target
 
   verdict.checks == checks_in(habit, verdict.week, today)
     and verdict.goal == habit.goal_in(verdict.week)
+    and verdict.rest_days == habit.rest_days_in(verdict.week)
+    and verdict.target == (if is_rest { verdict.goal } else { eased })
     and (verdict.outcome == :met) == not is_short
     and verdict.is_missed() == (is_short and is_whole and not is_rest)
     and (verdict.outcome == :resting) == (is_short and is_rest)

@@ -1,4 +1,5 @@
 import ./fixtures { kept, on }
+import ./rest { Span }
 
 // February 1, 2027 was a Monday.
 fn outcomes(diary: Str, today: Str) -> List<Outcome> {
@@ -26,7 +27,7 @@ test "every waiting fan is spent on the same lean week" {
 
 test "a fan waits through a week of rest" {
   var habit = kept("2027-02-01", 2, "xxx....")
-  habit.set_rest(week_of(on("2027-02-08")), true, on("2027-02-01"))
+  habit.set_rest(Span.of_week(week_of(on("2027-02-08"))), true, on("2027-02-01"))
   expect judge(habit, on("2027-02-22")).map(it => it.outcome)
     == [:met, :resting, :sheltered, :unfinished]
 }
@@ -43,19 +44,28 @@ test "a day in the past is judged without the check marks that came after it" {
 
 type Count = Int where 0 <= it <= 7
 
+// The most check marks that are no more than the other days' share of the goal.
+fn share(goal: Int, rest_days: Int) -> Int {
+  [1, 2, 3, 4, 5, 6, 7].count(marks => marks * 7 <= goal * (7 - rest_days))
+}
+
 // The model looks back from each lean week, where the code carries fans forward.
-test "the weather matches a plain model" (weeks: List<(Count, Bool)>, goal: Goal) {
+test "the weather matches a plain model" (weeks: List<(Count, Count)>, goal: Goal) {
   diary = weeks.map(((count, _)) => "x".repeat(count) + ".".repeat(7 - count)).join(" ")
   var habit = kept("2027-02-01", goal, diary)
-  for i, (_, is_rest) in weeks {
-    habit.set_rest(week_of(habit.planted) + i, is_rest, habit.planted)
+  for i, (_, rest_days) in weeks {
+    for nth in 0..rest_days {
+      day = habit.planted + 7 * i + (i + 3 * nth) % 7
+      habit.set_rest(Span { first: day, last: day }, true, habit.planted)
+    }
   }
 
   verdicts = judge(habit, habit.planted + 7 * weeks.size)
-  for i, (count, is_rest) in weeks {
-    last_miss = weeks[..i].find_last_where(((done, rested)) => done < goal and not rested) else -1
+  for i, (count, rest_days) in weeks {
+    last_miss = weeks[..i].find_last_where(((done, rested)) => done < share(goal, rested)) else -1
     has_fan = weeks[last_miss + 1..i].any(((done, _)) => done > goal)
-    expected: Outcome = match (count >= goal, is_rest, has_fan) {
+    asked = share(goal, rest_days)
+    expected: Outcome = match (count >= goal or 0 < asked <= count, asked == 0, has_fan) {
       (true, _, _) => :met
       (_, true, _) => :resting
       (_, _, true) => :sheltered
@@ -63,5 +73,7 @@ test "the weather matches a plain model" (weeks: List<(Count, Bool)>, goal: Goal
     }
 
     expect (verdicts[i].checks, verdicts[i].outcome) == (count, expected)
+    expect (verdicts[i].fan != :unearned) == (count > goal)
+    expect verdicts[i].is_eased() == (rest_days > 0 and asked > 0)
   }
 }

@@ -16,7 +16,7 @@ pub fn goal_in_words(goal: Int) -> Text {
 
 // How the week that's under way is going.
 pub fn progress(verdict: Verdict) -> Text {
-  tally = "{verdict.checks} of {verdict.goal}"
+  tally = "{verdict.checks} of {verdict.target}"
   match verdict.outcome {
     :met if verdict.fan != :unearned => "{tally}, and a fan earned"
     :met => "{tally}, goal met"
@@ -25,11 +25,17 @@ pub fn progress(verdict: Verdict) -> Text {
   }
 }
 
+pub fn easing(verdict: Verdict) -> Text? {
+  if not verdict.is_eased() { return none }
+  "Eased from {verdict.goal} by {verdict.rest_days.with_noun("rest day", "rest days")}"
+}
+
 pub fn monday(week: Week) -> Text { locale.date(date_of(monday_of(week)), :month_and_day) }
 
 pub fn story(verdict: Verdict, verdicts: [Verdict]) -> Text {
   date = locale.date(date_of(monday_of(verdict.week)))
-  "Week of {date}: {verdict.checks} of {verdict.goal}. {ending(verdict, verdicts)}"
+  told = "Week of {date}: {verdict.checks} of {verdict.target}. {ending(verdict, verdicts)}"
+  if easing(verdict) is some(eased) { "{told} {eased}." } else { told }
 }
 
 fn ending(verdict: Verdict, verdicts: [Verdict]) -> Text {

@@ -14,6 +14,7 @@ p { display: flex; flex-wrap: wrap; gap: 0 0.6rem; margin: 0; font-size: 0.82rem
 .name:hover { color: var(--primary-text) }
 .name :global(svg) { color: var(--muted-foreground) }
 .about { align-self: center }
+.eased { color: var(--rest-text) }
 .fans { color: var(--fan-text); font-weight: 600 }
 
 .today {

@@ -35,6 +35,7 @@ pub view HabitCard(habit: Habit, is_open: Bool = false) {
       <p>
         if @verdicts.last() is some(verdict) {
           <span class="progress">{words.progress(verdict)}</span>
+          if words.easing(verdict) is some(easing) { <span class="eased">{easing}</span> }
         }
         fans = words.fans_ready(@verdicts)
         if fans > 0 {

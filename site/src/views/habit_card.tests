@@ -1,5 +1,5 @@
 import test_tabs { BrowserTab, css, open_blank_tab, open_tab, wait }
-import ../rules/fixtures { kept }
+import ../rules/fixtures { kept, span }
 import ../steps { open_with, visit_with }
 
 with test_tabs
@@ -94,4 +94,15 @@ test "the sample can be checked, and isn't saved" {
   tab.click("Morning run, today")
   expect tab.texts(css(".progress"))[1] == "1 of 4 this week"
   expect tab.stored(:unsent, "orchard") is none
+}
+
+test "an eased week's card and story go by the eased goal, and say what eased it" {
+  var habit = kept("2027-02-22", 7, "xx.xxxx x")
+  habit.set_rest(span("2027-02-24", "2027-02-24"), true, habit.planted)
+  habit.set_rest(span("2027-03-06", "2027-03-09"), true, habit.planted)
+  tab = open_with([habit])
+  expect tab.texts(css(".progress, .eased")) == ["1 of 5 this week", "Eased from 7 by 2 rest days"]
+  for label in ["Run", "Earlier month"] { tab.click(label) }
+  expect tab.name_of(css(".verdict"))
+    == "Week of Feb 22, 2027: 6 of 6. Goal met. Eased from 7 by 1 rest day."
 }

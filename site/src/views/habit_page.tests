@@ -1,5 +1,6 @@
 import test_tabs { BrowserTab, css, open_tab, wait }
 import ../rules/fixtures { kept, on }
+import ../rules/rest { Span }
 import ../steps { dig_up, open_with, saved_text }
 
 with test_tabs
@@ -175,7 +176,7 @@ test "the calendar marks each finished week, and counts only unspent fans as rea
 
 test "the calendar shows no frost for a first, short week or a week of rest" {
   var habit = kept("2027-02-17", 2, "")
-  habit.set_rest(week_of(on("2027-02-22")), true, habit.planted)
+  habit.set_rest(Span.of_week(week_of(on("2027-02-22"))), true, habit.planted)
   tab = open_with([habit])
   tab.click("Run")
   tab.click("Earlier month")

@@ -4,6 +4,7 @@ import locale
 import ../paint/ornaments { tint_of }
 import ../rules/calendar { Week, date_of, first_of, monday_of, month_holding, week_of }
 import ../rules/habit { Habit }
+import ../rules/rest { Span }
 import ../rules/weather { Outcome, Verdict }
 import ../rules/words
 import ../state/clock
@@ -53,7 +54,7 @@ pub view Month(habit: Habit, verdicts: [Verdict]) {
 }
 
 view WeekRow(habit: Habit, verdicts: [Verdict], week: Week) {
-  live is_rest = habit.rests.has(week)
+  live is_rest = habit.rest_days_in(week) == 7
 
   <div
     class="week"
@@ -71,7 +72,7 @@ view WeekRow(habit: Habit, verdicts: [Verdict], week: Week) {
         class="small rest"
         aria-label="Rest in the week of {words.monday(week)}"
         aria-pressed={@is_rest}
-        on.click={keeper.tend(habit.id, :rest(week, not @is_rest))}
+        on.click={keeper.tend(habit.id, :rest(Span.of_week(week), not @is_rest))}
       >
         <Icon name={icons.moon}/>
         "Rest"

@@ -4,6 +4,7 @@ import ../rules/fixtures { kept, numbered, on }
 import ../rules/geometry { Point, toward }
 import ../rules/habit { Habit }
 import ../rules/layout { Plot }
+import ../rules/rest { Span }
 import ../steps {
   click_at, color_on, dig_up, double_click_at, frame_of, is_pollen, open_with, plot_of, restore,
   saved_text,
@@ -183,7 +184,7 @@ test "a fan is open while it waits, and folded once it's spent" {
 test "a week of rest has a lantern, and a month without frost has a peach" {
   var habit = kept("2027-02-01", 1, "x...... x...... ....... x......")
   first = week_of(habit.planted)
-  habit.set_rest(first + 2, true, habit.planted)
+  habit.set_rest(Span.of_week(first + 2), true, habit.planted)
   tab = open_with([habit])
   plot = plot_of(tab, [habit], 0)
   lantern =
@@ -199,7 +200,7 @@ test "of all the ways that a week can turn out, only a miss with no fan is paint
   // Its weeks are settling, frosted, met with a fan, resting, sheltered, met and unfinished.
   var habit = kept("2027-01-20", 1, "..... ....... xx..... ....... ....... x......")
   first = week_of(habit.planted)
-  habit.set_rest(first + 3, true, habit.planted)
+  habit.set_rest(Span.of_week(first + 3), true, habit.planted)
   tab = open_with([habit])
   plot = plot_of(tab, [habit], 0)
   weeks = [0, 1, 2, 3, 4, 5, 6]

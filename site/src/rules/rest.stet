@@ -1,0 +1,18 @@
+// The days that rest is planned for.
+import ./calendar { Week, monday_of }
+
+// Any day of a Week. The first and last weeks run a little past the ends of Day.
+pub type RestDay = Int where -3 <= it <= 2_900_005
+
+pub const furthest_ahead = 365
+
+// Both ends are included. The longest is planned on a Sunday, and begins on that week's Monday.
+pub data Span { first: RestDay, last: RestDay } where 0 <= last - first <= 6 + furthest_ahead
+
+pub fn Span.of_week(week: Week) -> Span {
+  claim (result.first, result.last) == (monday_of(week), monday_of(week) + 6)
+
+  Span { first: monday_of(week), last: monday_of(week) + 6 }
+}
+
+pub fn Span.has(self, day: Int) -> Bool { @first <= day <= @last }
