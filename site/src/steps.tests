@@ -1,7 +1,7 @@
 // Steps that several files of page tests share. A test's clock starts on Monday, March 1, 2027.
 import json
-import test_tabs { BrowserTab, TestColor, css, open_blank_tab }
-import ./rules/fixtures { on }
+import test_tabs { BrowserTab, TestColor, css, open_blank_tab, open_tab, wait }
+import ./rules/fixtures { kept, on }
 import ./rules/geometry { Point }
 import ./rules/habit { Habit }
 import ./rules/layout { Frame, Plot, close_in, whole_orchard }
@@ -85,3 +85,28 @@ pub fn click_at(tab: BrowserTab, pixel: Point) {
   tab.pointer_down()
   tab.pointer_up()
 }
+
+pub fn three_habits() -> List<Habit> {
+  [
+    kept("2027-03-01", 3, ""),
+    kept("2027-03-01", 7, "", name: "Stretch", id: 2),
+    kept("2027-03-01", 1, "", name: "Call home", id: 3),
+  ]
+}
+
+// Closes the page, and opens it again some days later.
+pub fn days_later(tab: BrowserTab, days: Int) -> BrowserTab {
+  tab.close()
+  wait(24h * days)
+  later = open_tab("/")
+  later.set_frame_rate(10)
+  later
+}
+
+// The story of the calendar's week, counting its rows from 1.
+pub fn story(tab: BrowserTab, row: Int) -> Text {
+  tab.name_of(css(".week:nth-child({row + 2}) .verdict"))
+}
+
+// The days that the calendar marks as rest.
+pub fn rest_days(tab: BrowserTab) -> Text { tab.texts(css(".month .rest-day")).join(" ") }

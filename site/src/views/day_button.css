@@ -1,4 +1,5 @@
 .day {
+  position: relative;
   display: grid;
   place-items: center;
   width: 100%;
@@ -13,5 +14,7 @@
 
 .day:enabled:hover { scale: 1.1 }
 .day:disabled { background: none; color: var(--muted-foreground); opacity: 0.55 }
-.day[aria-pressed="true"] { background: var(--petal); color: #3d1220; font-weight: 600; box-shadow: inset 0 0 0 1px var(--edge) }
+.day.rest-day { background: light-dark(#dcd9f8, #423d78); color: var(--rest-text); opacity: 1 }
+.day :global(svg) { position: absolute; inset: -0.15rem -0.1rem auto auto; width: 0.7rem; height: 0.7rem; color: var(--rest-text); fill: currentColor }
+.day.done { background: var(--petal); color: #3d1220; font-weight: 600; box-shadow: inset 0 0 0 1px var(--edge) }
 .day[aria-current="date"] { box-shadow: inset 0 0 0 2px var(--foreground) }

@@ -1,7 +1,7 @@
 import test_tabs { BrowserTab, css, open_tab, wait }
 import ../rules/fixtures { kept, on }
 import ../rules/rest { Span }
-import ../steps { dig_up, open_with, saved_text }
+import ../steps { dig_up, open_with, saved_text, story }
 
 with test_tabs
 
@@ -14,10 +14,6 @@ fn open_run() -> BrowserTab {
 
 // The blossoms, the goals met, the sheltered weeks and the frosts.
 fn figures(tab: BrowserTab) -> Text { tab.texts(css(".figures dd")).join(" ") }
-
-fn story(tab: BrowserTab, row: Int) -> Text {
-  tab.name_of(css(".week:nth-child({row + 2}) .verdict"))
-}
 
 test "a tree's page adds up its history, and tells each week's story" {
   tab = open_run()

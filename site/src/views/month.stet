@@ -10,16 +10,26 @@ import ../rules/words
 import ../state/clock
 import ../state/keeper
 import ../state/viewing
-import ./day_button { DayButton }
+import ./day_button { DayButton, RestDayButton }
 import ./emblem { Emblem, Kind }
 
 // Rest can be planned this many months ahead.
 const months_ahead = 12
 
 pub view Month(habit: Habit, verdicts: [Verdict]) {
+  var marks_rest = false
+
   live first_week = week_of(first_of(viewing.month).day_number())
   live last_week = week_of(first_of(viewing.month + 1).day_number() - 1)
 
+  <div class="segmented" role="group" aria-label="What pressing a day sets">
+    <button class="small" aria-pressed={not @marks_rest} on.click={@marks_rest = false}>
+      "Check marks"
+    </button>
+    <button class="small" aria-pressed={@marks_rest} on.click={@marks_rest = true}>
+      "Rest days"
+    </button>
+  </div>
   <div
     class="month"
     style.--petal={tint_of(habit.variety).petal}
@@ -48,12 +58,12 @@ pub view Month(habit: Habit, verdicts: [Verdict]) {
       for weekday in 1..=7 { <span>{locale.weekday_name(weekday, short: true)}</span> }
     </div>
     for week in @first_week..=@last_week {
-      <WeekRow habit={habit} verdicts={verdicts} week={week}/>
+      <WeekRow habit={habit} verdicts={verdicts} week={week} marks_rest={@marks_rest}/>
     }
   </div>
 }
 
-view WeekRow(habit: Habit, verdicts: [Verdict], week: Week) {
+view WeekRow(habit: Habit, verdicts: [Verdict], week: Week, marks_rest: Bool) {
   live is_rest = habit.rest_days_in(week) == 7
 
   <div
@@ -65,7 +75,11 @@ view WeekRow(habit: Habit, verdicts: [Verdict], week: Week) {
     on.focusin={viewing.point_at(week)}
   >
     for day in max(0, monday_of(week))..monday_of(week) + 7 {
-      <DayButton habit={habit} day={day}>"{date_of(day).day}"</DayButton>
+      if marks_rest {
+        <RestDayButton habit={habit} day={day}>"{date_of(day).day}"</RestDayButton>
+      } else {
+        <DayButton habit={habit} day={day}>"{date_of(day).day}"</DayButton>
+      }
     }
     if week >= week_of(clock.today) {
       <button
