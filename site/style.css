@@ -31,7 +31,8 @@ main { display: grid; grid-template: minmax(0, 1fr) / minmax(0, 1fr) 22.5rem; ga
 .scenery { display: grid; grid-template: minmax(0, 1fr) auto / minmax(0, 1fr); gap: 0.75rem }
 
 .panel { display: flex; flex-direction: column; gap: 0.75rem; overflow-y: auto; margin: -4px; padding: 4px }
-.panel > h2 { font-size: 1.15rem }
+.bar { display: flex; flex-wrap: wrap; align-items: center; justify-content: space-between; gap: 0.4rem }
+.bar h2 { font-size: 1.15rem }
 .welcome { padding: 0.65rem 0.85rem; border-radius: 16px; background: light-dark(#fde6e4, #3d242d); font-size: 0.85rem }
 .welcome p { margin: 0 }
 dialog h2 { font-size: 1.4rem; overflow-wrap: anywhere }

@@ -14,6 +14,7 @@ import ./views/habit_page { HabitPage }
 import ./views/keys
 import ./views/legend { Legend }
 import ./views/masthead { Masthead }
+import ./views/rest_form
 import ./views/stage { Stage }
 
 // A backup replaces the saved orchard only after its keeper has agreed.
@@ -29,6 +30,7 @@ claim never uses Orchard.remove except [keeper.remove]
 // Nothing else in the page can write over the saved orchard.
 claim never uses Storage.set except [
   keeper.tend,
+  keeper.plan_rest,
   keeper.plant,
   keeper.remove,
   keeper.put_back,
@@ -40,6 +42,7 @@ claim never uses Storage.set except [keeper.change_own, keeper.replace_own]
 
 // A tree is tended by the device's date, which has just been read, and never by the day on show.
 claim before Orchard.tend(_, _, _, today) { clock.look returned today and Clock.now called }
+claim before Orchard.plan_rest(_, _, today) { clock.look returned today and Clock.now called }
 
 view Page() {
   <div class="app" on.keydown={keys.press(event)}>
@@ -52,6 +55,7 @@ view Page() {
       </aside>
     </main>
     <habit_form.HabitDialog/>
+    <rest_form.RestDialog/>
     <backups.BackupDialog/>
     <keys.KeysDialog/>
     <dialog.ConfirmDialog/>

@@ -110,3 +110,10 @@ pub fn story(tab: BrowserTab, row: Int) -> Text {
 
 // The days that the calendar marks as rest.
 pub fn rest_days(tab: BrowserTab) -> Text { tab.texts(css(".month .rest-day")).join(" ") }
+
+// Opens the form for rest and fills in its days.
+pub fn enter_rest(tab: BrowserTab, first: Str, last: Str) {
+  tab.click("Plan rest")
+  tab.type("First day", first)
+  tab.type("Last day", last)
+}

@@ -3,7 +3,7 @@ import json { Json }
 import unicode
 import ./calendar { Day, Week, monday_of, week_of }
 import ./habit { Goal, Habit, Name, Variety }
-import ./rest { RestDay, Span }
+import ./rest { Plan, Refusal, RestDay, Span }
 import ./tree { grow, growth_stays, is_part_of }
 import ./weather { finished_weeks_stay, judge, same_weather_before }
 
@@ -114,6 +114,33 @@ pub fn Orchard.tend(edit self, id: Int, change: Change, today: Day) {
     :rename(name) => habit.name = name
     :recolor(variety) => habit.variety = variety
     :aim_for(goal) => habit.set_goal(goal, today)
+  }
+}
+
+// Sets or clears the days for all of the plan's habits, or else refuses it and changes nothing.
+pub fn Orchard.plan_rest(edit self, plan: Plan, today: Day) {
+  claim never panics
+  claim succeeds == (
+    monday_of(week_of(today)) <= plan.first <= plan.last <= today + 365
+      and any habit in old @habits { plan.ids.has(habit.id) }
+  )
+
+  claim if fails { identical(self, old self) }
+
+  // Each chosen tree changes just as if it had been tended, and the others stay as they were.
+  claim @habits.size == old @habits.size
+  claim every i, habit in old @habits { plan.ids.has(habit.id) or identical(@habits[i], habit) }
+  claim every i, habit in old @habits {
+    if succeeds and plan.ids.has(habit.id) {
+      span = Span { first: plan.first, last: plan.last }
+      follows_change(habit, @habits[i], :rest(span, plan.is_rest), today)
+    }
+  }
+
+  span = plan.span(today)
+  if not @habits.any(habit => plan.ids.has(habit.id)) { fail Refusal.no_habits }
+  for edit habit in @habits {
+    if plan.ids.has(habit.id) { habit.set_rest(span, plan.is_rest, today) }
   }
 }
 

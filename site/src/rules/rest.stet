@@ -1,5 +1,5 @@
 // The days that rest is planned for.
-import ./calendar { Week, monday_of }
+import ./calendar { Day, Week, monday_of, week_of }
 
 // Any day of a Week. The first and last weeks run a little past the ends of Day.
 pub type RestDay = Int where -3 <= it <= 2_900_005
@@ -16,3 +16,15 @@ pub fn Span.of_week(week: Week) -> Span {
 }
 
 pub fn Span.has(self, day: Int) -> Bool { @first <= day <= @last }
+
+// Days to set or clear for the habits that have these ids, as they were entered.
+pub data Plan { first: Day, last: Day, ids: Set<Int>, is_rest: Bool }
+
+pub type Refusal = too_early | too_late | backward | no_habits
+
+pub fn Plan.span(self, today: Day) -> Span {
+  if @first < monday_of(week_of(today)) { fail Refusal.too_early }
+  if max(@first, @last) > today + furthest_ahead { fail Refusal.too_late }
+  if @last < @first { fail Refusal.backward }
+  Span { first: @first, last: @last }
+}

@@ -3,6 +3,7 @@ import json
 import storage
 import ../rules/habit { Habit }
 import ../rules/orchard { Change, Orchard }
+import ../rules/rest { Plan }
 import ../rules/sample
 import ./clock
 import ./replay
@@ -40,7 +41,7 @@ fn clear_unreadable() {
   @saved.set(current)
 }
 
-fn change_own<R: Owned>(make_change: pure fn(edit Orchard) -> R) -> R {
+fn change_own<R: Owned, E>(make_change: pure fn(edit Orchard) -> R fails E) -> R fails E {
   clear_unreadable()
   @saved.change(make_change)
 }
@@ -61,6 +62,17 @@ pub fn tend(id: Int, change: Change) {
   } else {
     change_own(it => it.tend(id, change, today))
   }
+}
+
+pub fn plan_rest(plan: Plan) {
+  today = clock.look()
+  if @is_sample {
+    @sample_orchard.plan_rest(plan, today)
+  } else {
+    change_own(it => it.plan_rest(plan, today))
+  }
+
+  replay.return_to_today()
 }
 
 // A new habit always goes in the keeper's own orchard.

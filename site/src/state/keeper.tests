@@ -31,6 +31,7 @@ test "every kind of change is saved where it outlasts a killed browser, and nowh
     List<Text>(),
     ["Run, today"],
     ["Rest in the week of Mar 8"],
+    ["Plan rest", "Plan it"],
     ["Change", "Every day", "Save"],
     ["Dig up", "Dig it up"],
     ["Undo"],

@@ -4,10 +4,14 @@ import ../state/clock
 import ../state/keeper
 import ./backups
 import ./habit_card { HabitCard }
+import ./rest_form { PlanRestButton }
 
 pub view HabitList() {
   if keeper.is_sample { <Welcome/> }
-  <h2>{locale.date(date_of(clock.today), :full)}</h2>
+  <div class="bar">
+    <h2>{locale.date(date_of(clock.today), :full)}</h2>
+    <PlanRestButton/>
+  </div>
   if keeper.orchard.habits.is_empty() {
     <p class="empty">
       "Nothing grows here yet. Plant a habit, and each check mark will be a blossom."

@@ -12,6 +12,7 @@ import ../state/keeper
 import ../state/viewing
 import ./day_button { DayButton, RestDayButton }
 import ./emblem { Emblem, Kind }
+import ./rest_form { PlanRestButton }
 
 // Rest can be planned this many months ahead.
 const months_ahead = 12
@@ -22,13 +23,16 @@ pub view Month(habit: Habit, verdicts: [Verdict]) {
   live first_week = week_of(first_of(viewing.month).day_number())
   live last_week = week_of(first_of(viewing.month + 1).day_number() - 1)
 
-  <div class="segmented" role="group" aria-label="What pressing a day sets">
-    <button class="small" aria-pressed={not @marks_rest} on.click={@marks_rest = false}>
-      "Check marks"
-    </button>
-    <button class="small" aria-pressed={@marks_rest} on.click={@marks_rest = true}>
-      "Rest days"
-    </button>
+  <div class="bar">
+    <div class="segmented" role="group" aria-label="What pressing a day sets">
+      <button class="small" aria-pressed={not @marks_rest} on.click={@marks_rest = false}>
+        "Check marks"
+      </button>
+      <button class="small" aria-pressed={@marks_rest} on.click={@marks_rest = true}>
+        "Rest days"
+      </button>
+    </div>
+    <PlanRestButton/>
   </div>
   <div
     class="month"

@@ -1,0 +1,119 @@
+// The dialog in which rest is planned or cleared, for any of the habits at once.
+import icons { Icon }
+import locale
+import time
+import widgets/dialog
+import widgets/toasts
+import ../rules/calendar { Day, date_of, day_of, monday_of, week_of }
+import ../rules/rest { Plan, Refusal, furthest_ahead }
+import ../state/clock
+import ../state/keeper
+import ../state/viewing
+
+data Draft { first: time.Date?, last: time.Date?, ids: Set<Int> }
+
+var draft: Draft? = none
+
+live earliest = date_of(monday_of(week_of(clock.today)))
+live latest = date_of(clock.today + furthest_ahead)
+
+fn open() {
+  today = date_of(clock.look())
+  chosen = keeper.orchard.habits.filter(habit => (viewing.focus?.id else habit.id) == habit.id)
+  @draft = Draft { first: today, last: today, ids: Set.of(chosen.map(habit => habit.id)) }
+}
+
+type Blank { advice: Text }
+
+fn day_in(field: time.Date?, advice: Str) -> Day {
+  date = field else fail Blank { advice }
+  day_of(date) else fail if date < @earliest { Refusal.too_early } else { Refusal.too_late }
+}
+
+fn save(is_rest: Bool) {
+  entered = @draft else return
+  first = day_in(entered.first, "Choose a first day.")
+  last = day_in(entered.last, "Choose a last day.")
+  plan = Plan { first, last, ids: entered.ids, is_rest }
+  keeper.plan_rest(plan)
+  @draft = none
+  toasts.show(summary(plan))
+}
+
+// Rest that's still to come changes nothing in the list, so this is the only sign of it there.
+fn summary(plan: Plan) -> Text {
+  habits = keeper.orchard.habits.filter(habit => plan.ids.has(habit.id))
+  "Rest is {if plan.is_rest { "planned" } else { "cleared" }} for {habits.size.with_noun("habit", "habits")}."
+}
+
+fn reason_for(refusal: Refusal) -> Text {
+  match refusal {
+    :too_early => "A week that's over can't be changed. Start on {locale.date(@earliest)} or later."
+    :too_late => "Rest can be planned {furthest_ahead} days ahead, up to {locale.date(@latest)}."
+    :backward => "The last day is before the first."
+    :no_habits => "Choose at least one habit."
+  }
+}
+
+pub view PlanRestButton() {
+  <button class="small" disabled={keeper.orchard.habits.is_empty()} on.click={open()}>
+    <Icon name={icons.moon}/>
+    "Plan rest"
+  </button>
+}
+
+pub view RestDialog() {
+  if @draft is some(entered) {
+    <dialog.Dialog aria-label="Plan rest" on.close={@draft = none}>
+      <h2>"Plan rest"</h2>
+      <Form entered={edit entered}/>
+    </dialog.Dialog>
+  }
+}
+
+view Form(edit entered: Draft) {
+  var advice = ""
+
+  fn send(is_rest: Bool) {
+    save(is_rest) catch mistake {
+      @advice = match mistake {
+        Blank(blank) => blank.advice
+        Refusal(refusal) => reason_for(refusal)
+      }
+    }
+  }
+
+  <form novalidate on.submit={send(true)} on.input={@advice = ""}>
+    <label>
+      "First day"
+      <input autofocus type="date" min="{@earliest}" max="{@latest}" value={edit @entered.first}/>
+    </label>
+    <label>
+      "Last day"
+      <input type="date" min="{@earliest}" max="{@latest}" value={edit @entered.last}/>
+    </label>
+    <HabitsField ids={edit @entered.ids}/>
+    if not @advice.is_empty() { <p class="alert danger" role="alert">{@advice}</p> }
+    <footer>
+      <button type="button" class="ghost" on.click={@draft = none}>"Cancel"</button>
+      <button type="button" on.click={send(false)}>"Clear rest"</button>
+      <button class="primary">"Plan it"</button>
+    </footer>
+  </form>
+}
+
+view HabitsField(edit ids: Set<Int>) {
+  <fieldset>
+    <legend>"Habits"</legend>
+    for habit in keeper.orchard.habits key habit.id {
+      <label>
+        <input
+          type="checkbox"
+          checked={@ids.has(habit.id)}
+          on.change={if checked { @ids.add(habit.id) } else { @ids.swap_remove(habit.id) }}
+        />
+        {habit.name}
+      </label>
+    }
+  </fieldset>
+}

@@ -1,0 +1,157 @@
+import test_tabs { BrowserTab, css, open_tab, role, wait }
+import ../rules/fixtures { kept }
+import ../steps {
+  blossoms, days_later, enter_rest, open_with, rest_days, saved_text, story, three_habits,
+}
+
+with test_tabs
+
+// The trip is from Thursday, March 4 to Tuesday, March 9.
+fn open_with_trip() -> BrowserTab {
+  tab = open_with(three_habits())
+  enter_rest(tab, "2027-03-04", "2027-03-09")
+  tab.click("Plan it")
+  tab
+}
+
+fn progress(tab: BrowserTab) -> List<Text> { tab.texts(css(".progress")) }
+
+fn chosen(tab: BrowserTab) -> List<Text> { tab.texts(css("dialog label:has(:checked)")) }
+
+test "a trip eases each habit's goal in both of its weeks, and in no other" {
+  var tab = open_with_trip()
+  expect tab.is_visible("Rest is planned for 3 habits.")
+  expect progress(tab) == ["0 of 1 this week", "0 of 3 this week", "Resting this week"]
+  expect tab.texts(css(".eased")) == ["Eased from 3 by 4 rest days", "Eased from 7 by 4 rest days"]
+  tab = days_later(tab, 7)
+  expect progress(tab) == ["0 of 2 this week", "0 of 5 this week", "Resting this week"]
+  tab = days_later(tab, 7)
+  expect progress(tab) == ["0 of 3 this week", "0 of 7 this week", "0 of 1 this week"]
+  tab.click("Call home")
+  expect tab.texts(css(".figures dd")) == ["0", "0", "0", "0"]
+  expect story(tab, 2) == "Week of Mar 8, 2027: 0 of 1. Planned rest, so no frost."
+}
+
+test "an eased week is met or missed by its eased goal" {
+  tab = days_later(open_with_trip(), 14)
+  for label in ["Run", "Run, Mar 2, 2027", "Run, Mar 10, 2027"] { tab.click(label) }
+  expect [1, 2].map(row => story(tab, row)) == [
+    "Week of Mar 1, 2027: 1 of 1. Goal met. Eased from 3 by 4 rest days.",
+    "Week of Mar 8, 2027: 1 of 2. Frost, with no fan to keep it off. Eased from 3 by 2 rest days.",
+  ]
+}
+
+test "a fan takes beating the full goal, and a check mark on a rest day counts toward it" {
+  var tab = days_later(open_with_trip(), 4)
+  for day in 1..=3 { tab.click("Run, Mar {day}, 2027") }
+  expect progress(tab)[0] == "3 of 1, goal met" and tab.count(css(".fans")) == 0
+  tab.click("Run, today")
+  expect blossoms(tab).contains("Run has 4 blossoms.")
+  expect tab.texts(css(".fans")) == ["1 fan ready for one lean week"]
+  tab = days_later(tab, 10)
+  tab.click("Run")
+  expect story(tab, 2)
+    == "Week of Mar 8, 2027: 0 of 2. Sheltered by 1 fan. Eased from 3 by 2 rest days."
+}
+
+test "days that are planned twice count once, and can be cleared for just the open tree" {
+  set_time_limit(2m)
+  tab = open_with_trip()
+  tab.click("Run")
+  var saves = List<Text>()
+  for (first, button) in [("2027-03-08", "Plan it"), ("2027-03-10", "Clear rest")] {
+    enter_rest(tab, first, "2027-03-11")
+    expect chosen(tab) == ["Run"]
+    tab.click(button)
+    saves.push(tab.stored(:unsent, "orchard") else "")
+  }
+
+  for label in ["Change", "5 times a week", "Save"] { tab.click(label) }
+  expect progress(tab) == ["0 of 2 this week"] and rest_days(tab) == "4 5 6 7 8 9"
+  saves.push(tab.stored(:unsent, "orchard") else "")
+
+  // Each of those three saves is opened in the week of March 8.
+  later = days_later(tab, 7)
+  for i, goal in [1, 2, 3] {
+    later.store(:unsent, "orchard", saves[i])
+    expect progress(later) == ["0 of {goal} this week", "0 of 5 this week", "Resting this week"]
+  }
+}
+
+const too_early = "A week that's over can't be changed. Start on Mar 8, 2027 or later."
+const too_late = "Rest can be planned 365 days ahead, up to Mar 7, 2028."
+
+test "each mistake is refused whole, with its reason, whether it plans or clears" {
+  set_time_limit(3m)
+  tab = days_later(open_with_trip(), 7)
+  saved = tab.stored(:unsent, "orchard")
+  tab.click("Plan rest")
+  for (first, last, reason) in [
+    ("2027-03-07", "2027-03-09", too_early),
+    ("1927-03-08", "2027-03-09", too_early),
+    // The field takes a year before 1000 for one that's half typed.
+    ("0027-03-08", "2027-03-09", "Choose a first day."),
+    ("2027-03-12", "2027-03-11", "The last day is before the first."),
+    ("2027-03-08", "2028-03-08", too_late),
+    ("2027-03-08", "9999-03-08", too_late),
+    ("", "2027-03-09", "Choose a first day."),
+    ("2027-03-08", "", "Choose a last day."),
+  ] {
+    for button in ["Plan it", "Clear rest"] {
+      tab.type("First day", first)
+      tab.type("Last day", last)
+      tab.click(button)
+      expect tab.texts(css("form .alert")) == [reason]
+    }
+  }
+
+  tab.type("Last day", "2028-03-07")
+  for name in chosen(tab) { tab.click(role(:checkbox, name)) }
+  tab.click("Plan it")
+  expect tab.texts(css("form .alert")) == ["Choose at least one habit."]
+  expect tab.stored(:unsent, "orchard") == saved
+  for target in [role(:checkbox, "Stretch"), "Plan it"] { tab.click(target) }
+  expect progress(tab) == ["0 of 2 this week", "Resting this week", "Resting this week"]
+}
+
+test "a form that was filled in on Sunday can't change Sunday on Monday" {
+  set_time_limit(2m)
+  tab = days_later(open_with_trip(), 6)
+  saved = tab.stored(:unsent, "orchard")
+  enter_rest(tab, "2027-03-07", "2027-03-10")
+  tab.hide()
+  wait(15h)
+  tab.show()
+  for button in ["Plan it", "Clear rest"] {
+    tab.click(button)
+    expect tab.texts(css("form .alert")) == [too_early] and tab.stored(:unsent, "orchard") == saved
+  }
+}
+
+test "a plan keeps what another tab has only just saved, and leaves a new tree unchosen" {
+  tab = open_with(three_habits())
+  enter_rest(tab, "2027-03-04", "2027-03-09")
+  others = [kept("2027-03-01", 3, "x"), kept("2027-03-01", 2, "", name: "Swim", id: 4)]
+  tab.store(:unsent, "orchard", saved_text(others), is_heard: false)
+  tab.click("Plan it")
+  expect progress(tab) == ["1 of 1, goal met", "0 of 2 this week"]
+  expect tab.is_visible("Rest is planned for 1 habit.")
+}
+
+test "rest that's planned in the sample isn't saved" {
+  tab = open_tab("/")
+  enter_rest(tab, "2027-03-01", "2027-03-07")
+  tab.click("Plan it")
+  expect progress(tab) == List.filled(3, "Resting this week")
+  expect tab.stored(:unsent, "orchard") is none
+}
+
+test "the form fits a small phone, and works by keyboard" {
+  tab = open_with([kept("2027-03-01", 7, "", name: "W".repeat(40)), three_habits()[1]])
+  tab.resize(320, 640)
+  tab.press_in("Plan rest", "enter")
+  expect tab.is_focused("First day") and not tab.overflows_horizontally(css("html, dialog"))
+  tab.press_in(role(:checkbox, "Stretch"), "space")
+  tab.press("enter")
+  expect progress(tab) == ["0 of 6 this week", "0 of 7 this week"] and tab.is_focused("Plan rest")
+}
