@@ -27,6 +27,8 @@ pub type Habit {
   // runs one can read the save, and doesn't take it for a damaged one.
   rest_weeks: Set<Week> = Set(),
   rest_days: Set<RestDay> = Set(),
+  // The start of a rest that has no end. It's kept apart from the dated rest, which outlasts it.
+  pub readonly resting_from: RestDay? = none,
 }
   // A check mark from before the planting would have no twig to bloom on.
   claim every day in @checks { day >= @planted }
@@ -70,9 +72,14 @@ pub fn Habit.set_check(edit self, day: Day, is_done: Bool, today: Day) {
   if is_done { @checks.add(day) } else { @checks.swap_remove(day) }
 }
 
-pub fn Habit.rests_on(self, day: RestDay) -> Bool {
+pub fn Habit.has_dated_rest(self, day: RestDay) -> Bool {
   @rest_days.has(day) or @rest_weeks.has((day + 3) / 7)
 }
+
+// Whether a rest with no end has begun by that day.
+pub fn Habit.is_paused_on(self, day: Int) -> Bool { @resting_from is some(from) and from <= day }
+
+pub fn Habit.rests_on(self, day: RestDay) -> Bool { @has_dated_rest(day) or @is_paused_on(day) }
 
 pub fn Habit.rest_days_in(self, week: Week) -> Int {
   claim result == range_list(monday_of(week), monday_of(week) + 7).count(day => @rests_on(day))
@@ -89,12 +96,23 @@ pub fn Habit.set_rest(edit self, span: Span, is_rest: Bool, today: Day) {
   }
 
   if span.first < monday_of(week_of(today)) { return }
-  if is_rest {
-    for day in span.first..=span.last { @rest_days.add(day) }
-  } else {
+  if not is_rest {
     @split_rest_weeks(week_of(today))
     @rest_days.retain(day => not span.has(day))
+  } else if span.last is some(last) {
+    for day in span.first..=last { @rest_days.add(day) }
+  } else if not @is_paused_on(span.first) {
+    @resting_from = span.first
   }
+}
+
+// Ends a rest that has no end. Its days before today become dated rest.
+pub fn Habit.resume(edit self, today: Day) {
+  claim @has_resumed(today, old self)
+
+  from = @resting_from else return
+  for day in from..today { @rest_days.add(day) }
+  @resting_from = none
 }
 
 // Turns the whole weeks from `from` on into their days, so that some of those can be cleared.
@@ -125,13 +143,25 @@ pub spec fn Habit.differs_only_on(self, day: Day, other: Habit) -> Bool {
 }
 
 pub spec fn Habit.differs_only_in_rest(self, other: Habit) -> Bool {
-  identical(self, Habit { ..other, rest_weeks: @rest_weeks, rest_days: @rest_days })
+  identical(self, Habit { ..other, rest_weeks: @rest_weeks, rest_days: @rest_days, resting_from: @resting_from })
 }
 
-// It's as it `was`, but that the span's days have been set or cleared.
+// It's as it `was`, but that the span's days have been set or cleared. Of two rests with no end the
+// earlier start stands, and clearing touches only dated rest.
 pub spec fn Habit.has_rest_set(self, span: Span, is_rest: Bool, was: Habit) -> Bool {
-  @differs_only_in_rest(was) and every day: RestDay {
-    @rests_on(day) == if span.first <= day <= span.last { is_rest } else { was.rests_on(day) }
+  is_pause = is_rest and span.last is none
+  start = if is_pause { min(span.first, was.resting_from else span.first) } else { was.resting_from }
+
+  @differs_only_in_rest(was) and @resting_from == start and every day: RestDay {
+    is_touched = not is_pause and span.first <= day <= (span.last else day)
+    @has_dated_rest(day) == if is_touched { is_rest } else { was.has_dated_rest(day) }
+  }
+}
+
+// It's as it `was` until today, and from then on it has only its dated rest.
+pub spec fn Habit.has_resumed(self, today: Day, was: Habit) -> Bool {
+  @differs_only_in_rest(was) and @resting_from is none and every day: RestDay {
+    @rests_on(day) == if day < today { was.rests_on(day) } else { was.has_dated_rest(day) }
   }
 }
 

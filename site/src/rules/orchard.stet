@@ -20,6 +20,7 @@ pub Orchard is Json
 pub type Change =
   | check(day: Day, is_done: Bool)
   | rest(span: Span, is_rest: Bool)
+  | resume
   | rename(Name)
   | recolor(Variety)
   | aim_for(Goal)
@@ -106,11 +107,19 @@ pub fn Orchard.tend(edit self, id: Int, change: Change, today: Day) {
     }
   }
 
+  // Only resuming ends a rest that has no end.
+  claim every i, habit in old @habits {
+    every day: RestDay {
+      change == :resume or not habit.is_paused_on(day) or @habits[i].is_paused_on(day)
+    }
+  }
+
   place = @habits.find_where(habit => habit.id == id) else return
   edit habit = @habits[place]
   match change {
     :check(day, is_done) => habit.set_check(day, is_done, today)
     :rest(span, is_rest) => habit.set_rest(span, is_rest, today)
+    :resume => habit.resume(today)
     :rename(name) => habit.name = name
     :recolor(variety) => habit.variety = variety
     :aim_for(goal) => habit.set_goal(goal, today)
@@ -120,10 +129,9 @@ pub fn Orchard.tend(edit self, id: Int, change: Change, today: Day) {
 // Sets or clears the days for all of the plan's habits, or else refuses it and changes nothing.
 pub fn Orchard.plan_rest(edit self, plan: Plan, today: Day) {
   claim never panics
-  claim succeeds == (
-    monday_of(week_of(today)) <= plan.first <= plan.last <= today + 365
-      and any habit in old @habits { plan.ids.has(habit.id) }
-  )
+  claim succeeds
+    == (monday_of(week_of(today)) <= plan.first <= (plan.last else plan.first) <= today + 365
+      and any habit in old @habits { plan.ids.has(habit.id) })
 
   claim if fails { identical(self, old self) }
 
@@ -156,6 +164,7 @@ spec fn follows_change(was: Habit, now: Habit, change: Change, today: Day) -> Bo
     } else {
       identical(now, was)
     }
+    :resume => now.has_resumed(today, was)
     :rename(name) => now.name == name and now.differs_only_in_name(was)
     :recolor(variety) => now.variety == variety and now.differs_only_in_color(was)
     :aim_for(goal) => now.differs_only_in_goals(was) and every week: Week {

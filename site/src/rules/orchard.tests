@@ -103,3 +103,72 @@ test "an orchard reads back as it was saved" (changes: List<(u8, Change)>, today
 test "some other JSON isn't taken for an empty orchard" {
   expect json.try_decode<Orchard>(`{"name": "a package"}`) is none
 }
+
+// Days are counted from March 1, and lie close together so that plans overlap.
+type Offset = Int where -2 <= it <= 24
+
+type Step =
+  | plan(first: Offset, last: Offset?, chosen: (Bool, Bool), is_rest: Bool)
+  | resume(is_second: Bool)
+  | wait(days: Offset)
+
+// One habit's rest, with a mark for each of the first 42 days.
+data Diary { dated: List<Bool>, endless: List<Bool> }
+
+test "rest matches a plain diary, whatever is planned, cleared and resumed" (steps: List<Step>) {
+  start = on("2027-03-01")
+
+  // An older version saved this one, with rest in the week of March 8.
+  older = `{"id":0,"name":"Run","variety":"blush","planted":20878,"first_goal":3,"rests":[2984]}`
+  var orchard = Orchard(), today = 0
+  orchard.plant(json.decode<Habit>(older), 0)
+  orchard.plant(kept("2027-03-01", 3, "x", id: 1), 1)
+  var diaries = [0, 1].map(id => Diary {
+    dated: List.filled_by(42, day => id == 0 and 7 <= day < 14),
+    endless: List.filled(42, false),
+  })
+
+  for step in steps {
+    match step {
+      :wait(days) => today = min(today + days.abs() % 5, 24)
+      :resume(is_second) => {
+        id = if is_second { 1 } else { 0 }
+        orchard.tend(id, :resume, start + today)
+        for day in 0..today {
+          if diaries[id].endless[day] { diaries[id].dated[day] = true }
+        }
+
+        diaries[id].endless.fill(false)
+      }
+      :plan(first, last, chosen, is_rest) => {
+        ids = [0, 1].filter(id => [chosen.0, chosen.1][id])
+        plan = Plan {
+          first: start + first,
+          last: last.map(it => start + it),
+          ids: Set.of(ids),
+          is_rest,
+        }
+
+        if ids.is_empty() or first < today / 7 * 7 or (last else first) < first {
+          expect orchard.plan_rest(plan, start + today) fails _
+        } else {
+          orchard.plan_rest(plan, start + today)
+          for id in ids {
+            for day in first..=(last else 41) {
+              if is_rest and last is none {
+                diaries[id].endless[day] = true
+              } else {
+                diaries[id].dated[day] = is_rest
+              }
+            }
+          }
+        }
+      }
+    }
+
+    for id, diary in diaries {
+      expect List.filled_by(42, day => orchard.habits[id].rests_on(start + day))
+        == List.filled_by(42, day => diary.dated[day] or diary.endless[day])
+    }
+  }
+}

@@ -6,25 +6,28 @@ pub type RestDay = Int where -3 <= it <= 2_900_005
 
 pub const furthest_ahead = 365
 
-// Both ends are included. The longest is planned on a Sunday, and begins on that week's Monday.
-pub data Span { first: RestDay, last: RestDay } where 0 <= last - first <= 6 + furthest_ahead
+// Both ends are included, and `last` is none if there's no end. The longest that has one is planned
+// on a Sunday, and begins on that week's Monday.
+pub data Span { first: RestDay, last: RestDay? }
+  where 0 <= (last else first) - first <= 6 + furthest_ahead
 
 pub fn Span.of_week(week: Week) -> Span {
-  claim (result.first, result.last) == (monday_of(week), monday_of(week) + 6)
+  claim result.first == monday_of(week) and result.last == monday_of(week) + 6
 
   Span { first: monday_of(week), last: monday_of(week) + 6 }
 }
 
-pub fn Span.has(self, day: Int) -> Bool { @first <= day <= @last }
+pub fn Span.has(self, day: Int) -> Bool { @first <= day <= (@last else day) }
 
 // Days to set or clear for the habits that have these ids, as they were entered.
-pub data Plan { first: Day, last: Day, ids: Set<Int>, is_rest: Bool }
+pub data Plan { first: Day, last: Day?, ids: Set<Int>, is_rest: Bool }
 
 pub type Refusal = too_early | too_late | backward | no_habits
 
 pub fn Plan.span(self, today: Day) -> Span {
+  last_given = @last else @first
   if @first < monday_of(week_of(today)) { fail Refusal.too_early }
-  if max(@first, @last) > today + furthest_ahead { fail Refusal.too_late }
-  if @last < @first { fail Refusal.backward }
+  if max(@first, last_given) > today + furthest_ahead { fail Refusal.too_late }
+  if last_given < @first { fail Refusal.backward }
   Span { first: @first, last: @last }
 }

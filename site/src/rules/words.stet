@@ -32,6 +32,10 @@ pub fn easing(verdict: Verdict) -> Text? {
 
 pub fn monday(week: Week) -> Text { locale.date(date_of(monday_of(week)), :month_and_day) }
 
+pub fn pause(from: Int) -> Text {
+  "Resting from {locale.date(date_of(from), :month_and_day)} until you resume"
+}
+
 pub fn story(verdict: Verdict, verdicts: [Verdict]) -> Text {
   date = locale.date(date_of(monday_of(verdict.week)))
   told = "Week of {date}: {verdict.checks} of {verdict.target}. {ending(verdict, verdicts)}"

@@ -41,3 +41,6 @@ p { display: flex; flex-wrap: wrap; gap: 0 0.6rem; margin: 0; font-size: 0.82rem
 
 .week { display: grid; grid-template-columns: repeat(7, minmax(0, 2.1rem)); gap: 0.2rem }
 .week :global(.day) { font-size: 0.66rem }
+
+.pause { grid-column: 1 / -1; display: flex; align-items: center; justify-content: space-between; gap: 0.5rem; font-size: 0.82rem; color: var(--rest-text) }
+.pause button { flex: none }

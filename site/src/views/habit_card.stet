@@ -6,6 +6,7 @@ import ../rules/habit { Habit }
 import ../rules/weather { judge }
 import ../rules/words
 import ../state/clock
+import ../state/keeper
 import ../state/viewing
 import ./bloom
 import ./day_button { DayButton }
@@ -17,7 +18,9 @@ pub view HabitCard(habit: Habit, is_open: Bool = false) {
   live is_done = habit.checks.has(clock.today)
 
   <li
+    id="card-{habit.id}"
     class="habit"
+    tabindex="-1"
     style.--petal={tint_of(habit.variety).petal}
     style.--edge={tint_of(habit.variety).edge}
   >
@@ -54,7 +57,21 @@ pub view HabitCard(habit: Habit, is_open: Bool = false) {
       if @is_done { "Done" } else { "Today" }
     </button>
     if not is_open { <ThisWeek habit={habit}/> }
+    if habit.resting_from is some(from) {
+      <div class="pause">
+        <span>{words.pause(from)}</span>
+        <button class="small" aria-label="Resume {habit.name}" on.click={resume(habit.id)}>
+          "Resume"
+        </button>
+      </div>
+    }
   </li>
+}
+
+// The button goes and the card may move, so the focus follows the card.
+fn resume(id: Int) {
+  keeper.tend(id, :resume)
+  Window.focus("card-{id}")
 }
 
 view ThisWeek(habit: Habit) {

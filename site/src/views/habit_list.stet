@@ -18,7 +18,9 @@ pub view HabitList() {
     </p>
   }
   <ul class="cards">
-    for habit in keeper.orchard.habits key habit.id { <HabitCard habit={habit}/> }
+    for habit in keeper.orchard.habits.sorted_by(it => it.is_paused_on(clock.today)) key habit.id {
+      <HabitCard habit={habit}/>
+    }
   </ul>
 }
 

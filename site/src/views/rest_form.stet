@@ -10,7 +10,7 @@ import ../state/clock
 import ../state/keeper
 import ../state/viewing
 
-data Draft { first: time.Date?, last: time.Date?, ids: Set<Int> }
+data Draft { first: time.Date?, last: time.Date?, has_no_end: Bool = false, ids: Set<Int> }
 
 var draft: Draft? = none
 
@@ -33,7 +33,12 @@ fn day_in(field: time.Date?, advice: Str) -> Day {
 fn save(is_rest: Bool) {
   entered = @draft else return
   first = day_in(entered.first, "Choose a first day.")
-  last = day_in(entered.last, "Choose a last day.")
+  last: Day? = if entered.has_no_end {
+    none
+  } else {
+    day_in(entered.last, "Choose a last day, or No end.")
+  }
+
   plan = Plan { first, last, ids: entered.ids, is_rest }
   keeper.plan_rest(plan)
   @draft = none
@@ -43,7 +48,13 @@ fn save(is_rest: Bool) {
 // Rest that's still to come changes nothing in the list, so this is the only sign of it there.
 fn summary(plan: Plan) -> Text {
   habits = keeper.orchard.habits.filter(habit => plan.ids.has(habit.id))
-  "Rest is {if plan.is_rest { "planned" } else { "cleared" }} for {habits.size.with_noun("habit", "habits")}."
+  count = habits.size.with_noun("habit", "habits")
+  if plan.is_rest { return "Rest is planned for {count}." }
+  if habits.any(habit => habit.is_paused_on(plan.last else Int.max_value())) {
+    "Dated rest is cleared for {count}. Only Resume ends a rest with no end."
+  } else {
+    "Rest is cleared for {count}."
+  }
 }
 
 fn reason_for(refusal: Refusal) -> Text {
@@ -90,8 +101,15 @@ view Form(edit entered: Draft) {
     </label>
     <label>
       "Last day"
-      <input type="date" min="{@earliest}" max="{@latest}" value={edit @entered.last}/>
+      <input
+        type="date"
+        min="{@earliest}"
+        max="{@latest}"
+        disabled={@entered.has_no_end}
+        value={edit @entered.last}
+      />
     </label>
+    <label><input type="checkbox" checked={edit @entered.has_no_end}/>"No end"</label>
     <HabitsField ids={edit @entered.ids}/>
     if not @advice.is_empty() { <p class="alert danger" role="alert">{@advice}</p> }
     <footer>

@@ -16,7 +16,7 @@ fn open_with_trip() -> BrowserTab {
 
 fn progress(tab: BrowserTab) -> List<Text> { tab.texts(css(".progress")) }
 
-fn chosen(tab: BrowserTab) -> List<Text> { tab.texts(css("dialog label:has(:checked)")) }
+fn chosen(tab: BrowserTab) -> List<Text> { tab.texts(css("fieldset label:has(:checked)")) }
 
 test "a trip eases each habit's goal in both of its weeks, and in no other" {
   var tab = open_with_trip()
@@ -95,7 +95,7 @@ test "each mistake is refused whole, with its reason, whether it plans or clears
     ("2027-03-08", "2028-03-08", too_late),
     ("2027-03-08", "9999-03-08", too_late),
     ("", "2027-03-09", "Choose a first day."),
-    ("2027-03-08", "", "Choose a last day."),
+    ("2027-03-08", "", "Choose a last day, or No end."),
   ] {
     for button in ["Plan it", "Clear rest"] {
       tab.type("First day", first)

@@ -1,0 +1,79 @@
+import test_tabs { BrowserTab, css, open_tab }
+import ../steps {
+  blossoms, choose, days_later, enter_rest, open_with, rest_days, restore, story, three_habits,
+}
+
+with test_tabs
+
+// Sends the form for Run alone. With no last day, it ticks No end.
+fn send_for_run(tab: BrowserTab, button: Str, first: Str, last: Str = "") {
+  tab.click("Run")
+  enter_rest(tab, first, last)
+  if last.is_empty() { tab.click("No end") }
+  for label in [button, "Whole orchard"] { tab.click(label) }
+}
+
+fn names(tab: BrowserTab) -> Text { tab.texts(css(".habit h3")).join(", ") }
+
+fn pauses(tab: BrowserTab) -> List<Text> { tab.texts(css(".pause span")) }
+
+test "a rest with no end outlasts clearing, a reload and a backup, and only Resume ends it" {
+  set_time_limit(3m)
+  first = open_with(three_habits())
+  picture = blossoms(first)
+  send_for_run(first, "Plan it", "2027-04-05", last: "2027-04-11")
+  send_for_run(first, "Plan it", "2027-03-01")
+  send_for_run(first, "Clear rest", "2027-03-02", last: "2027-03-03")
+  expect first.is_visible("Dated rest is cleared for 1 habit. Only Resume ends a rest with no end.")
+  first.reload()
+  choose(first, "Back up or restore…")
+  for label in ["Download a backup", "Close"] { first.click(label) }
+  phone = open_tab("/", browser: "phone")
+  restore(phone, first.downloads()[0].body)
+  phone.click("Replace")
+  expect phone.stored(:unsent, "orchard") == first.stored(:unsent, "orchard")
+  for each_tab in [first, phone] {
+    expect names(each_tab) == "Stretch, Call home, Run" and blossoms(each_tab) == picture
+    expect pauses(each_tab) == ["Resting from Mar 1 until you resume"]
+  }
+
+  phone.close()
+  tab = days_later(first, 17)
+  tab.press_in("Resume Run", "enter")
+  expect names(tab) == "Run, Stretch, Call home" and pauses(tab).is_empty()
+  expect tab.is_focused(css("#card-1"))
+  expect tab.texts(css("#card-1 p span")) == ["0 of 1 this week", "Eased from 3 by 3 rest days"]
+  tab.click("Run")
+  expect tab.texts(css(".figures dd")) == ["0", "0", "0", "0"]
+  expect rest_days(tab) == "1 2 3 4 5 6 7 8 9 10 11 12 13 14 15 16 17"
+  expect story(tab, 1) == "Week of Mar 1, 2027: 0 of 3. Planned rest, so no frost."
+  tab.click("Later month")
+  expect rest_days(tab) == "5 6 7 8 9 10 11"
+}
+
+test "the earlier of two starts stands, and the card goes last only once that day comes" {
+  set_time_limit(2m)
+  var tab = open_with(three_habits())
+  for first in ["2027-03-06", "2027-03-04", "2027-03-05"] { send_for_run(tab, "Plan it", first) }
+  tab = days_later(tab, 2)
+  expect pauses(tab) == ["Resting from Mar 4 until you resume"]
+  expect names(tab) == "Run, Stretch, Call home"
+  tab = days_later(tab, 1)
+  expect names(tab) == "Stretch, Call home, Run"
+
+  // Its digit stays its own, so no other habit's changes overnight.
+  tab.press("1")
+  expect blossoms(tab).contains("Run has 1 blossom.")
+}
+
+test "the calendar can't change a rest with no end, and resuming before it begins cancels it" {
+  tab = open_with(three_habits())
+  tab.resize(320, 640)
+  send_for_run(tab, "Plan it", "2027-03-26")
+  expect not tab.overflows_horizontally(css("html, .habit"))
+  for label in ["Run", "Rest days", "Rest on Mar 25, 2027"] { tab.click(label) }
+  expect rest_days(tab) == "25 26 27 28 29 30 31 1 2 3 4"
+  expect tab.is_disabled("Rest on Mar 26, 2027") and tab.is_disabled("Rest in the week of Mar 29")
+  tab.click("Resume Run")
+  expect rest_days(tab) == "25"
+}
