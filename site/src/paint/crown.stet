@@ -8,7 +8,7 @@ import ../rules/tree { Tree }
 import ../rules/weather { Verdict }
 import ./brush { Pen, add_circle, add_line, fill_with, glow, placed, stroke_with }
 import ./ornaments {
-  add_leaf, blossom_radius, paint_fan, paint_lantern, paint_peach, paint_shelter, paint_snowflake,
+  add_leaf, blossom_radius, paint_fan, paint_lantern, paint_peach, paint_shelter, paint_small_lantern, paint_snowflake,
 }
 import ./stamps { stamp_for }
 import ./wood { paint_bough, paint_wood }
@@ -97,6 +97,10 @@ fn paint_weather(pen: Pen, twig: Twig, verdict: Verdict) {
       placed(pen, shoot.at(1.2), 0.0, 1.0, () => paint_snowflake(pen))
     }
     :met | :unfinished | :settling => {}
+  }
+
+  if verdict.is_eased() {
+    placed(pen, middle, 0.0, 1.0, () => paint_small_lantern(pen, twig.beside()))
   }
 
   if verdict.fan != :unearned {

@@ -3,7 +3,7 @@ import browser
 import math { pi, tau }
 import ../rules/geometry { Point, toward }
 import ../rules/habit { Variety }
-import ./brush { Pen, add_circle, add_line, curve_to, disc, fill_with, glow, stroke_with }
+import ./brush { Pen, add_circle, add_line, curve_to, disc, fill_with, glow, placed, stroke_with }
 
 pub const blossom_radius = 7.5
 
@@ -124,6 +124,16 @@ pub fn paint_lantern(pen: Pen, is_lit: Bool = true) {
   pen.fill_style = "#d9a441"
   pen.fill_rect(-3.5, 5.2, 7, 2.2)
   pen.fill_rect(-3.5, 22.6, 7, 2.2)
+}
+
+// A small lantern, on a cord from the origin. `middle` is where its moon is.
+pub fn paint_small_lantern(pen: Pen, middle: Point, is_lit: Bool = true) {
+  scale = 0.65
+  hook = middle - Point { y: 15.0 * scale }
+  pen.begin_path()
+  add_line(pen, Point {}, hook)
+  stroke_with(pen, "#5b3a35", scale)
+  placed(pen, hook, 0.0, scale, () => paint_lantern(pen, is_lit: is_lit))
 }
 
 pub fn paint_snowflake(pen: Pen) {

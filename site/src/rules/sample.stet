@@ -7,7 +7,15 @@ import ./rest { Span }
 
 // `weeks` has a digit for the check marks of each past week, or an r for a week of rest. The days
 // that are likeliest to get them are first in `favorite_days`, where Monday is 0.
-data Story { name: Name, variety: Variety, goal: Goal, weeks: Text, favorite_days: List<Int> }
+// `weekends_away` counts weeks back from this one.
+data Story {
+  name: Name,
+  variety: Variety,
+  goal: Goal,
+  weeks: Text,
+  favorite_days: List<Int>,
+  weekends_away: List<Int> = [],
+}
 
 const stories: List<Story> = [
   Story {
@@ -30,6 +38,7 @@ const stories: List<Story> = [
     goal: 5,
     weeks: "556553556755425556r55575545565555365565575",
     favorite_days: [6, 0, 1, 2, 3, 5, 4],
+    weekends_away: [0, 9],
   },
 ]
 
@@ -48,7 +57,12 @@ fn live_out(story: Story, id: Int, today: Day) -> Habit {
     week = first_week + offset
     monday = monday_of(week)
     if mark == 'r' { habit.set_rest(Span.of_week(week), true, monday) }
-    for weekday in likely_days(story, week)[..(mark.to_digit(10) else 0)] {
+    if story.weekends_away.has(week_of(today) - week) {
+      habit.set_rest(Span { first: monday + 5, last: monday + 6 }, true, monday)
+    }
+
+    free_days = likely_days(story, week).filter(weekday => not habit.rests_on(monday + weekday))
+    for weekday in free_days[..(mark.to_digit(10) else 0)] {
       habit.set_check(monday + weekday, true, today - 1)
     }
   }

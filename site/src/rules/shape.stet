@@ -98,6 +98,12 @@ pub fn twig_of(seed: Int, planted: Week, week: Week) -> Twig {
   Twig { week, wood, shoot, depths: (F64(seat.ring - 1) + start, F64(seat.ring - 1) + end) }
 }
 
+// A place under the twig that's clear of its blossoms, as an offset from its middle.
+pub fn Twig.beside(self) -> Point {
+  across = toward(@shoot.angle_at(0.6) + 1.57, 21.0)
+  if across.y < 0.0 { across * -1.0 } else { across }
+}
+
 // Monday blooms at the foot of the twig and Sunday at its tip, with the days on alternate sides.
 pub fn Twig.spot(self, weekday: Weekday) -> Point {
   t = 0.22 + 0.13 * F64(weekday)

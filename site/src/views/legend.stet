@@ -10,7 +10,10 @@ pub view Legend() {
         " for the next lean week. It uses all the open fans, which then fold."
       </Entry>
       <Entry kind={:frost} name="Frost">" for a missed goal with no fan."</Entry>
-      <Entry kind={:lantern} name="A lantern">" for planned rest, which never frosts."</Entry>
+      <Entry kind={:lantern} name="A lantern">" for a week of rest, which never frosts."</Entry>
+      <Entry kind={:small_lantern} name="A small lantern">
+        " for a goal eased by rest days. A fan still takes beating the full goal."
+      </Entry>
       <Entry kind={:peach} name="A peach">" for a month with goals met and no frost."</Entry>
     </ul>
   </div>

@@ -1,6 +1,6 @@
 import test_tabs { BrowserTab, TestColor, css, wait }
 import ../rules/calendar { week_of, weekday_of }
-import ../rules/fixtures { kept, numbered, on }
+import ../rules/fixtures { kept, numbered, on, span }
 import ../rules/geometry { Point, toward }
 import ../rules/habit { Habit }
 import ../rules/layout { Plot }
@@ -192,6 +192,26 @@ test "a week of rest has a lantern, and a month without frost has a peach" {
   expect (lantern.r, lantern.g, lantern.b) == (79, 74, 158)
   peach = color_on(tab, plot, twig_of(1, first, first + 3).wood.to + Point { x: -5.0, y: 15.0 })
   expect is_peach(peach)
+}
+
+test "an eased week has a small lantern that its blossoms don't hide, however it turned out" {
+  // Its weeks are eased and met, met, eased and frosted, resting, and eased and unfinished.
+  var habit = kept("2027-02-01", 7, "xxxxxxx xxxxxxx")
+  for days in [span("2027-02-03", "2027-02-03"), span("2027-02-20", "2027-03-02")] {
+    habit.set_rest(days, true, habit.planted)
+  }
+
+  tab = open_with([habit])
+  plot = plot_of(tab, [habit], 0)
+  first = week_of(habit.planted)
+  lit = [0, 1, 2, 3, 4].filter(n => {
+    twig = twig_of(1, first, first + n)
+    paper = color_on(tab, plot, twig.shoot.at(0.6) + twig.beside() + Point { x: 2.6, y: -0.7 })
+    (paper.r, paper.g, paper.b) == (79, 74, 158)
+  })
+
+  expect lit == [0, 2, 4]
+  expect tab.has_text(css(".legend"), "A small lantern for a goal eased by rest days.")
 }
 
 fn is_peach(color: TestColor) -> Bool { color.r > 240 and 120 < color.g < 200 and color.b < 130 }
