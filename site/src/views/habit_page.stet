@@ -6,6 +6,7 @@ import ../rules/habit { Habit }
 import ../rules/weather { judge }
 import ../rules/words
 import ../state/clock
+import ../state/replay
 import ../state/viewing
 import ./dig_up { DigUp }
 import ./habit_card { HabitCard }
@@ -14,6 +15,9 @@ import ./month { Month }
 
 pub view HabitPage(habit: Habit) {
   live verdicts = judge(habit, clock.today)
+
+  // The figures go with the picture, while the card and the calendar stay at today.
+  live shown = judge(habit, replay.day)
 
   <div class="tools">
     <button id="back" class="ghost" on.click={viewing.go_back()}>
@@ -32,10 +36,10 @@ pub view HabitPage(habit: Habit) {
   <ul class="cards"><HabitCard habit={habit} is_open={true}/></ul>
   <Month habit={habit} verdicts={@verdicts}/>
   <dl class="figures">
-    <Figure label="Blossoms" count={@verdicts.sum(it => it.checks)}/>
-    <Figure label="Goals met" count={@verdicts.count(it => it.outcome == :met)}/>
-    <Figure label="Sheltered" count={@verdicts.count(it => it.outcome == :sheltered)}/>
-    <Figure label="Frosts" count={@verdicts.count(it => it.outcome == :frosted)}/>
+    <Figure label="Blossoms" count={@shown.sum(it => it.checks)}/>
+    <Figure label="Goals met" count={@shown.count(it => it.outcome == :met)}/>
+    <Figure label="Sheltered" count={@shown.count(it => it.outcome == :sheltered)}/>
+    <Figure label="Frosts" count={@shown.count(it => it.outcome == :frosted)}/>
   </dl>
   <p class="planted">
     "{words.goal_in_words(habit.goal_in(week_of(clock.today)))}. Planted on {locale.date(date_of(habit.planted))}."

@@ -31,6 +31,22 @@ test "a tree's page adds up its history, and tells each week's story" {
   expect tab.is_disabled("Earlier month") and tab.is_disabled("Run, Jan 19, 2027")
 }
 
+test "in a replay, the figures are those of the day shown" {
+  tab = open_run()
+  for (date, expected) in [
+    ("2027-01-26", "3 1 0 0"),
+    ("2027-02-14", "9 2 0 0"),
+    ("2027-02-15", "9 2 1 0"),
+    ("2027-02-22", "10 2 1 1"),
+  ] {
+    tab.type("Day shown", "{on(date) - on("2027-03-01")}")
+    expect figures(tab) == expected and tab.texts(css(".progress")) == ["0 of 2 this week"]
+  }
+
+  tab.click("Back to today")
+  expect figures(tab) == "11 3 1 1"
+}
+
 test "filling in a forgotten day passes the fans on to the next lean week" {
   tab = open_run()
   tab.click("Earlier month")
