@@ -33,7 +33,7 @@ p { display: flex; flex-wrap: wrap; gap: 0 0.6rem; margin: 0; font-size: 0.82rem
   transition: background 0.25s, scale 0.25s;
 }
 
-.habit:has(.week) .today { grid-row-end: 3 }
+.habit:has(.week:not(.with-yesterday)) .today { grid-row-end: 3 }
 .today :global(svg) { width: 1.4rem; height: 1.4rem; transition: rotate 0.6s }
 .today:hover { scale: 1.06 }
 .today[aria-pressed="true"] { border-style: solid; background: var(--petal); color: #3d1220 }
@@ -41,6 +41,8 @@ p { display: flex; flex-wrap: wrap; gap: 0 0.6rem; margin: 0; font-size: 0.82rem
 
 .week { display: grid; grid-template-columns: repeat(7, minmax(0, 2.1rem)); gap: 0.2rem }
 .week :global(.day) { font-size: 0.66rem }
+.with-yesterday { grid-column: 1 / -1; grid-template-columns: 4rem repeat(7, minmax(0, 2.1rem)) }
+.with-yesterday :global(.day:first-child) { max-width: none; aspect-ratio: auto; border-radius: 2rem }
 
 .pause { grid-column: 1 / -1; display: flex; align-items: center; justify-content: space-between; gap: 0.5rem; font-size: 0.82rem; color: var(--rest-text) }
 .pause button { flex: none }

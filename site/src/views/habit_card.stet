@@ -1,7 +1,7 @@
 import icons { Icon }
 import locale
 import ../paint/ornaments { tint_of }
-import ../rules/calendar { monday_of, week_of }
+import ../rules/calendar { monday_of, week_of, weekday_of }
 import ../rules/habit { Habit }
 import ../rules/weather { judge }
 import ../rules/words
@@ -75,7 +75,13 @@ fn resume(id: Int) {
 }
 
 view ThisWeek(habit: Habit) {
-  <div class="week">
+  // On any day but Monday, yesterday is among this week's days.
+  live offers_yesterday = weekday_of(clock.today) == 0 and habit.planted < clock.today
+
+  <div class="week" class.with-yesterday={@offers_yesterday}>
+    if @offers_yesterday {
+      <DayButton habit={habit} day={clock.today - 1}>"Yesterday"</DayButton>
+    }
     for weekday in 0..7 {
       <DayButton habit={habit} day={monday_of(week_of(clock.today)) + weekday}>
         {locale.weekday_name(weekday + 1, short: true)}

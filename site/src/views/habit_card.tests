@@ -1,6 +1,6 @@
 import test_tabs { BrowserTab, css, open_blank_tab, open_tab, wait }
 import ../rules/fixtures { kept, span }
-import ../steps { open_with, visit_with }
+import ../steps { blossoms, days_later, open_with, rest_days, story, visit_with }
 
 with test_tabs
 
@@ -105,4 +105,38 @@ test "an eased week's card and story go by the eased goal, and say what eased it
   for label in ["Run", "Earlier month"] { tab.click(label) }
   expect tab.name_of(css(".verdict"))
     == "Week of Feb 22, 2027: 6 of 6. Goal met. Eased from 7 by 1 rest day."
+}
+
+test "Yesterday is offered on a Monday, for a tree that was there, and fits a small phone" {
+  tab = open_with([kept("2027-02-28", 1, ""), kept("2027-03-01", 1, "", name: "Read", id: 2)])
+  tab.resize(320, 640)
+  yesterday = css(".day", text: "Yesterday")
+  expect tab.count(yesterday) == 1 and not tab.overflows_horizontally(css("html, .habit"))
+  expect not tab.bounding_boxes(css(".day")).any(it => it.overlaps(tab.bounding_box("Run, today")))
+  tab.press_in(yesterday, "enter")
+  expect tab.attribute("Run, Feb 28, 2027", "aria-pressed") == "true"
+  expect days_later(tab, 1).count(yesterday) == 0
+}
+
+// Read was planted on February 8, and rests in the weeks of February 15 and March 8.
+const older_save =
+  `{"habits":[{"id":1,"name":"Read","variety":"blush","planted":20857,"first_goal":2,`
+    + `"goal_changes":[],"checks":[20857,20858,20859],"rests":[2981,2984]}]}`
+
+test "a save with whole weeks of rest turns out as it did, and yesterday can be checked" {
+  tab = open_with([])
+  tab.store(:unsent, "orchard", older_save)
+  tab.reload()
+  tab.click("Read")
+  expect tab.texts(css(".figures dd")) == ["3", "1", "1", "0"]
+  expect rest_days(tab) == "8 9 10 11 12 13 14"
+  tab.type("Day shown", "-20")
+  expect tab.texts(css(".figures dd")) == ["2", "1", "0", "0"]
+  for target in ["Whole orchard", css(".day", text: "Yesterday")] { tab.click(target) }
+  expect blossoms(tab) == "The orchard. Read has 4 blossoms."
+  for label in ["Read", "Earlier month"] { tab.click(label) }
+  expect [3, 4].map(row => story(tab, row)) == [
+    "Week of Feb 15, 2027: 0 of 2. Planned rest, so no frost.",
+    "Week of Feb 22, 2027: 1 of 2. Sheltered by 1 fan.",
+  ]
 }
