@@ -1,7 +1,9 @@
 #!/usr/bin/env python3
-"""What a page test can't do to its browser: kill it, make its date jump, and store half an emoji."""
+"""What a page test can't do to its browser: kill it, make its date jump, store half an emoji, and
+read the words on its canvas."""
 import functools
 import http.server
+import itertools
 import json
 import os
 import shutil
@@ -14,6 +16,7 @@ import time
 
 CHROMIUM = os.environ.get("CHROME_PATH") or shutil.which("chromium")
 PICTURE = "document.querySelector('#orchard')?.ariaLabel"
+SAVE = "localStorage[Object.keys(localStorage).find(key => key.endsWith('/orchard'))]"
 
 # Chromium has no sandbox for root.
 SANDBOX_FLAGS = ["--no-sandbox"] if os.geteuid() == 0 else []
@@ -110,14 +113,50 @@ def today_is_the_new_day_just_after_waking(profile, url):
 
 
 def saving_goes_on_after_a_save_that_was_cut_inside_an_emoji(profile, url):
-    save = "localStorage[Object.keys(localStorage).find(key => key.endsWith('/orchard'))]"
     with Browser(profile, url) as browser:
         plant_and_check(browser)
-        browser.run(save + r""" = '{"habits":[{"name":"\ud83c'""")
+        browser.run(SAVE + r""" = '{"habits":[{"name":"\ud83c'""")
         browser.call("Page.reload")
         browser.wait_for("""document.body?.innerText.includes("couldn't be read")""", True)
         plant_and_check(browser)
-        browser.wait_for(f"JSON.parse({save}).habits[0].checks.length", 1)
+        browser.wait_for(f"JSON.parse({SAVE}).habits[0].checks.length", 1)
+
+
+# Keeps the last board that was painted for each text, as [left, top, width, height].
+WATCH_SIGNS = """{
+  const pen = CanvasRenderingContext2D.prototype, { roundRect, fillText } = pen
+  let board
+  pen.roundRect = function (...box) { board = box.slice(0, 4); roundRect.apply(this, box) }
+  pen.fillText = function (text, ...at) { signs[text] = board; fillText.call(this, text, ...at) }
+  window.signs = {}
+}"""
+
+
+def a_three_year_tree_has_a_tag_for_each_year(profile, url):
+    march_1_2027, february_25_2024 = 1803902400000, 19778
+    years = ["2024", "2025", "2026", "2027"]
+    with Browser(profile, url) as browser:
+        plant_and_check(browser)
+        browser.run(f"{{ const orchard = JSON.parse({SAVE}); "
+                    f"orchard.habits[0] = {{ ...orchard.habits[0], checks: [], id: 1, "
+                    f"planted: {february_25_2024} }}; {SAVE} = JSON.stringify(orchard) }}")
+        browser.call("Page.enable")
+        browser.call("Page.addScriptToEvaluateOnNewDocument",
+                     source=f"{WATCH_SIGNS}; Date.now = () => {march_1_2027}")
+        browser.call("Emulation.setEmulatedMedia",
+                     features=[{"name": "prefers-reduced-motion", "value": "reduce"}])
+        for width in [1280, 390, 320]:
+            browser.call("Emulation.setDeviceMetricsOverride", width=width, height=800,
+                         deviceScaleFactor=1, mobile=False)
+            browser.run("window.signs = null")
+            browser.call("Page.reload")
+            browser.wait_for("Object.keys(window.signs ?? {}).join()", "Run")
+            browser.click("#open-1")
+            browser.wait_for("Object.keys(signs).join()", ",".join(years + ["Run"]))
+            boards = [json.loads(browser.run(f"JSON.stringify(signs[{year}])")) for year in years]
+            for (x, y, w, h), (x2, y2, w2, h2) in itertools.combinations(boards, 2):
+                if x < x2 + w2 and x2 < x + w and y < y2 + h2 and y2 < y + h:
+                    sys.exit(f"At {width} pixels, a tag covers another: {boards}")
 
 
 if not CHROMIUM:
@@ -127,7 +166,8 @@ if not CHROMIUM:
 
 url = serve_site()
 for check in [a_check_mark_outlasts_a_kill, today_is_the_new_day_just_after_waking,
-              saving_goes_on_after_a_save_that_was_cut_inside_an_emoji]:
+              saving_goes_on_after_a_save_that_was_cut_inside_an_emoji,
+              a_three_year_tree_has_a_tag_for_each_year]:
     print(check.__name__, flush=True)
     with tempfile.TemporaryDirectory(ignore_cleanup_errors=True) as profile:
         check(profile, url)

@@ -10,7 +10,7 @@ import ./brush { Pen, placed }
 import ./crown { paint_blossoms, paint_branches, paint_shadow }
 import ./land { paint_land }
 import ./petals { paint_petals }
-import ./signs { name_sign, paint_months }
+import ./signs { name_sign, paint_tags }
 
 // There's a plot for each tree, in the same order.
 pub data Scene {
@@ -33,12 +33,12 @@ pub fn paint_scene(pen: Pen, scene: Scene) {
     paint_tree(pen, scene.trees[i], scene.plots[i], palette, scene.lean)
   }
 
-  // Signs go over all the trees. A close-up names the months instead, and piles need their room.
+  // Signs go over all the trees. A close-up names the limbs instead, and piles need their room.
   for i in standing {
     pen.global_alpha = scene.plots[i].opacity * scene.name_opacity()
     name_sign(scene.trees[i], scene.plots[i], scene.frame).paint(pen)
     pen.global_alpha = scene.plots[i].opacity * scene.closeness
-    if scene.closeness > 0.0 { paint_months(pen, scene.trees[i], scene.plots[i]) }
+    if scene.closeness > 0.0 { paint_tags(pen, scene.trees[i], scene.plots[i], scene.frame) }
   }
 
   pen.global_alpha = 1.0

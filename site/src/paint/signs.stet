@@ -2,14 +2,16 @@
 import browser
 import ../rules/geometry { Point }
 import ../rules/layout { Frame, Plot }
-import ../rules/tags { month_tags }
+import ../rules/tags { month_tags, year_tags }
 import ../rules/tree { Tree }
 import ./brush { Pen, fill_with }
 
 pub type Sign { text: Text, middle: Point, size: F64 }
 
+fn lettering_for(frame: Frame) -> F64 { (min(frame.width, frame.height) / 48.0).clamp(10.0, 15.0) }
+
 pub fn name_sign(tree: Tree, plot: Plot, frame: Frame) -> Sign {
-  size = (min(frame.width, frame.height) / 48.0).clamp(10.0, 15.0)
+  size = lettering_for(frame)
   Sign { text: shortened(tree.name), middle: plot.base + Point { y: size * 1.7 }, size }
 }
 
@@ -23,12 +25,24 @@ fn shortened(name: Str) -> Text {
   "{start.trim()}…"
 }
 
-// Tags that would be too small to read are left out.
-pub fn paint_months(pen: Pen, tree: Tree, plot: Plot) {
+// Where the months' tags would be too small to read, the years have tags instead.
+pub fn paint_tags(pen: Pen, tree: Tree, plot: Plot, frame: Frame) {
   size = min(9.0 * plot.scale, 12.0)
-  if size < 7.5 { return }
-  for tag in month_tags(tree) {
-    Sign { text: tag.label, middle: plot.place(tag.at), size }.paint(pen)
+  if size >= 7.5 {
+    for tag in month_tags(tree, plot) { Sign { text: tag.label, middle: tag.at, size }.paint(pen) }
+  } else if plot.opacity == 1.0 {
+    // Years are kept inside the frame, so a tree that's fading out of it has none.
+    paint_years(pen, tree, plot, frame)
+  }
+}
+
+fn paint_years(pen: Pen, tree: Tree, plot: Plot, frame: Frame) {
+  size = lettering_for(frame)
+
+  // No digit is wider than 0, and the boards keep a gap between them.
+  reach = Sign { text: "0000", middle: Point {}, size }.measure(pen) + Point { x: 1.0, y: 1.0 }
+  for tag in year_tags(tree, plot, frame, reach) {
+    Sign { text: tag.label, middle: tag.at, size }.paint(pen)
   }
 }
 
