@@ -8,7 +8,8 @@ import ../rules/tree { Tree }
 import ../rules/weather { Verdict }
 import ./brush { Pen, add_circle, add_line, fill_with, glow, placed, stroke_with }
 import ./ornaments {
-  add_leaf, blossom_radius, paint_fan, paint_lantern, paint_peach, paint_shelter, paint_small_lantern, paint_snowflake,
+  add_leaf, blossom_radius, paint_fan, paint_lantern, paint_peach, paint_shelter,
+  paint_small_lantern, paint_snowflake,
 }
 import ./stamps { stamp_for }
 import ./wood { paint_bough, paint_wood }

@@ -4,7 +4,16 @@ import ../paint/brush { Pen, placed }
 import ../paint/ornaments
 import ../rules/geometry { Point }
 
-pub type Kind = blossom | leaf | peach | open_fan | folded_fan | shelter | lantern | small_lantern | frost
+pub type Kind =
+  | blossom
+  | leaf
+  | peach
+  | open_fan
+  | folded_fan
+  | shelter
+  | lantern
+  | small_lantern
+  | frost
 
 pub view Emblem(kind: Kind) {
   <canvas
@@ -28,7 +37,8 @@ fn paint(canvas: HTMLCanvasElement, kind: Kind) {
     :folded_fan => at(pen, 62.0, 2.6, () => ornaments.paint_fan(pen, 0.0))
     :shelter => at(pen, 39.0, 1.08, () => ornaments.paint_shelter(pen))
     :lantern => at(pen, -3.0, 2.8, () => ornaments.paint_lantern(pen, is_lit: false))
-    :small_lantern => at(pen, 6.0, 2.8, () => ornaments.paint_small_lantern(pen, Point { y: 12.0 }, is_lit: false))
+    :small_lantern =>
+      at(pen, 6.0, 2.8, () => ornaments.paint_small_lantern(pen, Point { y: 12.0 }, is_lit: false))
     :frost => at(pen, 39.0, 2.8, () => ornaments.paint_snowflake(pen))
   }
 }
