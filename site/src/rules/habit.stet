@@ -100,7 +100,7 @@ pub fn Habit.set_rest(edit self, span: Span, is_rest: Bool, today: Day) {
     @split_rest_weeks(week_of(today))
     @rest_days.retain(day => not span.has(day))
   } else if span.last is some(last) {
-    for day in span.first..=last { @rest_days.add(day) }
+    add_days(edit @rest_days, span.first, last + 1)
   } else if not @is_paused_on(span.first) {
     @resting_from = span.first
   }
@@ -111,18 +111,37 @@ pub fn Habit.resume(edit self, today: Day) {
   claim @has_resumed(today, old self)
 
   from = @resting_from else return
-  for day in from..today { @rest_days.add(day) }
+  add_days(edit @rest_days, from, today)
   @resting_from = none
 }
 
 // Turns the whole weeks from `from` on into their days, so that some of those can be cleared.
 fn Habit.split_rest_weeks(edit self, from: Week) {
+  claim every day: RestDay { @has_dated_rest(day) == (old self).has_dated_rest(day) }
+  claim every week in @rest_weeks { week < from }
+  claim identical(self, Habit { ..old self, rest_weeks: @rest_weeks, rest_days: @rest_days })
+
   for week in @rest_weeks {
-    if week < from { continue }
-    for day in monday_of(week)..monday_of(week) + 7 { @rest_days.add(day) }
+    invariant every day: RestDay {
+      holder = (day + 3) / 7
+      is_split = holder >= from and @rest_weeks.has(holder) and not _rest.has(holder)
+      @rest_days.has(day) == (is_split or (old @rest_days).has(day))
+    }
+
+    if week >= from {
+      add_days(edit @rest_days, monday_of(week), monday_of(week) + 7)
+    }
   }
 
   @rest_weeks.retain(week => week < from)
+}
+
+fn add_days(edit days: Set<RestDay>, from: RestDay, until: Int) {
+  claim every day: RestDay {
+    days.has(day) == (from <= day < until or (old days).has(day))
+  }
+
+  for day in from..until { days.add(day) }
 }
 
 // A new goal counts from this week on, so raising it can't bring frost to the past.
@@ -143,14 +162,23 @@ pub spec fn Habit.differs_only_on(self, day: Day, other: Habit) -> Bool {
 }
 
 pub spec fn Habit.differs_only_in_rest(self, other: Habit) -> Bool {
-  identical(self, Habit { ..other, rest_weeks: @rest_weeks, rest_days: @rest_days, resting_from: @resting_from })
+  identical(self, Habit {
+    ..other,
+    rest_weeks: @rest_weeks,
+    rest_days: @rest_days,
+    resting_from: @resting_from,
+  })
 }
 
 // It's as it `was`, but that the span's days have been set or cleared. Of two rests with no end the
 // earlier start stands, and clearing touches only dated rest.
 pub spec fn Habit.has_rest_set(self, span: Span, is_rest: Bool, was: Habit) -> Bool {
   is_pause = is_rest and span.last is none
-  start = if is_pause { min(span.first, was.resting_from else span.first) } else { was.resting_from }
+  start = if is_pause {
+    min(span.first, was.resting_from else span.first)
+  } else {
+    was.resting_from
+  }
 
   @differs_only_in_rest(was) and @resting_from == start and every day: RestDay {
     is_touched = not is_pause and span.first <= day <= (span.last else day)
@@ -191,4 +219,9 @@ pub spec fn Habit.agrees_before(self, week: Week, other: Habit) -> Bool {
       day >= monday_of(week) or @rests_on(day) == other.rests_on(day)
     })
     and every past: Week { past >= week or @goal_in(past) == other.goal_in(past) }
+}
+
+// It has only the rest that an older version could save, which is these whole weeks.
+pub spec fn Habit.rests_only_in(self, weeks: Set<Week>) -> Bool {
+  identical(@rest_weeks, weeks) and @rest_days.is_empty() and @resting_from is none
 }

@@ -5,7 +5,9 @@ import ./calendar { Day, Week, monday_of, week_of }
 import ./habit { Goal, Habit, Name, Variety }
 import ./rest { Plan, Refusal, RestDay, Span }
 import ./tree { grow, growth_stays, is_part_of }
-import ./weather { finished_weeks_stay, judge, same_weather_before }
+import ./weather {
+  finished_weeks_stay, is_no_harsher, judge, more_rest_brings_no_frost, same_weather_before,
+}
 
 pub type Orchard { pub readonly habits: List<Habit> }
   // allow(slow-guard): a person keeps only a few habits.
@@ -209,4 +211,15 @@ pub proof fn tending_keeps_the_past(
   }
 
   finished_weeks_stay(was, now, earlier, today, week)
+}
+
+// Planning rest brings no frost, then or on any other day, and the same weeks earn a fan.
+pub proof fn planning_brings_no_frost(was: Habit, now: Habit, span: Span, today: Day, shown: Day) {
+  require follows_change(was, now, :rest(span, true), today)
+
+  claim if judge(was, shown) returns before {
+    if judge(now, shown) returns after { is_no_harsher(before, after) }
+  }
+
+  more_rest_brings_no_frost(was, now, shown)
 }

@@ -1,6 +1,7 @@
 // How each week of a habit turned out: which weeks earn a fan, and which get frost.
 import ./calendar { Day, Week, monday_of, week_of }
 import ./habit { Goal, Habit }
+import ./rest { RestDay }
 
 pub type Outcome =
   | met
@@ -191,5 +192,61 @@ pub proof fn finished_weeks_stay(
 
   prove every i in 0..over {
     (now[i].outcome == :sheltered) == (was[i].outcome == :sheltered)
+  }
+}
+
+// No week has frost `now` that had none, and the same weeks have earned a fan.
+pub spec fn is_no_harsher(was: [Verdict], now: [Verdict]) -> Bool {
+  was.size == now.size and every i, verdict in was {
+    (now[i].outcome != :frosted or verdict.outcome == :frosted)
+      and (now[i].fan == :unearned) == (verdict.fan == :unearned)
+  }
+}
+
+// More rest never brings frost to any week, and never changes which weeks earn a fan.
+pub proof fn more_rest_brings_no_frost(before: Habit, after: Habit, today: Day) {
+  require after.differs_only_in_rest(before)
+  require every day: RestDay { after.rests_on(day) or not before.rests_on(day) }
+  claim if judge(before, today) returns was {
+    if judge(after, today) returns now { is_no_harsher(was, now) }
+  }
+
+  // The same fans are earned and no new goal is missed, so a fan that sheltered a week still waits
+  // for it.
+  spec was = judge(before, today)
+  spec now = judge(after, today)
+  prove every i in 0..was.size {
+    now[i].checks == was[i].checks and now[i].goal == was[i].goal
+  }
+
+  prove every i in 0..was.size { now[i].rest_days >= was[i].rest_days }
+  prove every i in 0..was.size { was[i].is_missed() or not now[i].is_missed() }
+  prove every i in 0..was.size { (now[i].fan == :unearned) == (was[i].fan == :unearned) }
+  prove every i in 0..was.size {
+    every j in 0..i {
+      if was[j].fan == :spent(was[i].week) and now[i].is_missed() {
+        now[j].fan == :spent(now[i].week)
+      }
+    }
+  }
+}
+
+// With only whole weeks of rest, as in an older save, no goal is eased. A week is missed just when
+// it's whole, isn't one of those, and has ended short of its full goal.
+pub proof fn older_saves_are_judged_as_before(habit: Habit, weeks: Set<Week>, today: Day) {
+  require habit.rests_only_in(weeks)
+  claim if judge(habit, today) returns verdicts {
+    every verdict in verdicts {
+      monday = monday_of(verdict.week)
+      is_whole = habit.planted <= monday and monday + 6 < today
+      is_short = verdict.checks < habit.goal_in(verdict.week)
+      is_rest = weeks.has(verdict.week)
+
+      verdict.target == verdict.goal
+        and (verdict.outcome == :met) == not is_short
+        and (verdict.outcome == :resting) == (is_short and is_rest)
+        and (verdict.outcome == :settling) == (is_short and not is_rest and monday < habit.planted)
+        and verdict.is_missed() == (is_short and is_whole and not is_rest)
+    }
   }
 }
