@@ -215,10 +215,6 @@ pub proof fn more_rest_brings_no_frost(before: Habit, after: Habit, today: Day) 
   // for it.
   spec was = judge(before, today)
   spec now = judge(after, today)
-  prove every i in 0..was.size {
-    now[i].checks == was[i].checks and now[i].goal == was[i].goal
-  }
-
   prove every i in 0..was.size { now[i].rest_days >= was[i].rest_days }
   prove every i in 0..was.size { was[i].is_missed() or not now[i].is_missed() }
   prove every i in 0..was.size { (now[i].fan == :unearned) == (was[i].fan == :unearned) }

@@ -61,7 +61,7 @@ test "the earlier of two starts stands, and the card goes last only once that da
   tab = days_later(tab, 1)
   expect names(tab) == "Stretch, Call home, Run"
 
-  // Its digit stays its own, so no other habit's changes overnight.
+  // It keeps its digit, so that no key comes to mean another habit overnight.
   tab.press("1")
   expect blossoms(tab).contains("Run has 1 blossom.")
 }
