@@ -22,6 +22,12 @@ pub fn kept(planted: Str, goal: Goal, diary: Str, name: Str = "Run", id: Int = 1
   habit
 }
 
+// The habit with a rest that has no end, planned on the day of its planting.
+pub fn paused(take habit: Habit, from: Str) -> Habit {
+  habit.set_rest(Span { first: on(from), last: none }, true, habit.planted)
+  habit
+}
+
 pub fn numbered(count: Int) -> List<Habit> {
   List.filled_by(count, id => kept("2026-03-02", 2, "", name: "Habit {id}", id: id))
 }

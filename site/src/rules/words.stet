@@ -1,6 +1,6 @@
 // How the page puts a week into words.
 import locale
-import ./calendar { Week, date_of, monday_of }
+import ./calendar { Day, Week, date_of, monday_of }
 import ./weather { Verdict }
 
 pub fn fans_ready(verdicts: [Verdict]) -> Int { verdicts.count(verdict => verdict.fan == :waiting) }
@@ -32,8 +32,11 @@ pub fn easing(verdict: Verdict) -> Text? {
 
 pub fn monday(week: Week) -> Text { locale.date(date_of(monday_of(week)), :month_and_day) }
 
-pub fn pause(from: Int) -> Text {
-  "Resting from {locale.date(date_of(from), :month_and_day)} until you resume"
+pub fn pause(from: Int, today: Day) -> Text {
+  start = date_of(from)
+  is_this_year = start.year == date_of(today).year
+  date = if is_this_year { locale.date(start, :month_and_day) } else { locale.date(start) }
+  "Resting from {date} until you resume"
 }
 
 pub fn story(verdict: Verdict, verdicts: [Verdict]) -> Text {

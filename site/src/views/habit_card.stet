@@ -59,7 +59,7 @@ pub view HabitCard(habit: Habit, is_open: Bool = false) {
     if not is_open { <ThisWeek habit={habit}/> }
     if habit.resting_from is some(from) {
       <div class="pause">
-        <span>{words.pause(from)}</span>
+        <span>{words.pause(from, clock.today)}</span>
         <button class="small" aria-label="Resume {habit.name}" on.click={resume(habit.id)}>
           "Resume"
         </button>

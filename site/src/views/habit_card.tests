@@ -1,5 +1,5 @@
 import test_tabs { BrowserTab, css, open_blank_tab, open_tab, wait }
-import ../rules/fixtures { kept, span }
+import ../rules/fixtures { kept, paused, span }
 import ../steps { blossoms, days_later, open_with, rest_days, story, visit_with }
 
 with test_tabs
@@ -116,6 +116,17 @@ test "Yesterday is offered on a Monday, for a tree that was there, and fits a sm
   tab.press_in(yesterday, "enter")
   expect tab.attribute("Run, Feb 28, 2027", "aria-pressed") == "true"
   expect days_later(tab, 1).count(yesterday) == 0
+}
+
+test "the start of a rest has its year whenever that isn't this one" {
+  run = paused(kept("2027-03-01", 3, ""), "2027-03-01")
+  read = paused(kept("2027-03-01", 3, "", name: "Read", id: 2), "2028-01-05")
+  new_years_eve = days_later(open_with([run, read]), 305)
+  expect new_years_eve.is_visible("Friday, December 31, 2027")
+  expect new_years_eve.texts(css(".pause span"))
+    == ["Resting from Jan 5, 2028 until you resume", "Resting from Mar 1 until you resume"]
+  expect days_later(new_years_eve, 1).texts(css(".pause span"))
+    == ["Resting from Jan 5 until you resume", "Resting from Mar 1, 2027 until you resume"]
 }
 
 // Read was planted on February 8, and rests in the weeks of February 15 and March 8.
