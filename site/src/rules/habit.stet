@@ -1,7 +1,7 @@
 // A habit, and all that its keeper has entered. Everything else is worked out from this.
 import json { Json }
 import ./calendar { Day, Week, monday_of, week_of }
-import ./rest { RestDay, Span }
+import ./rest { DayBack, RestDay, Span }
 
 pub const longest_name = 40
 
@@ -106,13 +106,23 @@ pub fn Habit.set_rest(edit self, span: Span, is_rest: Bool, today: Day) {
   }
 }
 
-// Ends a rest that has no end. Its days before today become dated rest.
-pub fn Habit.resume(edit self, today: Day) {
-  claim @has_resumed(today, old self)
+// Ends a rest that has no end. Its days before the first day back become dated rest.
+pub fn Habit.resume(edit self, back: DayBack) {
+  claim @has_resumed(back, old self)
 
   from = @resting_from else return
-  add_days(edit @rest_days, from, today)
+  add_days(edit @rest_days, from, back)
   @resting_from = none
+}
+
+// Whether being back on that day would take a rest day from a week that's over.
+pub fn Habit.would_lose_past_rest(self, back: DayBack, today: Day) -> Bool {
+  from = @resting_from else return false
+  for day in max(from, back)..monday_of(week_of(today)) {
+    if not @has_dated_rest(day) { return true }
+  }
+
+  false
 }
 
 // Turns the whole weeks from `from` on into their days, so that some of those can be cleared.
@@ -186,10 +196,10 @@ pub spec fn Habit.has_rest_set(self, span: Span, is_rest: Bool, was: Habit) -> B
   }
 }
 
-// It's as it `was` until today, and from then on it has only its dated rest.
-pub spec fn Habit.has_resumed(self, today: Day, was: Habit) -> Bool {
+// It's as it `was` until the first day back, and from then on it has only its dated rest.
+pub spec fn Habit.has_resumed(self, back: DayBack, was: Habit) -> Bool {
   @differs_only_in_rest(was) and @resting_from is none and every day: RestDay {
-    @rests_on(day) == if day < today { was.rests_on(day) } else { was.has_dated_rest(day) }
+    @rests_on(day) == if day < back { was.rests_on(day) } else { was.has_dated_rest(day) }
   }
 }
 

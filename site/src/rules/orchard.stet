@@ -3,7 +3,7 @@ import json { Json }
 import unicode
 import ./calendar { Day, Week, monday_of, week_of }
 import ./habit { Goal, Habit, Name, Variety }
-import ./rest { Plan, Refusal, RestDay, Span }
+import ./rest { Comeback, ComebackRefusal, Plan, Refusal, RestDay, Span, furthest_ahead }
 import ./tree { grow, growth_stays, is_part_of }
 import ./weather {
   finished_weeks_stay, is_no_harsher, judge, more_rest_brings_no_frost, same_weather_before,
@@ -152,6 +152,18 @@ pub fn Orchard.plan_rest(edit self, plan: Plan, today: Day) {
   for edit habit in @habits {
     if plan.ids.has(habit.id) { habit.set_rest(span, plan.is_rest, today) }
   }
+}
+
+// Ends a habit's rest on the day that's given, or else refuses it and changes nothing.
+pub fn Orchard.come_back(edit self, comeback: Comeback, today: Day) {
+  place = @habits.find_where(it => it.id == comeback.id) else fail ComebackRefusal.rest_has_ended
+  edit habit = @habits[place]
+
+  // Planning only moves a start earlier, so a rest that starts later is a new one.
+  if not habit.is_paused_on(comeback.from) { fail ComebackRefusal.rest_has_ended }
+  if comeback.day > today + furthest_ahead { fail ComebackRefusal.too_far_ahead }
+  if habit.would_lose_past_rest(comeback.day, today) { fail ComebackRefusal.week_is_over }
+  habit.resume(comeback.day)
 }
 
 spec fn follows_change(was: Habit, now: Habit, change: Change, today: Day) -> Bool {

@@ -1,4 +1,4 @@
-import ./fixtures { kept, on }
+import ./fixtures { kept, on, paused, span }
 
 fn three_trees() -> Orchard {
   var orchard = Orchard()
@@ -104,12 +104,56 @@ test "some other JSON isn't taken for an empty orchard" {
   expect json.try_decode<Orchard>(`{"name": "a package"}`) is none
 }
 
+// Run rests from that day with no end.
+fn resting_from(from: Str) -> Orchard {
+  var orchard = Orchard()
+  orchard.plant(paused(kept("2027-03-01", 3, "x"), from), 0)
+  orchard
+}
+
+// It's Thursday, March 18.
+fn come_back_on(edit orchard: Orchard, day: Str, from: Str, id: Int = 1) {
+  orchard.come_back(Comeback { id, from: on(from), day: on(day) }, on("2027-03-18"))
+}
+
+test "a day before this week is refused just when a week that's over would lose rest" {
+  var orchard = resting_from("2027-03-01")
+  orchard.tend(1, :rest(span("2027-03-10", "2027-03-14"), true), on("2027-03-01"))
+  planned = copy orchard
+  for day in ["2027-02-28", "2027-03-01", "2027-03-09"] {
+    expect come_back_on(edit orchard, day, "2027-03-01") fails ComebackRefusal.week_is_over
+    expect orchard == planned
+  }
+
+  come_back_on(edit orchard, "2027-03-10", "2027-03-01")
+  first = week_of(on("2027-03-01"))
+  expect [0, 1, 2].map(n => orchard.habits[0].rest_days_in(first + n)) == [7, 7, 0]
+}
+
+test "a rest that began this week can be canceled by any earlier day, unlike Sunday's" {
+  day = each("1970-01-01", "2027-03-14")
+  var orchard = resting_from("2027-03-15")
+  come_back_on(edit orchard, day, "2027-03-15")
+  expect orchard.habits == [kept("2027-03-01", 3, "x")]
+  orchard = resting_from("2027-03-14")
+  expect come_back_on(edit orchard, day, "2027-03-14") fails ComebackRefusal.week_is_over
+}
+
+test "a first day back doesn't reach a later rest, or another habit's" {
+  var orchard = resting_from("2027-03-20")
+  for (from, id) in [("2027-03-19", 1), ("2027-03-20", 2)] {
+    expect come_back_on(edit orchard, "2027-03-24", from, id) fails ComebackRefusal.rest_has_ended
+    expect orchard == resting_from("2027-03-20")
+  }
+}
+
 // Days are counted from March 1, and lie close together so that plans overlap.
 type Offset = Int where -2 <= it <= 24
 
 type Step =
   | plan(first: Offset, last: Offset?, chosen: (Bool, Bool), is_rest: Bool)
   | resume(is_second: Bool)
+  | come_back(is_second: Bool, back: Offset)
   | wait(days: Offset)
 
 // One habit's rest, with a mark for each of the first 42 days.
@@ -139,6 +183,20 @@ test "rest matches a plain diary, whatever is planned, cleared and resumed" (ste
         }
 
         diaries[id].endless.fill(false)
+      }
+      :come_back(is_second, back) => {
+        id = if is_second { 1 } else { 0 }
+        was = copy diaries[id]
+        dated = List.filled_by(42, day => was.dated[day] or (was.endless[day] and day < back))
+        rested = List.filled_by(42, day => was.dated[day] or was.endless[day])
+        from = was.endless.find(true)
+        comeback = Comeback { id, from: start + (from else 0), day: start + back }
+        if from is none or dated[..today / 7 * 7] != rested[..today / 7 * 7] {
+          expect orchard.come_back(comeback, start + today) fails _
+        } else {
+          orchard.come_back(comeback, start + today)
+          diaries[id] = Diary { dated, endless: List.filled(42, false) }
+        }
       }
       :plan(first, last, chosen, is_rest) => {
         ids = [0, 1].filter(id => [chosen.0, chosen.1][id])

@@ -31,3 +31,11 @@ pub fn Plan.span(self, today: Day) -> Span {
   if last_given < @first { fail Refusal.backward }
   Span { first: @first, last: @last }
 }
+
+// A first day back has no earliest, since any day before a rest's start cancels that rest.
+pub type DayBack = Int where it <= 2_900_000
+
+// A habit's first day back from its rest with no end. That rest began on `from` when it was asked.
+pub data Comeback { id: Int, from: RestDay, day: DayBack }
+
+pub type ComebackRefusal = rest_has_ended | week_is_over | too_far_ahead
