@@ -36,6 +36,7 @@ main { display: grid; grid-template: minmax(0, 1fr) / minmax(0, 1fr) 22.5rem; ga
 .welcome { padding: 0.65rem 0.85rem; border-radius: 16px; background: light-dark(#fde6e4, #3d242d); font-size: 0.85rem }
 .welcome p { margin: 0 }
 dialog h2 { font-size: 1.4rem; overflow-wrap: anywhere }
+#toasts { overflow-wrap: anywhere }
 .confirm h2 { margin-bottom: 0.5rem }
 .emblem { flex: none; width: 1.6rem; height: 1.6rem }
 .cards { display: grid; gap: 0.6rem; margin: 0; padding: 0; list-style: none }

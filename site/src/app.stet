@@ -6,6 +6,7 @@ import ./state/clock
 import ./state/keeper
 import ./state/viewing
 import ./views/backups
+import ./views/comeback_form
 import ./views/controls { Controls }
 import ./views/dig_up
 import ./views/habit_form
@@ -31,6 +32,7 @@ claim never uses Orchard.remove except [keeper.remove]
 claim never uses Storage.set except [
   keeper.tend,
   keeper.plan_rest,
+  keeper.come_back,
   keeper.plant,
   keeper.remove,
   keeper.put_back,
@@ -43,6 +45,7 @@ claim never uses Storage.set except [keeper.change_own, keeper.replace_own]
 // A tree is tended by the device's date, which has just been read, and never by the day on show.
 claim before Orchard.tend(_, _, _, today) { clock.look returned today and Clock.now called }
 claim before Orchard.plan_rest(_, _, today) { clock.look returned today and Clock.now called }
+claim before Orchard.come_back(_, _, today) { clock.look returned today and Clock.now called }
 
 view Page() {
   <div class="app" on.keydown={keys.press(event)}>
@@ -56,10 +59,11 @@ view Page() {
     </main>
     <habit_form.HabitDialog/>
     <rest_form.RestDialog/>
+    <comeback_form.ComebackDialog/>
     <backups.BackupDialog/>
     <keys.KeysDialog/>
     <dialog.ConfirmDialog/>
-    <toasts.ToastList/>
+    <toasts.ToastList id="toasts"/>
     <tooltips.Tooltips/>
   </div>
 }

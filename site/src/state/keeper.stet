@@ -3,7 +3,7 @@ import json
 import storage
 import ../rules/habit { Habit }
 import ../rules/orchard { Change, Orchard }
-import ../rules/rest { Plan }
+import ../rules/rest { Comeback, Plan }
 import ../rules/sample
 import ./clock
 import ./replay
@@ -70,6 +70,17 @@ pub fn plan_rest(plan: Plan) {
     @sample_orchard.plan_rest(plan, today)
   } else {
     change_own(it => it.plan_rest(plan, today))
+  }
+
+  replay.return_to_today()
+}
+
+pub fn come_back(comeback: Comeback) {
+  today = clock.look()
+  if @is_sample {
+    @sample_orchard.come_back(comeback, today)
+  } else {
+    change_own(it => it.come_back(comeback, today))
   }
 
   replay.return_to_today()

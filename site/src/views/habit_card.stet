@@ -9,6 +9,7 @@ import ../state/clock
 import ../state/keeper
 import ../state/viewing
 import ./bloom
+import ./comeback_form
 import ./day_button { DayButton }
 
 // A habit's week so far, with a large button for today. On the habit's own page, where
@@ -62,6 +63,9 @@ pub view HabitCard(habit: Habit, is_open: Bool = false) {
         <span>{words.pause(from, clock.today)}</span>
         <button class="small" aria-label="Resume {habit.name}" on.click={resume(habit.id)}>
           "Resume"
+        </button>
+        <button class="small" aria-label="Back on… for {habit.name}" on.click={comeback_form.open_for(habit)}>
+          "Back on…"
         </button>
       </div>
     }

@@ -17,14 +17,16 @@ fn names(tab: BrowserTab) -> Text { tab.texts(css(".habit h3")).join(", ") }
 
 fn pauses(tab: BrowserTab) -> List<Text> { tab.texts(css(".pause span")) }
 
-test "a rest with no end outlasts clearing, a reload and a backup, and only Resume ends it" {
+test "a rest with no end outlasts clearing, a reload and a backup, and Resume ends it" {
   set_time_limit(3m)
   first = open_with(three_habits())
   picture = blossoms(first)
   send_for_run(first, "Plan it", "2027-04-05", last: "2027-04-11")
   send_for_run(first, "Plan it", "2027-03-01")
   send_for_run(first, "Clear rest", "2027-03-02", last: "2027-03-03")
-  expect first.is_visible("Dated rest is cleared for 1 habit. Only Resume ends a rest with no end.")
+  expect first.is_visible(
+    "Dated rest is cleared for 1 habit. Only Resume or Back on… ends a rest with no end."
+  )
   first.reload()
   choose(first, "Back up or restore…")
   for label in ["Download a backup", "Close"] { first.click(label) }

@@ -51,7 +51,7 @@ fn summary(plan: Plan) -> Text {
   count = habits.size.with_noun("habit", "habits")
   if plan.is_rest { return "Rest is planned for {count}." }
   if habits.any(habit => habit.is_paused_on(plan.last else Int.max_value())) {
-    "Dated rest is cleared for {count}. Only Resume ends a rest with no end."
+    "Dated rest is cleared for {count}. Only Resume or Back on… ends a rest with no end."
   } else {
     "Rest is cleared for {count}."
   }
