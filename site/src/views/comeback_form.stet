@@ -9,7 +9,14 @@ import ../rules/rest { Comeback, ComebackRefusal, DayBack, RestDay, furthest_ahe
 import ../state/clock
 import ../state/keeper
 
-data Draft { id: Int, name: Name, from: RestDay, day: time.Date? }
+data Draft {
+  id: Int,
+  name: Name,
+  is_in_sample: Bool,
+  from: RestDay,
+  day: time.Date?,
+  has_ended: Bool = false,
+}
 
 var draft: Draft? = none
 
@@ -18,16 +25,31 @@ live latest = date_of(clock.today + furthest_ahead)
 
 pub fn open_for(habit: Habit) {
   from = habit.resting_from else return
-  @draft = Draft { id: habit.id, name: habit.name, from, day: date_of(clock.look()) }
+  day = date_of(clock.look())
+  @draft = Draft { id: habit.id, name: habit.name, is_in_sample: keeper.is_sample, from, day }
+}
+
+fn is_resting(entered: Draft) -> Bool {
+  keeper.is_sample == entered.is_in_sample
+    and keeper.orchard.find(entered.id)?.resting_from is not none
+}
+
+// Once another tab has ended the rest, the form mustn't reach one that takes its place.
+task notice_the_end {
+  run while @draft is some(entered) and not is_resting(entered)
+
+  if edit @draft is some(stale) { stale.has_ended = true }
 }
 
 type Blank {}
 
 fn save(entered: Draft) {
+  if entered.has_ended { fail ComebackRefusal.rest_has_ended }
   date = entered.day else fail Blank {}
   day = DayBack.of(date.day_number()) else fail ComebackRefusal.too_far_ahead
   keeper.come_back(Comeback { id: entered.id, from: entered.from, day })
-  toasts.show("{entered.name}'s first day back is {locale.date(date)}.")
+  name = keeper.orchard.find(entered.id)?.name else entered.name
+  toasts.show("{name}'s first day back is {locale.date(date)}.")
 
   // The button goes and the card may move, so the focus follows the card.
   Window.focus("card-{entered.id}")

@@ -1,7 +1,10 @@
 import test_tabs { BrowserTab, css, open_tab, wait }
-import ../rules/fixtures { kept, paused, span }
+import ../rules/fixtures { kept, on, paused, span }
 import ../rules/habit { Habit }
-import ../steps { blossoms, days_later, enter_rest, open_with, rest_days, story }
+import ../rules/sample
+import ../steps {
+  blossoms, days_later, dig_up, enter_rest, open_with, rest_days, saved_text, story,
+}
 
 with test_tabs
 
@@ -143,10 +146,80 @@ test "a form that was filled in on Sunday can't change Sunday on Monday" {
   expect advice(tab) == week_is_over and saved(tab) == before
 }
 
+const rest_has_ended = "Another tab has resumed or dug up this habit, so nothing was changed."
+
+fn rest_with_no_end(tab: BrowserTab, first: Str) {
+  enter_rest(tab, first, "")
+  for label in ["No end", "Plan it"] { tab.click(label) }
+}
+
+test "sending it once another tab has resumed changes nothing, even if there's a new rest" {
+  set_time_limit(2m)
+  tab = open_resting()
+  enter_day(tab, "Run", "2027-03-24")
+  other = open_tab("/")
+  other.click("Resume Run")
+  tab.click("Save")
+  expect advice(tab) == rest_has_ended
+  tab.click("Cancel")
+  for each_tab in [tab, other] {
+    expect cards(each_tab)[..3] == ["Run", "0 of 1 this week", "Eased from 3 by 3 rest days"]
+    each_tab.click("Run")
+    expect rest_days(each_tab) == "1 2 3 4 5 6 7 8 9 10 11 12 13 14 15 16 17"
+  }
+
+  rest_with_no_end(other, "2027-03-20")
+  enter_day(tab, "Run", "2027-03-24")
+  other.click("Resume Run")
+  rest_with_no_end(other, "2027-03-19")
+  before = saved(other)
+  tab.click("Save")
+  expect advice(tab) == rest_has_ended and saved(tab) == before
+}
+
+test "sending it once another tab has dug up the tree changes nothing" {
+  tab = open_with([paused(run(), "2027-03-01"), stretch()])
+  tab.click("Run")
+  enter_day(tab, "Run", "2027-03-24")
+  other = open_tab("/")
+  other.click("Run")
+  dig_up(other)
+  tab.click("Save")
+  expect advice(tab) == rest_has_ended and saved(tab) == saved_text([stretch()])
+}
+
+test "nor does it if the page hasn't yet heard from that tab" {
+  left = saved_text(each<List<Habit>>([], [run()], [paused(run(), "2027-03-02")]))
+  tab = open_with([paused(run(), "2027-03-01")])
+  enter_day(tab, "Run", "2027-03-24")
+  tab.store(:unsent, "orchard", left, is_heard: false)
+  tab.click("Save")
+  expect advice(tab) == rest_has_ended and saved(tab) == left
+}
+
+test "it keeps another tab's check mark, new name and earlier start" {
+  tab = open_with([paused(run(), "2027-03-04")])
+  enter_day(tab, "Run", "2027-03-05")
+  changed = paused(kept("2027-03-01", 3, "x", name: "Jog"), "2027-03-02")
+  tab.store(:unsent, "orchard", saved_text([changed]), is_heard: each(true, false))
+  tab.click("Save")
+  expect cards(tab) == ["Jog", "1 of 1, goal met", "Eased from 3 by 3 rest days"]
+  expect tab.is_visible("Jog's first day back is Mar 5, 2027.")
+}
+
+test "the sample's form never reaches a tree of one's own" {
+  twin = paused(sample.orchard_until(on("2027-03-01")).habits[1], "2027-03-01")
+  tab = open_tab("/")
+  rest_with_no_end(tab, "2027-03-01")
+  enter_day(tab, "Morning run", "2027-03-03")
+  tab.store(:unsent, "orchard", saved_text([twin]))
+  tab.click("Save")
+  expect advice(tab) == rest_has_ended and saved(tab) == saved_text([twin])
+}
+
 test "a day that's given in the sample isn't saved" {
   tab = open_tab("/")
-  enter_rest(tab, "2027-03-01", "")
-  for label in ["No end", "Plan it"] { tab.click(label) }
+  rest_with_no_end(tab, "2027-03-01")
   come_back(tab, "Morning run", "2027-03-03")
   expect cards(tab)[..3] == ["Morning run", "0 of 2 this week", "Eased from 4 by 2 rest days"]
   expect saved(tab) is none
