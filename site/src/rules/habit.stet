@@ -117,6 +117,8 @@ pub fn Habit.resume(edit self, back: DayBack) {
 
 // Whether being back on that day would take a rest day from a week that's over.
 pub fn Habit.would_lose_past_rest(self, back: DayBack, today: Day) -> Bool {
+  claim result == not @keeps_past_rest(back, today)
+
   from = @resting_from else return false
   for day in max(from, back)..monday_of(week_of(today)) {
     if not @has_dated_rest(day) { return true }
@@ -200,6 +202,13 @@ pub spec fn Habit.has_rest_set(self, span: Span, is_rest: Bool, was: Habit) -> B
 pub spec fn Habit.has_resumed(self, back: DayBack, was: Habit) -> Bool {
   @differs_only_in_rest(was) and @resting_from is none and every day: RestDay {
     @rests_on(day) == if day < back { was.rests_on(day) } else { was.has_dated_rest(day) }
+  }
+}
+
+// From the first day back until this week, any rest that it has is dated, and so would stay.
+pub spec fn Habit.keeps_past_rest(self, back: DayBack, today: Day) -> Bool {
+  every day: RestDay {
+    if back <= day < monday_of(week_of(today)) { @rests_on(day) == @has_dated_rest(day) }
   }
 }
 

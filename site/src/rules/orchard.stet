@@ -3,7 +3,7 @@ import json { Json }
 import unicode
 import ./calendar { Day, Week, monday_of, week_of }
 import ./habit { Goal, Habit, Name, Variety }
-import ./rest { Comeback, ComebackRefusal, Plan, Refusal, RestDay, Span, furthest_ahead }
+import ./rest { Comeback, ComebackRefusal, DayBack, Plan, Refusal, RestDay, Span, furthest_ahead }
 import ./tree { grow, growth_stays, is_part_of }
 import ./weather {
   finished_weeks_stay, is_no_harsher, judge, more_rest_brings_no_frost, same_weather_before,
@@ -156,6 +156,34 @@ pub fn Orchard.plan_rest(edit self, plan: Plan, today: Day) {
 
 // Ends a habit's rest on the day that's given, or else refuses it and changes nothing.
 pub fn Orchard.come_back(edit self, comeback: Comeback, today: Day) {
+  claim never panics
+  claim succeeds
+    == (comeback.day <= today + 365 and any habit in old @habits {
+      habit.id == comeback.id
+        and habit.is_paused_on(comeback.from)
+        and habit.keeps_past_rest(comeback.day, today)
+    })
+
+  claim if fails { identical(self, old self) }
+
+  // That tree resumes on that day, and the others stay as they were.
+  claim @habits.size == old @habits.size
+  claim every i, habit in old @habits { habit.id == comeback.id or identical(@habits[i], habit) }
+  claim every i, habit in old @habits {
+    if succeeds and habit.id == comeback.id { @habits[i].has_resumed(comeback.day, habit) }
+  }
+
+  // Whatever the day is, no check mark changes, no dated rest is lost, and a week that's over has
+  // the rest and the goal that it had.
+  claim every i, habit in old @habits { identical(@habits[i].checks, habit.checks) }
+  claim every i, habit in old @habits {
+    every day: RestDay {
+      @habits[i].has_dated_rest(day) or not habit.has_dated_rest(day)
+    }
+  }
+
+  claim every i, habit in old @habits { @habits[i].agrees_before(week_of(today), habit) }
+
   place = @habits.find_where(it => it.id == comeback.id) else fail ComebackRefusal.rest_has_ended
   edit habit = @habits[place]
 
@@ -223,6 +251,48 @@ pub proof fn tending_keeps_the_past(
   }
 
   finished_weeks_stay(was, now, earlier, today, week)
+}
+
+// Nor does a first day back that's accepted move anything, or change how a finished week turned
+// out.
+pub proof fn coming_back_keeps_the_past(
+  was: Habit,
+  now: Habit,
+  back: DayBack,
+  earlier: Day,
+  today: Day,
+) {
+  require earlier <= today and was.keeps_past_rest(back, today) and now.has_resumed(back, was)
+
+  claim if grow(was, earlier) returns before {
+    if grow(now, today) returns after { is_part_of(before, after, none) }
+  }
+
+  claim if judge(was, earlier) returns before {
+    if judge(now, today) returns after { same_weather_before(week_of(earlier), before, after) }
+  }
+
+  growth_stays(was, now, earlier, today, none)
+  finished_weeks_stay(was, now, earlier, today, week_of(earlier))
+}
+
+// Giving today as the first day back is never refused, and leaves the orchard just as Resume does.
+pub proof fn back_today_is_resume(orchard: Orchard, id: Int, from: RestDay, today: Day) {
+  require any habit in orchard.habits { habit.id == id and habit.is_paused_on(from) }
+  claim after_coming_back(orchard, Comeback { id, from, day: today }, today) is some(back)
+    and identical(back, after_resuming(orchard, id, today))
+}
+
+spec fn after_coming_back(orchard: Orchard, comeback: Comeback, today: Day) -> Orchard? {
+  var changed = orchard
+  changed.come_back(comeback, today) catch _ { return none }
+  changed
+}
+
+spec fn after_resuming(orchard: Orchard, id: Int, today: Day) -> Orchard {
+  var changed = orchard
+  changed.tend(id, :resume, today)
+  changed
 }
 
 // Planning rest brings no frost, then or on any other day, and the same weeks earn a fan.

@@ -64,7 +64,11 @@ pub view HabitCard(habit: Habit, is_open: Bool = false) {
         <button class="small" aria-label="Resume {habit.name}" on.click={resume(habit.id)}>
           "Resume"
         </button>
-        <button class="small" aria-label="Back on… for {habit.name}" on.click={comeback_form.open_for(habit)}>
+        <button
+          class="small"
+          aria-label="Back on… for {habit.name}"
+          on.click={comeback_form.open_for(habit)}
+        >
           "Back on…"
         </button>
       </div>
