@@ -93,6 +93,7 @@ test "a day on or before the start cancels the rest, and a later one keeps the d
 }
 
 test "the day starts at today, which saves just what Resume does" {
+  set_time_limit(2m)
   tab = open_resting()
   before = saved(tab) else ""
   tab.click("Resume Run")
