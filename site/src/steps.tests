@@ -117,3 +117,8 @@ pub fn enter_rest(tab: BrowserTab, first: Str, last: Str) {
   tab.type("First day", first)
   tab.type("Last day", last)
 }
+
+pub fn rest_with_no_end(tab: BrowserTab, first: Str) {
+  enter_rest(tab, first, "")
+  for label in ["No end", "Plan it"] { tab.click(label) }
+}

@@ -3,7 +3,7 @@ import ../rules/fixtures { kept, on, paused, span }
 import ../rules/habit { Habit }
 import ../rules/sample
 import ../steps {
-  blossoms, days_later, dig_up, enter_rest, open_with, rest_days, saved_text, story,
+  blossoms, days_later, dig_up, open_with, rest_days, rest_with_no_end, saved_text, story,
 }
 
 with test_tabs
@@ -148,11 +148,6 @@ test "a form that was filled in on Sunday can't change Sunday on Monday" {
 }
 
 const rest_has_ended = "Another tab has resumed or dug up this habit, so nothing was changed."
-
-fn rest_with_no_end(tab: BrowserTab, first: Str) {
-  enter_rest(tab, first, "")
-  for label in ["No end", "Plan it"] { tab.click(label) }
-}
 
 test "sending it once another tab has resumed changes nothing, even if there's a new rest" {
   set_time_limit(2m)

@@ -1,7 +1,9 @@
 import test_tabs { BrowserTab, css, open_tab, role, wait }
-import ../rules/fixtures { kept }
+import ../rules/fixtures { kept, paused }
+import ../rules/habit { Habit }
 import ../steps {
-  blossoms, days_later, enter_rest, open_with, rest_days, saved_text, story, three_habits,
+  blossoms, days_later, enter_rest, open_with, rest_days, rest_with_no_end, saved_text, story,
+  three_habits,
 }
 
 with test_tabs
@@ -126,6 +128,83 @@ test "a form that was filled in on Sunday can't change Sunday on Monday" {
     tab.click(button)
     expect tab.texts(css("form .alert")) == [too_early] and tab.stored(:unsent, "orchard") == saved
   }
+}
+
+fn run() -> Habit { kept("2027-03-01", 3, "") }
+
+fn stretch() -> Habit { kept("2027-03-01", 3, "", name: "Stretch", id: 2) }
+
+// It's Thursday, March 18, and Run rests from that day with no end.
+fn open_resting_from(from: Str) -> BrowserTab {
+  days_later(open_with([paused(run(), from), stretch()]), 17)
+}
+
+fn pauses(tab: BrowserTab) -> List<Text> { tab.texts(css(".habit :is(h3, .pause span)")) }
+
+fn since(date: Str) -> Text { "Resting from {date} until you resume" }
+
+fn already_resting(name: Str) -> Text {
+  "{name} already has a rest with no end. End that rest first, or leave the habit out."
+}
+
+test "a second rest with no end is refused whole if either is still to come, and names its habit" {
+  set_time_limit(3m)
+  tab = open_resting_from("2027-03-10")
+  var saved = tab.stored(:unsent, "orchard")
+  rest_with_no_end(tab, "2027-06-01")
+  expect tab.texts(css("form .alert")) == [already_resting("Run")]
+  expect tab.stored(:unsent, "orchard") == saved
+  for target in [role(:checkbox, "Run"), "Plan it"] { tab.click(target) }
+  expect pauses(tab) == ["Stretch", since("Jun 1"), "Run", since("Mar 10")]
+
+  saved = tab.stored(:unsent, "orchard")
+  tab.click("Stretch")
+  rest_with_no_end(tab, "2027-06-01")
+  expect tab.count(css("form")) == 0 and tab.stored(:unsent, "orchard") == saved
+  rest_with_no_end(tab, "2027-03-18")
+  expect tab.texts(css("form .alert")) == [already_resting("Stretch")]
+  expect tab.stored(:unsent, "orchard") == saved
+}
+
+test "dated rest can be planned under a rest with no end, and outlasts it" {
+  set_time_limit(2m)
+  tab = open_resting_from("2027-03-10")
+  tab.click("Run")
+  enter_rest(tab, "2027-06-01", "2027-06-07")
+  for label in ["Plan it", "Resume Run"] { tab.click(label) }
+  for _ in 0..3 { tab.click("Later month") }
+  expect rest_days(tab) == "1 2 3 4 5 6 7"
+}
+
+test "of two rests with no end that have both begun, the earlier start stands" {
+  set_time_limit(2m)
+  tab = open_resting_from("2027-03-17")
+  rest_with_no_end(tab, "2027-03-19")
+  expect tab.texts(css("form .alert")) == [already_resting("Run")]
+  tab.type("First day", "2027-03-18")
+  tab.click("Plan it")
+  expect pauses(tab) == ["Run", since("Mar 17"), "Stretch", since("Mar 18")]
+  rest_with_no_end(tab, "2027-03-15")
+  expect pauses(tab) == ["Run", since("Mar 15"), "Stretch", since("Mar 15")]
+}
+
+test "the refusal goes by what's saved and the date when it's sent, and names every such habit" {
+  set_time_limit(2m)
+  tab = open_with([run(), stretch()])
+  enter_rest(tab, "2027-03-02", "")
+  tab.click("No end")
+  resting = saved_text([run(), stretch()].map(habit => paused(habit, "2027-03-01")))
+  tab.store(:unsent, "orchard", resting, is_heard: false)
+  tab.click("Plan it")
+  expect tab.texts(css("form .alert")) == [
+    "Run and Stretch already have rests with no end. End those rests first, or leave the habits out.",
+  ]
+
+  tab.hide()
+  wait(15h)
+  tab.show()
+  tab.click("Plan it")
+  expect tab.count(css("form")) == 0 and tab.stored(:unsent, "orchard") == resting
 }
 
 test "a plan keeps what another tab has only just saved, and leaves a new tree unchosen" {
