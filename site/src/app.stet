@@ -47,6 +47,11 @@ claim before Orchard.tend(_, _, _, today) { clock.look returned today and Clock.
 claim before Orchard.plan_rest(_, _, today) { clock.look returned today and Clock.now called }
 claim before Orchard.come_back(_, _, today) { clock.look returned today and Clock.now called }
 
+// Only a plan, which can be refused, starts a rest with no end.
+claim before Orchard.tend(_, _, change, _) {
+  if change is :rest(span, _) { span.last is not none }
+}
+
 view Page() {
   <div class="app" on.keydown={keys.press(event)}>
     <Masthead/>

@@ -147,6 +147,17 @@ pub fn Orchard.plan_rest(edit self, plan: Plan, today: Day) {
     }
   }
 
+  // No rest that's still to come is swallowed by another, whose Resume would then take it away.
+  // That goes for one that the habit had, and for one that's planned now.
+  claim every i, habit in old @habits {
+    if habit.resting_from is some(from) and from > today { @habits[i].resting_from == from }
+  }
+
+  claim every habit in @habits {
+    is_planned = succeeds and plan.ids.has(habit.id) and plan.is_rest and plan.last is none
+    if is_planned and plan.first > today { habit.resting_from == plan.first }
+  }
+
   span = plan.span(today)
   if not @habits.any(habit => plan.ids.has(habit.id)) { fail Refusal.no_habits }
   for edit habit in @habits {
