@@ -131,8 +131,17 @@ pub fn Orchard.tend(edit self, id: Int, change: Change, today: Day) {
 // Sets or clears the days for all of the plan's habits, or else refuses it and changes nothing.
 pub fn Orchard.plan_rest(edit self, plan: Plan, today: Day) {
   claim never panics
+
+  // A chosen tree has a rest with no end from another day, and the later start is after today.
+  spec has_rival = any habit in old @habits {
+    plan.ids.has(habit.id)
+      and habit.resting_from is some(from)
+      and (from < plan.first and today < plan.first or plan.first < from and today < from)
+  }
+
   claim succeeds
     == (monday_of(week_of(today)) <= plan.first <= (plan.last else plan.first) <= today + 365
+      and not (plan.is_rest and plan.last is none and has_rival)
       and any habit in old @habits { plan.ids.has(habit.id) })
 
   claim if fails { identical(self, old self) }
@@ -160,6 +169,10 @@ pub fn Orchard.plan_rest(edit self, plan: Plan, today: Day) {
 
   span = plan.span(today)
   if not @habits.any(habit => plan.ids.has(habit.id)) { fail Refusal.no_habits }
+  names = @habits
+    .filter(habit => plan.ids.has(habit.id) and plan.clashes_with(habit.resting_from, today))
+    .map(habit => habit.name)
+  if not names.is_empty() { fail Refusal.already_resting(names) }
   for edit habit in @habits {
     if plan.ids.has(habit.id) { habit.set_rest(span, plan.is_rest, today) }
   }

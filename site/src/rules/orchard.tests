@@ -207,7 +207,11 @@ test "rest matches a plain diary, whatever is planned, cleared and resumed" (ste
           is_rest,
         }
 
-        if ids.is_empty() or first < today / 7 * 7 or (last else first) < first {
+        starts = ids.filter_map(id => diaries[id].endless.find(true))
+        is_clash = is_rest
+          and last is none
+          and starts.any(from => from != first and (from > today or first > today))
+        if ids.is_empty() or first < today / 7 * 7 or (last else first) < first or is_clash {
           expect orchard.plan_rest(plan, start + today) fails _
         } else {
           orchard.plan_rest(plan, start + today)

@@ -22,7 +22,7 @@ pub fn Span.has(self, day: Int) -> Bool { @first <= day <= (@last else day) }
 // Days to set or clear for the habits that have these ids, as they were entered.
 pub data Plan { first: Day, last: Day?, ids: Set<Int>, is_rest: Bool }
 
-pub type Refusal = too_early | too_late | backward | no_habits
+pub type Refusal = too_early | too_late | backward | no_habits | already_resting(names: List<Text>)
 
 pub fn Plan.span(self, today: Day) -> Span {
   last_given = @last else @first
@@ -30,6 +30,13 @@ pub fn Plan.span(self, today: Day) -> Span {
   if max(@first, last_given) > today + furthest_ahead { fail Refusal.too_late }
   if last_given < @first { fail Refusal.backward }
   Span { first: @first, last: @last }
+}
+
+// A habit keeps just one rest with no end. Whether this plan's and the one that begins on `from`
+// would become one, though the later of them is still to come.
+pub fn Plan.clashes_with(self, from: RestDay?, today: Day) -> Bool {
+  start = from else return false
+  @is_rest and @last is none and @first != start and max(@first, start) > today
 }
 
 // A first day back has no earliest, since any day before a rest's start cancels that rest.

@@ -53,10 +53,10 @@ test "a rest with no end outlasts clearing, a reload and a backup, and Resume en
   expect rest_days(tab) == "5 6 7 8 9 10 11"
 }
 
-test "the earlier of two starts stands, and the card goes last only once that day comes" {
+test "a card goes last only once its rest with no end has begun" {
   set_time_limit(2m)
   var tab = open_with(three_habits())
-  for first in ["2027-03-06", "2027-03-04", "2027-03-05"] { send_for_run(tab, "Plan it", first) }
+  send_for_run(tab, "Plan it", "2027-03-04")
   tab = days_later(tab, 2)
   expect pauses(tab) == ["Resting from Mar 4 until you resume"]
   expect names(tab) == "Run, Stretch, Call home"

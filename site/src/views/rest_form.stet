@@ -63,6 +63,9 @@ fn reason_for(refusal: Refusal) -> Text {
     :too_late => "Rest can be planned {furthest_ahead} days ahead, up to {locale.date(@latest)}."
     :backward => "The last day is before the first."
     :no_habits => "Choose at least one habit."
+    :already_resting([name]) =>
+      "{name} already has a rest with no end. End that rest first, or leave the habit out."
+    :already_resting(names) => "{locale.list(names)} already have rests with no end. End those rests first, or leave the habits out."
   }
 }
 
