@@ -193,6 +193,18 @@ test "nor does it if the page hasn't yet heard from that tab" {
   expect advice(tab) == rest_has_ended and saved(tab) == left
 }
 
+const start_has_moved = "Another tab has changed when this rest starts, so nothing was changed."
+
+test "nor does it if the rest now starts earlier, whether or not the page has heard" {
+  tab = days_later(open_with([paused(run(), "2027-03-17"), stretch()]), 17)
+  enter_day(tab, "Run", "2027-03-24")
+  replanned = saved_text([paused(run(), "2027-03-15"), stretch()])
+  tab.store(:unsent, "orchard", replanned, is_heard: each(false, true))
+  tab.click("Save")
+  expect advice(tab) == start_has_moved and saved(tab) == replanned
+  expect tab.texts(css(".pause span")) == ["Resting from Mar 15 until you resume"]
+}
+
 test "it keeps another tab's check mark, new name and earlier start" {
   tab = open_with([paused(run(), "2027-03-04")])
   enter_day(tab, "Run", "2027-03-05")
