@@ -197,6 +197,11 @@ pub fn Orchard.come_back(edit self, comeback: Comeback, today: Day) {
     if succeeds and habit.id == comeback.id { @habits[i].has_resumed(comeback.day, habit) }
   }
 
+  // A tree changes only if its rest with no end has the start that it had when the day was asked.
+  claim every i, habit in old @habits {
+    habit.resting_from == comeback.from or identical(@habits[i], habit)
+  }
+
   // Whatever the day is, no check mark changes, no dated rest is lost, and a week that's over has
   // the rest and the goal that it had.
   claim every i, habit in old @habits { identical(@habits[i].checks, habit.checks) }
