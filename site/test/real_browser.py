@@ -1,6 +1,7 @@
 #!/usr/bin/env python3
-"""What a page test can't do to its browser: kill it, make its date jump, store half an emoji, and
-read the words on its canvas."""
+"""What a page test can't do to its browser: kill it, freeze a tab, make its date jump, store half
+an emoji, and read the words on its canvas."""
+import contextlib
 import functools
 import http.server
 import itertools
@@ -17,6 +18,9 @@ import time
 CHROMIUM = os.environ.get("CHROME_PATH") or shutil.which("chromium")
 PICTURE = "document.querySelector('#orchard')?.ariaLabel"
 SAVE = "localStorage[Object.keys(localStorage).find(key => key.endsWith('/orchard'))]"
+
+# Monday, March 1, 2027, as a save counts days.
+MARCH_1 = 20878
 
 # Chromium has no sandbox for root.
 SANDBOX_FLAGS = ["--no-sandbox"] if os.geteuid() == 0 else []
@@ -39,13 +43,18 @@ class Browser:
         self.tab = {}
 
     def __enter__(self):
-        target = self.call("Target.createTarget", url=self.url)
-        self.tab = self.call("Target.attachToTarget", flatten=True, **target)
+        self.open_tab()
         return self
 
     def __exit__(self, *_):
         os.killpg(self.process.pid, signal.SIGKILL)
         self.process.wait()
+
+    def open_tab(self):
+        """Later calls go to the new tab, until `self.tab` is set to another."""
+        self.tab = {}
+        target = self.call("Target.createTarget", url=self.url)
+        self.tab = self.call("Target.attachToTarget", flatten=True, **target)
 
     def call(self, method, **params):
         command = {"id": 1, "method": method, "params": params, **self.tab}
@@ -122,6 +131,76 @@ def saving_goes_on_after_a_save_that_was_cut_inside_an_emoji(profile, url):
         browser.wait_for(f"JSON.parse({SAVE}).habits[0].checks.length", 1)
 
 
+def open_on_march_18(browser, habits):
+    """Reloads the tab on Thursday, March 18, 2027, with these habits saved."""
+    browser.run(f"{SAVE} = JSON.stringify({json.dumps({'habits': habits})})")
+    browser.call("Page.enable")
+    browser.call("Page.addScriptToEvaluateOnNewDocument", source=(
+        "{ const now = Date.now, start = now(); "
+        "Date.now = () => Date.parse('2027-03-18T12:00') + now() - start }"))
+    browser.run("window.isOldPage = true")
+    browser.call("Page.reload")
+    browser.wait_for(f"!window.isOldPage && !!{PICTURE}", True)
+
+
+def habit(id, name, **more):
+    return {"id": id, "name": name, "variety": "blush", "planted": MARCH_1, "first_goal": 3, **more}
+
+
+def enter_date(browser, date):
+    browser.wait_for("document.activeElement.type", "date")
+    browser.run(f"document.activeElement.value = '{date}'; "
+                "document.activeElement.dispatchEvent(new Event('input', { bubbles: true }))")
+
+
+def a_frozen_tab_ends_only_the_rest_that_it_asked_about(profile, url):
+    habits = [habit(1, "Run", resting_from=MARCH_1 + 16), habit(2, "Stretch")]
+    pause = "document.querySelector('#card-1 .pause span')?.innerText"
+    with Browser(profile, url) as browser:
+        plant_and_check(browser)
+        open_on_march_18(browser, habits)
+        first = browser.tab
+        browser.open_tab()
+        browser.wait_for(f"!!{PICTURE}", True)
+        open_on_march_18(browser, habits)
+        second = browser.tab
+
+        @contextlib.contextmanager
+        def while_the_form_sleeps():
+            browser.tab = first
+            browser.click('[aria-label="Back on… for Run"]')
+            enter_date(browser, "2027-03-24")
+            browser.call("Page.setWebLifecycleState", state="frozen")
+            browser.tab = second
+            browser.call("Page.bringToFront")
+            yield
+            saved = browser.run(SAVE)
+            browser.tab = first
+            browser.call("Page.setWebLifecycleState", state="active")
+            browser.wait_for(SAVE, saved)
+            browser.click("form .primary")
+
+        with while_the_form_sleeps():
+            browser.click('[aria-label="Resume Run"]')
+            browser.click("#open-1")
+            browser.wait_for("!!document.querySelector('#back')", True)
+            browser.click(".bar > button")
+            enter_date(browser, "2027-03-15")
+            browser.click("form [type=checkbox]")
+            browser.click("form .primary")
+            browser.wait_for(pause, "Resting from Mar 15 until you resume")
+            browser.click("#back")
+
+        browser.wait_for("document.body.innerText.includes('so nothing was changed.')", True)
+        browser.wait_for(pause, "Resting from Mar 15 until you resume")
+        browser.click("form .ghost")
+        with while_the_form_sleeps():
+            browser.click('[aria-label="Stretch, today"]')
+
+        browser.wait_for("document.body.innerText.includes('day back is Mar 24, 2027.')", True)
+        browser.wait_for(PICTURE, "The orchard. Run has 0 blossoms. Stretch has 1 blossom.")
+
+
 # Keeps the last board that was painted for each text, as [left, top, width, height].
 WATCH_SIGNS = """{
   const pen = CanvasRenderingContext2D.prototype, { roundRect, fillText } = pen
@@ -167,6 +246,7 @@ if not CHROMIUM:
 url = serve_site()
 for check in [a_check_mark_outlasts_a_kill, today_is_the_new_day_just_after_waking,
               saving_goes_on_after_a_save_that_was_cut_inside_an_emoji,
+              a_frozen_tab_ends_only_the_rest_that_it_asked_about,
               a_three_year_tree_has_a_tag_for_each_year]:
     print(check.__name__, flush=True)
     with tempfile.TemporaryDirectory(ignore_cleanup_errors=True) as profile:

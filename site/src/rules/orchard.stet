@@ -184,7 +184,7 @@ pub fn Orchard.come_back(edit self, comeback: Comeback, today: Day) {
   claim succeeds
     == (comeback.day <= today + 365 and any habit in old @habits {
       habit.id == comeback.id
-        and habit.is_paused_on(comeback.from)
+        and habit.resting_from == comeback.from
         and habit.keeps_past_rest(comeback.day, today)
     })
 
@@ -216,8 +216,9 @@ pub fn Orchard.come_back(edit self, comeback: Comeback, today: Day) {
   place = @habits.find_where(it => it.id == comeback.id) else fail ComebackRefusal.rest_has_ended
   edit habit = @habits[place]
 
-  // Planning only moves a start earlier, so a rest that starts later is a new one.
+  // Planning only moves a start earlier, so a later one is a new rest. An earlier one may be too.
   if not habit.is_paused_on(comeback.from) { fail ComebackRefusal.rest_has_ended }
+  if habit.resting_from != comeback.from { fail ComebackRefusal.start_has_moved }
   if comeback.day > today + furthest_ahead { fail ComebackRefusal.too_far_ahead }
   if habit.would_lose_past_rest(comeback.day, today) { fail ComebackRefusal.week_is_over }
   habit.resume(comeback.day)
@@ -307,7 +308,7 @@ pub proof fn coming_back_keeps_the_past(
 
 // Giving today as the first day back is never refused, and leaves the orchard just as Resume does.
 pub proof fn back_today_is_resume(orchard: Orchard, id: Int, from: RestDay, today: Day) {
-  require any habit in orchard.habits { habit.id == id and habit.is_paused_on(from) }
+  require any habit in orchard.habits { habit.id == id and habit.resting_from == from }
   claim after_coming_back(orchard, Comeback { id, from, day: today }, today) is some(back)
     and identical(back, after_resuming(orchard, id, today))
 }

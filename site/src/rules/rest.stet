@@ -45,4 +45,4 @@ pub type DayBack = Int where it <= 2_900_000
 // A habit's first day back from its rest with no end. That rest began on `from` when it was asked.
 pub data Comeback { id: Int, from: RestDay, day: DayBack }
 
-pub type ComebackRefusal = rest_has_ended | week_is_over | too_far_ahead
+pub type ComebackRefusal = rest_has_ended | start_has_moved | week_is_over | too_far_ahead

@@ -34,7 +34,7 @@ fn is_resting(entered: Draft) -> Bool {
     and keeper.orchard.find(entered.id)?.resting_from is not none
 }
 
-// Once another tab has ended the rest, the form mustn't reach one that takes its place.
+// Once another tab has ended the rest, the form mustn't reach a new one, even with the same start.
 task notice_the_end {
   run while @draft is some(entered) and not is_resting(entered)
 
@@ -59,6 +59,7 @@ fn save(entered: Draft) {
 fn reason_for(refusal: ComebackRefusal) -> Text {
   match refusal {
     :rest_has_ended => "Another tab has resumed or dug up this habit, so nothing was changed."
+    :start_has_moved => "Another tab has changed when this rest starts, so nothing was changed."
     :week_is_over => "A week that's over can't be changed. Choose {locale.date(@monday)} or later."
     :too_far_ahead =>
       "Choose a day at most {furthest_ahead} days ahead, up to {locale.date(@latest)}."

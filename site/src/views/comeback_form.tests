@@ -151,6 +151,7 @@ const rest_has_ended = "Another tab has resumed or dug up this habit, so nothing
 
 test "sending it once another tab has resumed changes nothing, even if there's a new rest" {
   set_time_limit(2m)
+  new_start = each("2027-03-19", "2027-03-20")
   tab = open_resting()
   enter_day(tab, "Run", "2027-03-24")
   other = open_tab("/")
@@ -167,7 +168,7 @@ test "sending it once another tab has resumed changes nothing, even if there's a
   rest_with_no_end(other, "2027-03-20")
   enter_day(tab, "Run", "2027-03-24")
   other.click("Resume Run")
-  rest_with_no_end(other, "2027-03-19")
+  rest_with_no_end(other, new_start)
   before = saved(other)
   tab.click("Save")
   expect advice(tab) == rest_has_ended and saved(tab) == before
@@ -205,8 +206,8 @@ test "nor does it if the rest now starts earlier, whether or not the page has he
   expect tab.texts(css(".pause span")) == ["Resting from Mar 15 until you resume"]
 }
 
-test "it keeps another tab's check mark, new name and earlier start" {
-  tab = open_with([paused(run(), "2027-03-04")])
+test "it keeps another tab's check mark and new name" {
+  tab = open_with([paused(run(), "2027-03-02")])
   enter_day(tab, "Run", "2027-03-05")
   changed = paused(kept("2027-03-01", 3, "x", name: "Jog"), "2027-03-02")
   tab.store(:unsent, "orchard", saved_text([changed]), is_heard: each(true, false))
