@@ -1,6 +1,6 @@
 #!/usr/bin/env python3
-"""What a page test can't do to its browser: kill it, freeze a tab, make its date jump, store half
-an emoji, and read the words on its canvas."""
+"""What a page test can't do to its browser: kill it, freeze a tab, restart its graphics, make its
+date jump, store half an emoji, and read the words on its canvas."""
 import contextlib
 import functools
 import http.server
@@ -201,6 +201,55 @@ def a_frozen_tab_ends_only_the_rest_that_it_asked_about(profile, url):
         browser.wait_for(PICTURE, "The orchard. Run has 0 blossoms. Stretch has 1 blossom.")
 
 
+# A hash of the pixels of each canvas that's in the page.
+PAINT = """[...document.querySelectorAll('canvas')].map(canvas => [...canvas.toDataURL()]
+  .reduce((hash, letter) => hash * 31 + letter.charCodeAt() | 0, 0)).join()"""
+
+
+def hold_still(browser):
+    browser.call("Emulation.setEmulatedMedia",
+                 features=[{"name": "prefers-reduced-motion", "value": "reduce"}])
+
+
+def settled_paint(browser):
+    browser.run("window.frames_left = 10; "
+                "(function count() { if (--frames_left) requestAnimationFrame(count) })()")
+    browser.wait_for("frames_left", 0)
+    return browser.run(PAINT)
+
+
+def restart_graphics(browser):
+    browser.run("window.is_back = false; document.querySelector('#orchard')"
+                ".addEventListener('contextrestored', () => is_back = true)")
+    browser.call("Browser.crashGpuProcess")
+    browser.wait_for("is_back", True)
+
+
+def the_picture_comes_back_after_the_graphics_restart(profile, url):
+    run = habit(1, "Run", checks=[MARCH_1, MARCH_1 + 1, MARCH_1 + 2])
+    with Browser(profile, url) as browser:
+        plant_and_check(browser)
+        hold_still(browser)
+        open_on_march_18(browser, [run, habit(2, "Stretch"), habit(3, "Read")])
+        three_blossoms = settled_paint(browser)
+        browser.click('[aria-label="Run, today"]')
+        four_blossoms = settled_paint(browser)
+        browser.click('[aria-label="Run, today"]')
+        browser.wait_for(PAINT, three_blossoms)
+
+        restart_graphics(browser)
+        browser.wait_for(PAINT, three_blossoms)
+        browser.click('[aria-label="Run, today"]')
+        browser.wait_for(PAINT, four_blossoms)
+
+        browser.call("Input.dispatchKeyEvent", type="keyDown", key="s", code="KeyS")
+        browser.wait_for("document.querySelector('.piles')?.innerText.match(/\\d/g).join('')",
+                         "1111000")
+        piles = settled_paint(browser)
+        restart_graphics(browser)
+        browser.wait_for(PAINT, piles)
+
+
 # Keeps the last board that was painted for each text, as [left, top, width, height].
 WATCH_SIGNS = """{
   const pen = CanvasRenderingContext2D.prototype, { roundRect, fillText } = pen
@@ -222,8 +271,7 @@ def a_three_year_tree_has_a_tag_for_each_year(profile, url):
         browser.call("Page.enable")
         browser.call("Page.addScriptToEvaluateOnNewDocument",
                      source=f"{WATCH_SIGNS}; Date.now = () => {march_1_2027}")
-        browser.call("Emulation.setEmulatedMedia",
-                     features=[{"name": "prefers-reduced-motion", "value": "reduce"}])
+        hold_still(browser)
         for width in [1280, 390, 320]:
             browser.call("Emulation.setDeviceMetricsOverride", width=width, height=800,
                          deviceScaleFactor=1, mobile=False)
@@ -247,6 +295,7 @@ url = serve_site()
 for check in [a_check_mark_outlasts_a_kill, today_is_the_new_day_just_after_waking,
               saving_goes_on_after_a_save_that_was_cut_inside_an_emoji,
               a_frozen_tab_ends_only_the_rest_that_it_asked_about,
+              the_picture_comes_back_after_the_graphics_restart,
               a_three_year_tree_has_a_tag_for_each_year]:
     print(check.__name__, flush=True)
     with tempfile.TemporaryDirectory(ignore_cleanup_errors=True) as profile:
