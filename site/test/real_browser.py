@@ -7,6 +7,7 @@ import http.server
 import itertools
 import json
 import os
+import pathlib
 import shutil
 import signal
 import subprocess
@@ -250,6 +251,63 @@ def the_picture_comes_back_after_the_graphics_restart(profile, url):
         browser.wait_for(PAINT, piles)
 
 
+# Keeps every pen that the page takes, even for a canvas that it doesn't show. `wipe` does to one
+# what a restart does to them all, in an order that the browser chooses.
+WATCH_PENS = """{
+  const canvas = HTMLCanvasElement.prototype, { getContext } = canvas
+  canvas.getContext = function (...how) {
+    const pen = getContext.apply(this, how)
+    pens.add(pen)
+    return pen
+  }
+  window.pens = new Set()
+  window.wipe = pen => { pen.reset(); pen.canvas.dispatchEvent(new Event('contextrestored')) }
+}"""
+
+
+def saved_picture(browser, profile):
+    folder = pathlib.Path(tempfile.mkdtemp(dir=profile))
+    browser.call("Browser.setDownloadBehavior", behavior="allow", downloadPath=str(folder))
+    browser.click('[aria-label="More"]')
+    browser.click("[role=menuitem]")
+    for _ in range(200):
+        for picture in folder.glob("*.png"):
+            return picture.read_bytes()
+        time.sleep(0.1)
+    sys.exit("No picture was saved.")
+
+
+def whichever_canvas_is_wiped_all_is_painted_as_it_was(profile, url):
+    go_back_40_days = ("{ const slider = document.querySelector('[type=range]'); slider.value = -40; "
+                       "slider.dispatchEvent(new Event('input', { bubbles: true })) }")
+    with Browser(profile, url) as browser:
+        hold_still(browser)
+        browser.call("Page.enable")
+        browser.call("Page.addScriptToEvaluateOnNewDocument", source=WATCH_PENS)
+        browser.call("Page.reload")
+        browser.wait_for(f"!!window.pens && !!{PICTURE}", True)
+        browser.click("#open-12")
+        browser.click('[aria-label="Earlier month"]')
+        browser.run(go_back_40_days)
+        browser.wait_for("!!document.querySelector('.when')", True)
+
+        # That's a close-up of the sample in the past, and then its piles.
+        for _ in range(2):
+            paint, picture = settled_paint(browser), saved_picture(browser, profile)
+            for i in range(browser.run("pens.size")):
+                browser.run(f"wipe([...pens][{i}])")
+                browser.wait_for(PAINT, paint)
+
+            # What was wiped out of sight shows only once the picture is painted again.
+            browser.run("wipe(document.querySelector('#orchard').getContext('2d'))")
+            browser.wait_for(PAINT, paint)
+            restart_graphics(browser)
+            browser.wait_for(PAINT, paint)
+            if saved_picture(browser, profile) != picture:
+                sys.exit("A picture that's saved after a restart isn't the same.")
+            browser.click(".controls button:last-child")
+
+
 # Keeps the last board that was painted for each text, as [left, top, width, height].
 WATCH_SIGNS = """{
   const pen = CanvasRenderingContext2D.prototype, { roundRect, fillText } = pen
@@ -296,6 +354,7 @@ for check in [a_check_mark_outlasts_a_kill, today_is_the_new_day_just_after_waki
               saving_goes_on_after_a_save_that_was_cut_inside_an_emoji,
               a_frozen_tab_ends_only_the_rest_that_it_asked_about,
               the_picture_comes_back_after_the_graphics_restart,
+              whichever_canvas_is_wiped_all_is_painted_as_it_was,
               a_three_year_tree_has_a_tag_for_each_year]:
     print(check.__name__, flush=True)
     with tempfile.TemporaryDirectory(ignore_cleanup_errors=True) as profile:
