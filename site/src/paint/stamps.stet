@@ -19,6 +19,10 @@ pub type Stamp { sheet: HTMLCanvasElement, cell: Int }
 
 var made = Map<(Shape, Variety, Int), Stamp>()
 
+// How many sheets have been wiped by a restart of the browser's graphics. Whatever was stamped
+// meanwhile has to be painted again.
+pub var wipes = 0
+
 // A stamp that's sharp at up to `radius`, in the pen's present units.
 pub fn stamp_for(pen: Pen, shape: Shape, variety: Variety, radius: F64) -> Stamp {
   pixels = radius * cell_per_radius * pen.get_transform().a
@@ -26,7 +30,16 @@ pub fn stamp_for(pen: Pen, shape: Shape, variety: Variety, radius: F64) -> Stamp
   if @made.get((shape, variety, cell)) is some(stamp) { return stamp }
   stamp = make(shape, variety, cell)
   @made[(shape, variety, cell)] = stamp
+  discard_once_wiped(stamp.sheet, (shape, variety, cell))
   stamp
+}
+
+action discard_once_wiped(sheet: HTMLCanvasElement, key: (Shape, Variety, Int)) {
+  overlap if running
+
+  _ = await sheet.next_contextrestored()
+  _ = @made.swap_remove(key)
+  @wipes += 1
 }
 
 fn make(shape: Shape, variety: Variety, cell: Int) -> Stamp {

@@ -23,8 +23,14 @@ pub view Emblem(kind: Kind) {
     width="78"
     height="78"
     aria-hidden="true"
-    on.mount={paint(element, kind)}
+    on.mount={keep_painted(element, kind)}
   ></canvas>
+}
+
+// A canvas comes back blank when the browser's graphics restart.
+fn keep_painted(canvas: HTMLCanvasElement, kind: Kind) {
+  paint(canvas, kind)
+  canvas.on_contextrestored(_ => paint(canvas, kind))
 }
 
 fn paint(canvas: HTMLCanvasElement, kind: Kind) {

@@ -4,6 +4,7 @@ import locale
 import extra/gestures
 import ../paint/air { paint_air }
 import ../paint/scene { Scene, paint_scene }
+import ../paint/stamps
 import ../rules/calendar { Week, date_of, month_of }
 import ../rules/geometry { Point }
 import ../rules/layout { Frame }
@@ -23,7 +24,10 @@ var pointers = gestures.Pointers.new()
 var taps = gestures.Taps.new()
 var is_over_tree = false
 
-// The picture is painted only when something in it has changed.
+// How many times the canvas has been wiped by a restart of the browser's graphics.
+var wipes = 0
+
+// The picture is painted only when something in it has changed, or has been wiped.
 task repaint {
   restart on picture.frame,
     picture.trees,
@@ -32,7 +36,9 @@ task repaint {
     picture.piles,
     replay.day,
     shake.lean,
-    shake.fall
+    shake.fall,
+    @wipes,
+    stamps.wipes
 
   await next_draw()
   pen = pen_for(document.element("canvas#orchard"), picture.frame) else return
@@ -69,10 +75,12 @@ pub action save_picture() {
   Files.download(File([image], "orchard-{date_of(replay.day)}.png"))
 }
 
-fn measure(canvas: HTMLCanvasElement) {
+fn watch(canvas: HTMLCanvasElement) {
   ResizeObserver(_ => {
     picture.resize(Frame { width: F64(canvas.client_width), height: F64(canvas.client_height) })
   }).observe(canvas)
+
+  canvas.on_contextrestored(_ => @wipes += 1)
 }
 
 // Signs are painted over all the trees, so they come first.
@@ -123,7 +131,7 @@ pub view Stage() {
       role="img"
       aria-label={description()}
       class.over-tree={@is_over_tree}
-      on.mount={measure(element)}
+      on.mount={watch(element)}
       on.pointerdown={@pointers.press(event)}
       on.pointermove={
         if @pointers.move(event) is some(drag) { shake.tug(drag.dx) } else { hover(event) }
