@@ -1,7 +1,7 @@
 import test_tabs { BrowserTab, css, open_tab, wait }
 import ../rules/fixtures { kept }
 import ../rules/sample
-import ../steps { blossoms, dig_up, open_with, saved_text }
+import ../steps { blossoms, dig_up, open_with, plant_named, saved_text }
 
 with test_tabs
 
@@ -96,4 +96,73 @@ test "the sample asks too, and its question never reaches a tree of one's own" {
   expect question(tab) == "Dig up Morning run? It has {twin.checks.size} check marks."
   tab.store(:unsent, "orchard", saved_text([twin]))
   expect question(tab) == "" and tab.stored(:unsent, "orchard") == saved_text([twin])
+}
+
+fn three() -> List<Habit> {
+  List.filled_by(3, i => kept("2027-03-01", 3, "", name: ["Run", "Stretch", "Read"][i], id: 9 - i))
+}
+
+fn dig_up_named(tab: BrowserTab, names: [Str]) {
+  for name in names {
+    tab.click(name)
+    dig_up(tab)
+  }
+}
+
+fn undo(tab: BrowserTab, names: [Str]) {
+  for name in names {
+    toast = tab.texts(css(".toast span")).find("{name} was dug up.") else panic("it has no Undo")
+    tab.click(css(".toast:nth-child({toast + 1}) button", text: "Undo"))
+  }
+}
+
+fn names(tab: BrowserTab) -> Text { tab.texts(css(".habit h3")).join(", ") }
+
+test "two Undos in either order leave the orchard as it was, and the key 1 with the same habit" {
+  set_time_limit(2m)
+  tab = open_with(three())
+  dig_up_named(tab, ["Run", "Stretch"])
+  undo(tab, each(["Run", "Stretch"], ["Stretch", "Run"]))
+  expect tab.stored(:unsent, "orchard") == saved_text(three())
+  tab.reload()
+  tab.press("1")
+  expect names(tab) == "Run, Stretch, Read" and blossoms(tab).contains("Run has 1 blossom.")
+}
+
+test "trees that come back stand in their old order, before one that was planted meanwhile" {
+  set_time_limit(3m)
+  (undone, order) = each(
+    ("Run Stretch Read", "Run, Stretch, Read, Swim"),
+    ("Run Read Stretch", "Run, Stretch, Read, Swim"),
+    ("Stretch Run Read", "Run, Stretch, Read, Swim"),
+    ("Stretch Read Run", "Run, Stretch, Read, Swim"),
+    ("Read Run Stretch", "Run, Stretch, Read, Swim"),
+    ("Read Stretch Run", "Run, Stretch, Read, Swim"),
+    ("Read Run", "Run, Read, Swim"),
+  )
+
+  tab = open_with(three())
+  dig_up_named(tab, ["Stretch", "Run", "Read"])
+  plant_named(tab, "Swim")
+  undo(tab, undone.split(' ').list())
+  expect names(tab) == order
+}
+
+test "the order is kept when the Undos are waiting in two tabs" {
+  set_time_limit(2m)
+  (first, second) = each(("Run", "Stretch"), ("Stretch", "Run"))
+  tab = open_with(three())
+  other = open_tab("/")
+  dig_up_named(tab, [first])
+  dig_up_named(other, [second])
+  undo(tab, [first])
+  undo(other, [second])
+  expect names(tab) == "Run, Stretch, Read" and names(other) == names(tab)
+}
+
+test "the sample keeps its order too" {
+  tab = open_tab("/")
+  dig_up_named(tab, ["Practice piano", "Morning run"])
+  undo(tab, ["Practice piano", "Morning run"])
+  expect names(tab) == "Practice piano, Morning run, Read before bed"
 }
