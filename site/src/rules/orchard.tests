@@ -19,6 +19,36 @@ test "a tree that's removed can be put back in its place, but only once" {
   expect orchard == three_trees()
 }
 
+// A number chooses among the trees that stand, or the Undos that are waiting.
+type Chore = plant | dig_up(u8) | undo(u8)
+
+test "trees stand in the order of their planting, whatever is dug up and undone" (
+  chores: List<Chore>,
+) {
+  var orchard = three_trees(), waiting = List<(Habit, Size)>()
+  var planted = copy orchard.habits
+  for chore in chores {
+    match chore {
+      :plant => {
+        habit = kept("2027-02-01", 3, "x", id: -planted.size)
+        orchard.plant(habit, orchard.habits.size)
+        planted.push(habit)
+      }
+      :dig_up(n) if orchard.habits.size > 0 => {
+        id = orchard.habits[n % orchard.habits.size].id
+        waiting.push(orchard.remove(id) else panic("it's there"))
+      }
+      :undo(n) if waiting.size > 0 => {
+        (habit, place) = waiting.remove(n % waiting.size)
+        orchard.plant(habit, place)
+      }
+      else => {}
+    }
+
+    expect orchard.habits == planted.filter(habit => not waiting.any(it => it.0 == habit))
+  }
+}
+
 test "a tree goes back beside a copy that differs in any way, and keeps its shape" (
   change: Change,
   id: Int,
