@@ -44,7 +44,9 @@ pub fn Habit.new(id: Int, name: Name, variety: Variety, planted: Day, goal: Goal
 }
 
 // A tree's shape comes from its id's low 32 bits.
-pub fn Habit.seed(self) -> u32 { u32.wrap(@id) }
+pub fn seed_of(id: Int) -> u32 { u32.wrap(id) }
+
+pub fn Habit.seed(self) -> u32 { seed_of(@id) }
 
 // The seed stays, so that a tree can stand beside a copy of itself without either changing shape.
 pub fn Habit.take_next_id(edit self) { @id = @id +% (1 << 32) }

@@ -3,6 +3,7 @@ import json { Json }
 import unicode
 import ./calendar { Day, Week, monday_of, week_of }
 import ./habit { Goal, Habit, Name, Variety }
+import ./lineup { Lineup }
 import ./rest { Comeback, ComebackRefusal, DayBack, Plan, Refusal, RestDay, Span, furthest_ahead }
 import ./tree { grow, growth_stays, is_part_of }
 import ./weather {
@@ -30,6 +31,8 @@ pub type Change =
 pub fn Orchard.new() -> Orchard { Orchard { habits: [] } }
 
 pub fn Orchard.find(self, id: Int) -> read Habit? { @habits.first_where(habit => habit.id == id) }
+
+pub fn Orchard.ids(self) -> List<Int> { @habits.map(habit => habit.id) }
 
 // Whether a habit other than `except` has this name, whatever its case.
 pub fn Orchard.has_name(self, name: Str, except: Int?) -> Bool {
@@ -63,18 +66,43 @@ pub fn Orchard.plant(edit self, take habit: Habit, place: Size) {
   @habits.insert(min(place, @habits.size), habit)
 }
 
-// Returns the habit and the place that it had, which is all that it takes to put it back.
-pub fn Orchard.remove(edit self, id: Int) -> (Habit, Size)? {
+// Returns the habit, and the ids of the trees as they stood with it.
+pub fn Orchard.remove(edit self, id: Int) -> (Habit, List<Int>)? {
   claim never panics
   claim identical(@habits, (old @habits).filter(habit => habit.id != id))
   claim match result {
-    some((habit, place)) => place <= @habits.size
-      and identical(old @habits, @habits[..place] + [habit] + @habits[place..])
+    some((habit, ids)) => ids == (old @habits).map(it => it.id) and any place in 0..=@habits.size {
+      identical(old @habits, @habits[..place] + [habit] + @habits[place..])
+    }
     none => identical(self, old self)
   }
 
   place = try @habits.find_where(habit => habit.id == id)
-  (@habits.remove(place), place)
+  ids = @ids()
+  (@habits.remove(place), ids)
+}
+
+// Plants a habit that was dug up, just after the last tree that's ahead of it in the lineup.
+pub fn Orchard.put_back(edit self, habit: Habit, lineup: Lineup) {
+  claim never panics
+
+  // The whole tree goes in, and no other is lost, changed or moved.
+  spec others = (old @habits).filter(other => other != habit)
+  claim @habits.size == others.size + 1 and any at in 0..=others.size {
+    @habits[at].differs_only_in_id(habit)
+      and @habits[at].seed() == habit.seed()
+      and identical(@habits, others[..at] + [@habits[at]] + others[at..])
+  }
+
+  // Whichever trees have gone, come back or been planted since, it doesn't shuffle them.
+  claim if lineup.is_kept_by(others) and not others.any(other => other.id == habit.id) {
+    lineup.is_kept_by(@habits)
+  }
+
+  ahead = @habits
+    .filter(other => other != habit)
+    .find_last_where(other => lineup.rank(other) < lineup.rank(habit))
+  @plant(habit, if ahead is some(place) { place + 1 } else { 0 })
 }
 
 pub fn Orchard.tend(edit self, id: Int, change: Change, today: Day) {

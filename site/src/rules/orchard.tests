@@ -9,13 +9,20 @@ fn three_trees() -> Orchard {
   orchard
 }
 
+// Gives what Undo needs.
+fn dig_up(edit orchard: Orchard, edit lineup: Lineup, id: Int) -> (Habit, Lineup) {
+  (habit, standing) = orchard.remove(id) else panic("there's no such tree")
+  lineup.follow(standing)
+  (habit, lineup)
+}
+
 test "a tree that's removed can be put back in its place, but only once" {
-  var orchard = three_trees()
-  second = orchard.habits[1]
-  expect orchard.remove(second.id) == some((second, 1))
+  var orchard = three_trees(), lineup = Lineup()
+  (second, order) = dig_up(edit orchard, edit lineup, 1)
+  expect second == three_trees().habits[1]
   expect orchard.habits.map(it => it.name) == ["Run", "Élan"]
-  orchard.plant(second, 1)
-  orchard.plant(second, 1)
+  orchard.put_back(second, order)
+  orchard.put_back(second, order)
   expect orchard == three_trees()
 }
 
@@ -25,7 +32,7 @@ type Chore = plant | dig_up(u8) | undo(u8)
 test "trees stand in the order of their planting, whatever is dug up and undone" (
   chores: List<Chore>,
 ) {
-  var orchard = three_trees(), waiting = List<(Habit, Size)>()
+  var orchard = three_trees(), lineup = Lineup(), waiting = List<(Habit, Lineup)>()
   var planted = copy orchard.habits
   for chore in chores {
     match chore {
@@ -36,17 +43,36 @@ test "trees stand in the order of their planting, whatever is dug up and undone"
       }
       :dig_up(n) if orchard.habits.size > 0 => {
         id = orchard.habits[n % orchard.habits.size].id
-        waiting.push(orchard.remove(id) else panic("it's there"))
+        waiting.push(dig_up(edit orchard, edit lineup, id))
       }
       :undo(n) if waiting.size > 0 => {
-        (habit, place) = waiting.remove(n % waiting.size)
-        orchard.plant(habit, place)
+        (habit, order) = waiting.remove(n % waiting.size)
+        orchard.put_back(habit, order)
       }
       else => {}
     }
 
     expect orchard.habits == planted.filter(habit => not waiting.any(it => it.0 == habit))
   }
+}
+
+test "Undo goes by the order that a restored backup gave the trees" {
+  var orchard = three_trees(), lineup = Lineup()
+  lineup.follow([2, 1, 0])
+  waiting = [0, 1, 2].map(id => dig_up(edit orchard, edit lineup, id))
+  for (habit, order) in waiting { orchard.put_back(habit, order) }
+  expect orchard == three_trees()
+}
+
+test "a tree that came back beside a copy keeps its place in the order once the copy has gone" {
+  var orchard = three_trees(), lineup = Lineup()
+  (run, read) = (dig_up(edit orchard, edit lineup, 0), dig_up(edit orchard, edit lineup, 1))
+  orchard.plant(kept("2027-02-01", 3, "", name: "Copy", id: 0), 0)
+  orchard.put_back(run.0, run.1)
+  expect orchard.habits.map(it => it.name) == ["Run", "Copy", "Élan"]
+  _ = orchard.remove(0)
+  orchard.put_back(read.0, read.1)
+  expect orchard.habits.map(it => it.name) == ["Run", "Read", "Élan"]
 }
 
 test "a tree goes back beside a copy that differs in any way, and keeps its shape" (
@@ -79,7 +105,9 @@ test "a copy is just the same whatever order it was checked in, and goes to the 
     orchard.tend(2, :check(dug_up.planted, is_done), dug_up.planted)
   }
 
-  orchard.plant(dug_up, 0)
+  var lineup = Lineup()
+  lineup.follow([2, 0, 1])
+  orchard.put_back(dug_up, lineup)
   expect orchard.habits.map(it => it.name) == ["Élan", "Run", "Read"]
 }
 

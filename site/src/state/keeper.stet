@@ -2,6 +2,7 @@
 import json
 import storage
 import ../rules/habit { Habit }
+import ../rules/lineup { Lineup }
 import ../rules/orchard { Change, Orchard }
 import ../rules/rest { Comeback, Plan }
 import ../rules/sample
@@ -92,21 +93,35 @@ pub fn plant(habit: Habit) {
   change_own(it => it.plant(habit, it.habits.size))
 }
 
-pub data Removal { habit: Habit, place: Size, was_in_sample: Bool }
+// Every tree that this tab has shown, since one that's gone may have an Undo here or in another
+// tab.
+var lineup = Lineup()
+
+live ids = @orchard.ids()
+
+task follow_the_trees {
+  restart on @ids
+
+  @lineup.follow(@ids)
+}
+
+pub data Removal { habit: Habit, lineup: Lineup, was_in_sample: Bool }
 
 pub fn remove(id: Int) -> Removal? {
   was_in_sample = @is_sample
   removed = if was_in_sample { @sample_orchard.remove(id) } else { change_own(it => it.remove(id)) }
 
-  (habit, place) = try removed
-  Removal { habit, place, was_in_sample }
+  // Those are the trees as they were saved, which this tab may not have heard of yet.
+  (habit, standing) = try removed
+  @lineup.follow(standing)
+  Removal { habit, lineup: @lineup, was_in_sample }
 }
 
 pub fn put_back(removal: Removal) {
   if removal.was_in_sample {
-    @sample_orchard.plant(removal.habit, removal.place)
+    @sample_orchard.put_back(removal.habit, removal.lineup)
   } else {
-    change_own(it => it.plant(removal.habit, removal.place))
+    change_own(it => it.put_back(removal.habit, removal.lineup))
   }
 }
 
