@@ -1,15 +1,18 @@
-import test_tabs { BrowserTab, TestColor, css, wait }
+import test_tabs { BrowserTab, TestColor, css, open_tab, wait }
 import ../rules/calendar { week_of, weekday_of }
 import ../rules/fixtures { kept, numbered, on, span }
 import ../rules/geometry { Point, toward }
 import ../rules/habit { Habit }
 import ../rules/layout { Plot }
 import ../rules/rest { Span }
+import ../rules/sample
 import ../steps {
-  click_at, color_on, dig_up, double_click_at, frame_of, is_pollen, open_with, plot_of, restore,
-  saved_text,
+  click_at, color_on, days_later, dig_up, double_click_at, frame_of, is_pollen, open_with, plot_of,
+  restore, saved_text,
 }
-import ../rules/shape { twig_of }
+import ../rules/shape { Twig, twig_of }
+import ../rules/tree { grow }
+import ../rules/weather { Verdict }
 
 with test_tabs
 
@@ -164,6 +167,70 @@ test "a click on a twig tells its story, and turns the calendar to its month" {
   expect tab.texts(css(".story")) == ["Week of Feb 8, 2027: 0 of 2. Sheltered by 1 fan."]
   expect tab.texts(css(".month h3")) == ["February 2027"]
   expect tab.texts(css(".pointed .day"))[0] == "8"
+}
+
+// Opens a tree of the sample on Thursday, March 18, and gives the pixel of a point on each twig
+// that has such a week.
+fn open_sample(
+  place: Int,
+  has: fn(Verdict) -> Bool,
+  point: fn(Twig) -> Point,
+) -> (BrowserTab, List<Point>) {
+  habits = sample.orchard_until(on("2027-03-18")).habits
+  tab = days_later(open_tab("/"), 17)
+  tab.click(habits[place].name)
+  wait(1s)
+  plot = plot_of(tab, habits, place, closeness: 1.0, today: "2027-03-18")
+  tree = grow(habits[place], on("2027-03-18"))
+  twigs = tree.twigs.filter(twig => tree.verdicts.any(it => it.week == twig.week and has(it)))
+  (tab, twigs.map(twig => plot.place(point(twig))))
+}
+
+fn stories_at(tab: BrowserTab, pixels: [Point]) -> List<Text> {
+  pixels.flat_map(pixel => {
+    tab.point_at(css("#orchard"), pixel.x, pixel.y)
+    tab.texts(css(".story"))
+  })
+}
+
+test "a snowflake tells of its own frost, though it lies over another week's twig" {
+  (tab, flakes) = open_sample(2, it => it.outcome == :frosted, twig => twig.shoot.at(1.2))
+  expect stories_at(tab, flakes)
+    == ["Week of Aug 24, 2026: 2 of 5. Frost, with no fan to keep it off."]
+  if each(true, false) {
+    click_at(tab, flakes[0])
+  } else {
+    tab.finger_down(css("#orchard"), flakes[0].x, flakes[0].y)
+    tab.finger_up()
+  }
+
+  expect tab.texts(css(".month h3")) == ["August 2026"]
+}
+
+test "each of three snowflakes tells of a different frost" {
+  (tab, flakes) = open_sample(1, it => it.outcome == :frosted, twig => twig.shoot.at(1.2))
+  stories = stories_at(tab, flakes)
+  expect Set.of(stories).size == 3 and stories.all(story => story.contains("Frost, with no fan"))
+}
+
+test "each open fan tells of the week that earned it, even with a lantern in front of it" {
+  (tab, fans) = open_sample(
+    2,
+    it => it.fan == :waiting,
+    twig => twig.shoot.at(1.1) + toward(twig.shoot.angle_at(1.0), 13.5),
+  )
+
+  stories = stories_at(tab, fans)
+  expect Set.of(stories).size == 4
+  expect stories.all(story => story.contains("It earned a fan, which is ready for a lean week."))
+}
+
+test "that lantern tells of its own week" {
+  (tab, lanterns) = open_sample(2, it => it.is_eased(), twig => twig.shoot.at(0.6) + twig.beside())
+  expect stories_at(tab, lanterns) == [
+    "Week of Jan 11, 2027: 3 of 3. Goal met. Eased from 5 by 2 rest days.",
+    "Week of Mar 15, 2027: 3 of 3. Goal met. Eased from 5 by 2 rest days.",
+  ]
 }
 
 fn is_teal(color: TestColor) -> Bool { color.r < 60 and color.g > 140 and color.b > 130 }
