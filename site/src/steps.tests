@@ -62,7 +62,13 @@ pub fn frame_of(tab: BrowserTab) -> Frame {
 }
 
 // Where the habit at `place` should stand.
-pub fn plot_of(tab: BrowserTab, habits: [Habit], place: Int, closeness: F64 = 0.0, today: Str = "2027-03-01") -> Plot {
+pub fn plot_of(
+  tab: BrowserTab,
+  habits: [Habit],
+  place: Int,
+  closeness: F64 = 0.0,
+  today: Str = "2027-03-01",
+) -> Plot {
   trees = habits.map(habit => grow(habit, on(today)))
   frame = frame_of(tab)
   close_in(whole_orchard(trees, frame), place, trees[place], frame, closeness)[place]

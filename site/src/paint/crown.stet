@@ -1,6 +1,7 @@
 // A whole tree, in its own units, with the foot of its trunk at the origin.
 import browser
 import math { tau }
+import ../rules/charms { charms_on }
 import ../rules/geometry { Point, wobble }
 import ../rules/season { Palette, hex }
 import ../rules/shape { Twig, trunk }
@@ -89,23 +90,21 @@ fn paint_nursling(pen: Pen, tree: Tree, palette: Palette) {
 fn paint_weather(pen: Pen, twig: Twig, verdict: Verdict) {
   (shoot, middle) = (twig.shoot, twig.shoot.at(0.6))
   match verdict.outcome {
-    :resting => placed(pen, shoot.at(0.75), 0.0, 1.0, () => paint_lantern(pen))
     :sheltered => placed(pen, middle, 0.0, 0.9, () => paint_shelter(pen))
     :frosted => {
       glow(pen, middle, 38.0, "rgb(215 242 255 / 0.95)", "rgb(215 242 255 / 0)")
       paint_bough(pen, shoot, 3.2, 1.8, "#4a90c9")
       paint_bough(pen, shoot, 2.0, 0.8, "#f2fbff")
-      placed(pen, shoot.at(1.2), 0.0, 1.0, () => paint_snowflake(pen))
     }
-    :met | :unfinished | :settling => {}
+    :met | :resting | :unfinished | :settling => {}
   }
 
-  if verdict.is_eased() {
-    placed(pen, middle, 0.0, 1.0, () => paint_small_lantern(pen, twig.beside()))
-  }
-
-  if verdict.fan != :unearned {
-    openness = if verdict.fan == :waiting { 1.0 } else { 0.0 }
-    placed(pen, shoot.at(1.1), shoot.angle_at(1.0), 1.0, () => paint_fan(pen, openness))
+  for charm in charms_on(twig, verdict) {
+    placed(pen, charm.origin, charm.angle, 1.0, () => match charm.kind {
+      :snowflake => paint_snowflake(pen)
+      :lantern => paint_lantern(pen)
+      :small_lantern(offset) => paint_small_lantern(pen, offset)
+      :fan(openness) => paint_fan(pen, openness)
+    })
   }
 }

@@ -1,6 +1,9 @@
 // The small things that hang on a tree. Each is drawn around the origin, in the tree's own units.
 import browser
 import math { pi, tau }
+import ../rules/charms {
+  fan_radius, fan_spread, lantern_drop, lantern_radius, small_lantern_scale, snowflake_radius,
+}
 import ../rules/geometry { Point, toward }
 import ../rules/habit { Variety }
 import ./brush { Pen, add_circle, add_line, curve_to, disc, fill_with, glow, placed, stroke_with }
@@ -76,18 +79,18 @@ pub fn paint_peach(pen: Pen) {
 
 // A folding fan, with its pivot at the origin. `openness` is from 0 to 1.
 pub fn paint_fan(pen: Pen, openness: F64) {
-  half = 0.16 + 0.95 * openness
+  half = fan_spread(openness)
   pen.begin_path()
-  pen.arc(0, 0, 20, -pi / 2.0 - half, -pi / 2.0 + half)
+  pen.arc(0, 0, fan_radius, -pi / 2.0 - half, -pi / 2.0 + half)
   pen.arc(0, 0, 7, -pi / 2.0 + half, -pi / 2.0 - half, true)
   pen.close_path()
   fill_with(pen, "#149c93")
   pen.begin_path()
-  pen.arc(0, 0, 19.5, -pi / 2.0 - half, -pi / 2.0 + half)
+  pen.arc(0, 0, fan_radius - 0.5, -pi / 2.0 - half, -pi / 2.0 + half)
   ribs = if openness < 0.5 { 1 } else { 5 }
   for rib in 0..=ribs {
     angle = half * (2.0 * F64(rib) / F64(ribs) - 1.0)
-    add_line(pen, toward(angle, -3.0), toward(angle, 20.0))
+    add_line(pen, toward(angle, -3.0), toward(angle, fan_radius))
   }
 
   stroke_with(pen, "#ffe39a", 1.0)
@@ -108,7 +111,7 @@ pub fn paint_shelter(pen: Pen) {
 }
 
 pub fn paint_lantern(pen: Pen, is_lit: Bool = true) {
-  middle = Point { y: 15.0 }
+  middle = Point { y: lantern_drop }
   if is_lit {
     glow(pen, middle, 22.0, "rgb(255 226 140 / 0.8)", "rgb(255 226 140 / 0)")
   }
@@ -116,7 +119,7 @@ pub fn paint_lantern(pen: Pen, is_lit: Bool = true) {
   pen.begin_path()
   add_line(pen, Point {}, Point { y: 28.0 })
   stroke_with(pen, "#5b3a35", 1.0)
-  disc(pen, middle, 8.5, "#4f4a9e")
+  disc(pen, middle, lantern_radius, "#4f4a9e")
 
   // A crescent moon is a pale disc, with most of it painted over.
   disc(pen, middle, 5.2, "#ffeab0")
@@ -128,8 +131,8 @@ pub fn paint_lantern(pen: Pen, is_lit: Bool = true) {
 
 // A small lantern, on a cord from the origin. `middle` is where its moon is.
 pub fn paint_small_lantern(pen: Pen, middle: Point, is_lit: Bool = true) {
-  scale = 0.65
-  hook = middle - Point { y: 15.0 * scale }
+  scale = small_lantern_scale
+  hook = middle - Point { y: lantern_drop * scale }
   pen.begin_path()
   add_line(pen, Point {}, hook)
   stroke_with(pen, "#5b3a35", scale)
@@ -140,7 +143,7 @@ pub fn paint_snowflake(pen: Pen) {
   pen.begin_path()
   for arm in 0..6 {
     angle = tau * F64(arm) / 6.0
-    add_line(pen, Point {}, toward(angle, 10.0))
+    add_line(pen, Point {}, toward(angle, snowflake_radius))
     for barb in [-0.9, 0.9] {
       add_line(pen, toward(angle, 6.0), toward(angle, 6.0) + toward(angle + barb, 3.2))
     }

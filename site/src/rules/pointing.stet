@@ -1,11 +1,26 @@
 // What the pointer is over.
+import ./calendar { Week }
+import ./charms { Charm, charms_on }
 import ./geometry { Point }
 import ./layout { Plot }
 import ./shape { Twig, trunk }
 import ./tree { Tree }
 
+// A charm tells of its own week, whatever lies over or under it. Of several, the one whose middle
+// is nearest does.
+pub fn week_at(tree: Tree, point: Point) -> Week? {
+  var covering = List<Charm>()
+  for i, twig in tree.twigs {
+    covering.append(charms_on(twig, tree.verdicts[i]).filter(charm => charm.covers(point)))
+  }
+
+  // A key has to be a whole number, so this one counts millionths.
+  nearest = covering.min_by(charm => ((charm.middle() - point).length() * 1e6).to_int_clamped())
+  nearest?.week else twig_near(tree, point)?.week
+}
+
 // The twig that has the nearest day to a point, unless that's out of reach.
-pub fn twig_near(tree: Tree, point: Point) -> Twig? {
+fn twig_near(tree: Tree, point: Point) -> Twig? {
   nearest = try tree.twigs.min_by(twig => distance(twig, point))
   if distance(nearest, point) < 36 { nearest } else { none }
 }

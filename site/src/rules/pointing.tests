@@ -45,6 +45,31 @@ test "on any tree, the middle of each snowflake, fan and lantern tells of its ow
 ) {
   tree = tree_of(id, weeks)
   for i, twig in tree.twigs {
-    for middle in middles(tree, i) { expect twig_near(tree, middle)?.week == twig.week }
+    for middle in middles(tree, i) { expect week_at(tree, middle) == twig.week }
   }
+}
+
+test "near a charm, the nearest one that covers the point answers, or else the nearest twig" (
+  id: Int,
+  weeks: List<Kind>,
+  which: u8,
+  turn: u8,
+  reach: u8,
+) {
+  tree = tree_of(id, weeks)
+  charms = tree.twigs.flat_map(it => charms_on(it, tree.verdicts[it.week - tree.twigs[0].week]))
+  if charms.is_empty() { return }
+  point = charms[which % charms.size].middle() + toward(F64(turn), F64(reach % 25))
+  var (week, nearest) = (twig_near(tree, point)?.week, 1000.0)
+  for charm in charms {
+    gap = (charm.middle() - point).length()
+    if charm.covers(point) and gap < nearest {
+      (week, nearest) = (charm.week, gap)
+
+      // The page asks for a week only where the pointer is over the tree.
+      expect touches(tree, point)
+    }
+  }
+
+  expect week_at(tree, point) == week
 }

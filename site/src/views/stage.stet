@@ -8,7 +8,7 @@ import ../paint/stamps
 import ../rules/calendar { Week, date_of, month_of }
 import ../rules/geometry { Point }
 import ../rules/layout { Frame }
-import ../rules/pointing { tree_at, twig_near }
+import ../rules/pointing { tree_at, week_at }
 import ../rules/season { season_of }
 import ../state/motion
 import ../state/picture
@@ -92,10 +92,7 @@ fn tree_under(event: PointerEvent) -> Int? {
 
 fn week_under(event: PointerEvent) -> Week? {
   place = try tree_under(event)
-  twig_near(picture.trees[place], picture.plots[place].point_under(Point {
-    x: event.x,
-    y: event.y,
-  }))?.week
+  week_at(picture.trees[place], picture.plots[place].point_under(Point { x: event.x, y: event.y }))
 }
 
 fn hover(event: PointerEvent) {
