@@ -234,3 +234,12 @@ test "the form fits a small phone, and works by keyboard" {
   tab.press("enter")
   expect progress(tab) == ["0 of 6 this week", "0 of 7 this week"] and tab.is_focused("Plan rest")
 }
+
+test "a refusal that names a habit fits a small phone" {
+  name = "W".repeat(40)
+  tab = open_with([paused(kept("2027-03-01", 7, "", name: name), "2027-03-01")])
+  tab.resize(320, 640)
+  rest_with_no_end(tab, "2027-06-01")
+  expect tab.texts(css("form .alert")) == [already_resting(name)]
+  expect not tab.overflows_horizontally(css("html, dialog, form .alert"))
+}
