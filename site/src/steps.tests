@@ -1,7 +1,7 @@
 // Steps that several files of page tests share. A test's clock starts on Monday, March 1, 2027.
 import json
 import test_tabs { BrowserTab, TestColor, css, open_blank_tab, open_tab, wait }
-import ./rules/fixtures { kept, on }
+import ./rules/fixtures { on }
 import ./rules/geometry { Point }
 import ./rules/habit { Habit }
 import ./rules/layout { Frame, Plot, close_in, whole_orchard }
@@ -90,14 +90,6 @@ pub fn click_at(tab: BrowserTab, pixel: Point) {
   tab.point_at(css("#orchard"), pixel.x, pixel.y)
   tab.pointer_down()
   tab.pointer_up()
-}
-
-pub fn three_habits() -> List<Habit> {
-  [
-    kept("2027-03-01", 3, ""),
-    kept("2027-03-01", 7, "", name: "Stretch", id: 2),
-    kept("2027-03-01", 1, "", name: "Call home", id: 3),
-  ]
 }
 
 // Closes the page, and opens it again some days later.

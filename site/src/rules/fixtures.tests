@@ -31,3 +31,21 @@ pub fn paused(take habit: Habit, from: Str) -> Habit {
 pub fn numbered(count: Int) -> List<Habit> {
   List.filled_by(count, id => kept("2026-03-02", 2, "", name: "Habit {id}", id: id))
 }
+
+// These are planted on Monday, March 1, when a page test's clock starts, and have no check marks.
+pub fn run() -> Habit { kept("2027-03-01", 3, "") }
+pub fn stretch() -> Habit { kept("2027-03-01", 3, "", name: "Stretch", id: 2) }
+pub fn daily_stretch() -> Habit { kept("2027-03-01", 7, "", name: "Stretch", id: 2) }
+
+pub fn mixed_goals() -> List<Habit> {
+  [run(), daily_stretch(), kept("2027-03-01", 1, "", name: "Call home", id: 3)]
+}
+
+// Their ids count down, so that the order of their planting isn't that of their ids.
+pub fn run_stretch_read() -> List<Habit> {
+  List.filled_by(3, i => kept("2027-03-01", 3, "", name: ["Run", "Stretch", "Read"][i], id: 9 - i))
+}
+
+// These were planted a week earlier.
+pub fn week_old_run(diary: Str) -> Habit { kept("2027-02-22", 2, diary) }
+pub fn week_old_read(diary: Str) -> Habit { kept("2027-02-22", 1, diary, name: "Read", id: 2) }

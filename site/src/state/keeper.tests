@@ -1,11 +1,8 @@
 import test_tabs { BrowserTab, css, open_blank_tab, open_tab }
-import ../rules/fixtures { kept }
+import ../rules/fixtures { kept, on, week_old_read, week_old_run }
 import ../steps { blossoms, choose, dig_up, open_with, plant_named, restore, saved_text }
 
 with test_tabs
-
-fn run() -> Habit { kept("2027-02-22", 2, "x.x") }
-fn read(diary: Str) -> Habit { kept("2027-02-22", 1, diary, name: "Read", id: 2) }
 
 // Another tab saves these habits, a moment before this one hears of it.
 fn save_unheard(tab: BrowserTab, habits: [Habit]) {
@@ -13,7 +10,7 @@ fn save_unheard(tab: BrowserTab, habits: [Habit]) {
 }
 
 test "each new tree is planted after the others, which keep their history" {
-  tab = open_with([run()])
+  tab = open_with([week_old_run("x.x")])
   plant_named(tab, "Swim")
   plant_named(tab, "Cook")
   tab.reload()
@@ -43,41 +40,41 @@ test "every kind of change is saved where it outlasts a killed browser, and nowh
 }
 
 test "a check mark or a planting keeps what another tab has only just saved" {
-  tab = open_with([run(), read("")])
-  save_unheard(tab, [run(), read("x")])
+  tab = open_with([week_old_run("x.x"), week_old_read("")])
+  save_unheard(tab, [week_old_run("x.x"), week_old_read("x")])
   tab.click("Run, today")
   expect blossoms(tab) == "The orchard. Run has 3 blossoms. Read has 1 blossom."
-  save_unheard(tab, [run(), read("xx")])
+  save_unheard(tab, [week_old_run("x.x"), week_old_read("xx")])
   plant_named(tab, "Swim")
   expect blossoms(tab)
     == "The orchard. Run has 2 blossoms. Read has 2 blossoms. Swim has 0 blossoms."
 }
 
 test "digging up, and undoing that, keep what another tab has only just saved" {
-  tab = open_with([run(), read("")])
+  tab = open_with([week_old_run("x.x"), week_old_read("")])
   tab.click("Run")
-  save_unheard(tab, [run(), read("x")])
+  save_unheard(tab, [week_old_run("x.x"), week_old_read("x")])
   dig_up(tab)
-  expect tab.stored(:unsent, "orchard") == saved_text([read("x")])
-  save_unheard(tab, [read("xx")])
+  expect tab.stored(:unsent, "orchard") == saved_text([week_old_read("x")])
+  save_unheard(tab, [week_old_read("xx")])
   tab.click("Undo")
-  expect tab.stored(:unsent, "orchard") == saved_text([run(), read("xx")])
+  expect tab.stored(:unsent, "orchard") == saved_text([week_old_run("x.x"), week_old_read("xx")])
 }
 
 test "Undo brings back a check mark that another tab gave the tree just before it was dug up" {
-  tab = open_with([read("")])
+  tab = open_with([week_old_read("")])
   tab.click("Read")
-  save_unheard(tab, [read("x")])
+  save_unheard(tab, [week_old_read("x")])
   dig_up(tab)
   tab.click("Undo")
-  expect tab.stored(:unsent, "orchard") == saved_text([read("x")])
+  expect tab.stored(:unsent, "orchard") == saved_text([week_old_read("x")])
 }
 
 test "Undo keeps both the tree that was dug up and an older copy that was restored meanwhile" {
-  tab = open_with([kept("2027-02-22", 2, "x.x.x")])
+  tab = open_with([week_old_run("x.x.x")])
   tab.click("Run")
   dig_up(tab)
-  restore(tab, saved_text([kept("2027-02-22", 2, "x")]))
+  restore(tab, saved_text([week_old_run("x")]))
   tab.click("Replace")
   tab.click("Undo")
   expect blossoms(tab) == "The orchard. Run has 3 blossoms. Run has 1 blossom."
@@ -87,7 +84,7 @@ test "Undo keeps both the tree that was dug up and an older copy that was restor
 }
 
 test "Undo leaves one tree if the copy that was restored is just the same" {
-  tab = open_with([kept("2027-02-22", 2, "x.x.x")])
+  tab = open_with([week_old_run("x.x.x")])
   choose(tab, "Back up or restore…")
   for label in ["Download a backup", "Close", "Run"] { tab.click(label) }
   dig_up(tab)
@@ -100,18 +97,18 @@ test "Undo leaves one tree if the copy that was restored is just the same" {
 }
 
 test "a restore is saved even after a save has failed and another tab has saved since" {
-  tab = open_with([run()])
+  tab = open_with([week_old_run("x.x")])
   tab.set_storage_full(true)
   tab.click("Run, today")
   tab.set_storage_full(false)
-  tab.store(:unsent, "orchard", saved_text([read("x")]))
-  restore(tab, saved_text([read("xx")]))
+  tab.store(:unsent, "orchard", saved_text([week_old_read("x")]))
+  restore(tab, saved_text([week_old_read("xx")]))
   tab.click("Replace")
-  expect tab.stored(:unsent, "orchard") == saved_text([read("xx")])
+  expect tab.stored(:unsent, "orchard") == saved_text([week_old_read("xx")])
 }
 
 test "a sample tree can be dug up and put back, and one's own tree with the same id stays" {
-  mine = kept("2027-02-22", 2, "x.x", id: sample.orchard_until(run().planted).habits[1].id)
+  mine = kept("2027-02-22", 2, "x.x", id: sample.orchard_until(on("2027-02-22")).habits[1].id)
   tab = open_with([mine])
   tab.click("More")
   tab.click("Visit the sample orchard")
@@ -132,18 +129,18 @@ fn open_with_older(text: Str) -> BrowserTab {
 }
 
 test "an orchard that an older version saved is shown, and goes on from where it was" {
-  tab = open_with_older(saved_text([run(), read("x")]))
+  tab = open_with_older(saved_text([week_old_run("x.x"), week_old_read("x")]))
   expect blossoms(tab) == "The orchard. Run has 2 blossoms. Read has 1 blossom."
 
   // The older version is still open in another tab.
-  tab.store(:local, "orchard", saved_text([run(), read("xx")]))
+  tab.store(:local, "orchard", saved_text([week_old_run("x.x"), week_old_read("xx")]))
   tab.click("Run, today")
   tab.reload()
   expect blossoms(tab) == "The orchard. Run has 3 blossoms. Read has 2 blossoms."
 }
 
 test "what an older version saved doesn't come back once it's dug up, or hide a damaged save" {
-  tab = open_with_older(saved_text([run()]))
+  tab = open_with_older(saved_text([week_old_run("x.x")]))
   tab.click("Run")
   dig_up(tab)
   tab.reload()

@@ -1,6 +1,6 @@
 import test_tabs { BrowserTab, css, open_blank_tab, open_tab }
-import ../rules/fixtures { kept }
-import ../steps { blossoms, choose, open_with, plant_named, restore, saved_text }
+import ../rules/fixtures { week_old_run }
+import ../steps { blossoms, choose, plant_named, restore, saved_text }
 
 with test_tabs
 
@@ -42,7 +42,7 @@ test "the notice offers an unreadable save, and Backups still does after a plant
 
 test "Backups still offers an unreadable save after a restore" {
   tab = open_with_text(cut_short)
-  restore(tab, saved_text([kept("2027-02-22", 2, "x")]))
+  restore(tab, saved_text([week_old_run("x")]))
   tab.click("Replace")
   tab.reload()
   expect blossoms(tab) == "The orchard. Run has 1 blossom." and offered(tab) == cut_short
@@ -50,7 +50,7 @@ test "Backups still offers an unreadable save after a restore" {
 
 test "any backup replaces an unreadable save for good, even one that matches an older version's" {
   set_time_limit(2m)
-  run = saved_text([kept("2027-02-22", 2, "x")])
+  run = saved_text([week_old_run("x")])
   (older, backup) = (each(none, some(run)), each(run, saved_text([])))
   tab = open_with_text(cut_short)
   tab.store(:local, "orchard", older)
@@ -63,7 +63,7 @@ test "there's no offer until there's a save that can't be read" {
   tab = open_tab("/")
   expect not tab.is_visible(offer) and offered(tab) is none
   plant_named(tab, "Swim")
-  restore(tab, saved_text([kept("2027-02-22", 2, "x")]))
+  restore(tab, saved_text([week_old_run("x")]))
   tab.click("Replace")
   expect offered(tab) is none
   choose(tab, "Back up or restore…")
@@ -89,7 +89,7 @@ test "whatever saves over an unreadable save, the latest is offered, even one th
     match step % 3 {
       0 => plant_named(tab, "Swim {step}")
       1 => {
-        restore(tab, saved_text([kept("2027-02-22", 2, "x")]))
+        restore(tab, saved_text([week_old_run("x")]))
         tab.click("Replace")
       }
       else => tab.click("Run, today")
@@ -101,7 +101,7 @@ test "whatever saves over an unreadable save, the latest is offered, even one th
 
 test "of the saves that an older version set aside, the latest is offered" {
   tab = open_blank_tab()
-  tab.store(:local, "orchard", saved_text([kept("2027-02-22", 2, "x")]))
+  tab.store(:local, "orchard", saved_text([week_old_run("x")]))
   for suffix in ["", ".2", ".9", ".10"] {
     tab.store(:local, "orchard.unread{suffix}", "\{{suffix}")
   }

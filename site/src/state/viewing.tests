@@ -1,4 +1,4 @@
-import test_tabs { BrowserTab, css, wait }
+import test_tabs { BrowserTab, css }
 import ../rules/fixtures { numbered }
 import ../rules/geometry { Point }
 import ../steps { click_at, open_with, plot_of }

@@ -1,5 +1,5 @@
 import test_tabs { BrowserTab, css, open_tab, wait }
-import ../rules/fixtures { kept, on, paused, span }
+import ../rules/fixtures { daily_stretch, kept, on, paused, run, span }
 import ../rules/habit { Habit }
 import ../rules/sample
 import ../steps {
@@ -8,13 +8,9 @@ import ../steps {
 
 with test_tabs
 
-fn run() -> Habit { kept("2027-03-01", 3, "") }
-
-fn stretch() -> Habit { kept("2027-03-01", 7, "", name: "Stretch", id: 2) }
-
 // It's Thursday, March 18, and Run has rested from March 1 with no end.
 fn open_resting() -> BrowserTab {
-  days_later(open_with([paused(run(), "2027-03-01"), stretch()]), 17)
+  days_later(open_with([paused(run(), "2027-03-01"), daily_stretch()]), 17)
 }
 
 fn enter_day(tab: BrowserTab, name: Str, day: Str) {
@@ -68,7 +64,7 @@ test "the days until a later day become dated rest, which can be cleared" {
 }
 
 test "dated rest stays, and so does another habit's rest with no end" {
-  var planned = paused(stretch(), "2027-03-01")
+  var planned = paused(daily_stretch(), "2027-03-01")
   planned.set_rest(span("2027-03-19", "2027-03-21"), true, planned.planted)
   tab = days_later(open_with([paused(run(), "2027-03-01"), planned]), 17)
   come_back(tab, "Stretch", "2027-03-17")
@@ -85,7 +81,7 @@ test "a day on or before the start cancels the rest, and a later one keeps the d
     ("2027-03-12", "10 11", 5),
   )
 
-  tab = open_with([run(), paused(stretch(), "2027-03-10")])
+  tab = open_with([run(), paused(daily_stretch(), "2027-03-10")])
   come_back(tab, "Stretch", day)
   tab.click("Stretch")
   expect rest_days(tab) == kept_days and tab.count(css(".pause")) == 0
@@ -175,14 +171,14 @@ test "sending it once another tab has resumed changes nothing, even if there's a
 }
 
 test "sending it once another tab has dug up the tree changes nothing" {
-  tab = open_with([paused(run(), "2027-03-01"), stretch()])
+  tab = open_with([paused(run(), "2027-03-01"), daily_stretch()])
   tab.click("Run")
   enter_day(tab, "Run", "2027-03-24")
   other = open_tab("/")
   other.click("Run")
   dig_up(other)
   tab.click("Save")
-  expect advice(tab) == rest_has_ended and saved(tab) == saved_text([stretch()])
+  expect advice(tab) == rest_has_ended and saved(tab) == saved_text([daily_stretch()])
 }
 
 test "nor does it if the page hasn't yet heard from that tab" {
@@ -197,9 +193,9 @@ test "nor does it if the page hasn't yet heard from that tab" {
 const start_has_moved = "Another tab has changed when this rest starts, so nothing was changed."
 
 test "nor does it if the rest now starts earlier, whether or not the page has heard" {
-  tab = days_later(open_with([paused(run(), "2027-03-17"), stretch()]), 17)
+  tab = days_later(open_with([paused(run(), "2027-03-17"), daily_stretch()]), 17)
   enter_day(tab, "Run", "2027-03-24")
-  replanned = saved_text([paused(run(), "2027-03-15"), stretch()])
+  replanned = saved_text([paused(run(), "2027-03-15"), daily_stretch()])
   tab.store(:unsent, "orchard", replanned, is_heard: each(false, true))
   tab.click("Save")
   expect advice(tab) == start_has_moved and saved(tab) == replanned
@@ -236,7 +232,7 @@ test "a day that's given in the sample isn't saved" {
 
 test "it fits a small phone, and works by keyboard" {
   name = "W".repeat(40)
-  tab = open_with([paused(kept("2026-11-17", 7, "", name: name), "2026-11-17"), stretch()])
+  tab = open_with([paused(kept("2026-11-17", 7, "", name: name), "2026-11-17"), daily_stretch()])
   tab.resize(320, 640)
   expect not tab.overflows_horizontally(css("html, .habit, .pause"))
   tab.focus("Resume {name}")

@@ -1,14 +1,11 @@
 import test_tabs { BrowserTab, css, wait }
-import ../rules/fixtures { kept }
+import ../rules/fixtures { kept, week_old_read }
 import ../steps { open_with }
 
 with test_tabs
 
-fn open_two() -> BrowserTab {
-  open_with([
-    kept("2027-02-01", 2, "x.x.... x...... xx..... ......x"),
-    kept("2027-02-22", 1, "xx", name: "Read", id: 2),
-  ])
+fn open_to_replay() -> BrowserTab {
+  open_with([kept("2027-02-01", 2, "x.x.... x...... xx..... ......x"), week_old_read("xx")])
 }
 
 fn picture(tab: BrowserTab) -> Text { tab.name_of(css("#orchard")) }
@@ -16,7 +13,7 @@ fn picture(tab: BrowserTab) -> Text { tab.name_of(css("#orchard")) }
 const in_full = "The orchard. Run has 6 blossoms. Read has 2 blossoms."
 
 test "the slider shows the orchard as it stood on a day" {
-  tab = open_two()
+  tab = open_to_replay()
   expect picture(tab) == in_full
   tab.type("Day shown", "-14")
   expect picture(tab) == "The orchard. Run has 4 blossoms."
@@ -26,7 +23,7 @@ test "the slider shows the orchard as it stood on a day" {
 }
 
 test "a replay starts at the first planting, can be paused, and ends on today" {
-  tab = open_two()
+  tab = open_to_replay()
   saved = tab.stored(:unsent, "orchard")
   tab.click("Replay")
   expect picture(tab) == "The orchard. Run has 1 blossom."
@@ -43,7 +40,7 @@ test "a replay starts at the first planting, can be paused, and ends on today" {
 }
 
 test "a check mark during a replay counts for the real today, and brings the picture back" {
-  tab = open_two()
+  tab = open_to_replay()
   tab.click("Replay")
   tab.click("Run, today")
   wait(500ms)
@@ -52,7 +49,7 @@ test "a check mark during a replay counts for the real today, and brings the pic
 }
 
 test "a tree that's opened before it was planted is shown on its first day" {
-  tab = open_two()
+  tab = open_to_replay()
   tab.type("Day shown", "-20")
   tab.click("Read")
   expect tab.is_visible("Feb 22, 2027") and tab.value("Day shown") == "-7"

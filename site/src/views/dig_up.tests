@@ -1,14 +1,12 @@
 import test_tabs { BrowserTab, css, open_tab, wait }
-import ../rules/fixtures { kept }
+import ../rules/fixtures { kept, on, run_stretch_read, week_old_run }
 import ../rules/sample
 import ../steps { blossoms, dig_up, open_with, plant_named, saved_text }
 
 with test_tabs
 
-fn run() -> Habit { kept("2027-02-22", 2, "x.x.x") }
-
-fn open_run() -> BrowserTab {
-  tab = open_with([run()])
+fn open_week_old_run() -> BrowserTab {
+  tab = open_with([week_old_run("x.x.x")])
   tab.click("Run")
   tab
 }
@@ -16,11 +14,12 @@ fn open_run() -> BrowserTab {
 fn question(tab: BrowserTab) -> Text { tab.texts(css(".confirm :is(h2, p)")).join(" ") }
 
 fn is_untouched(tab: BrowserTab) -> Bool {
-  tab.stored(:unsent, "orchard") == saved_text([run()]) and tab.count(css("#back")) == 1
+  tab.stored(:unsent, "orchard") == saved_text([week_old_run("x.x.x")])
+    and tab.count(css("#back")) == 1
 }
 
 test "digging up asks first, and only a yes takes the tree, which Undo brings back" {
-  tab = open_run()
+  tab = open_week_old_run()
   tab.click("Dig up")
   expect question(tab) == "Dig up Run? It has 3 check marks."
   tab.click("Cancel")
@@ -36,7 +35,7 @@ test "digging up asks first, and only a yes takes the tree, which Undo brings ba
 }
 
 test "a second Enter or Space isn't a yes, and nor is one that's held down" {
-  tab = open_run()
+  tab = open_week_old_run()
   for key in ["enter", "space"] {
     tab.press_in("Dig up", key)
     expect question(tab) != ""
@@ -51,7 +50,7 @@ test "a second Enter or Space isn't a yes, and nor is one that's held down" {
 }
 
 test "a double click isn't a yes, even where the answer opens under the pointer" {
-  tab = open_run()
+  tab = open_week_old_run()
   tab.double_click("Dig up")
   expect question(tab) != "" and is_untouched(tab)
   tab.press("escape")
@@ -71,7 +70,7 @@ test "a double click isn't a yes, even where the answer opens under the pointer"
 }
 
 test "the question keeps up with another tab's check mark, and Undo brings that back too" {
-  tab = open_run()
+  tab = open_week_old_run()
   tab.click("Dig up")
   open_tab("/").click("Run, today")
   expect question(tab) == "Dig up Run? It has 4 check marks."
@@ -82,24 +81,20 @@ test "the question keeps up with another tab's check mark, and Undo brings that 
 
 test "the question goes if another tab takes its tree away, or puts another in its place" {
   other = kept("2027-02-22", 2, "x.x.x", name: "Swim", id: each(1, 2))
-  tab = open_run()
+  tab = open_week_old_run()
   tab.click("Dig up")
   tab.store(:unsent, "orchard", saved_text([other]))
   expect question(tab) == "" and tab.stored(:unsent, "orchard") == saved_text([other])
 }
 
 test "the sample asks too, and its question never reaches a tree of one's own" {
-  twin = copy sample.orchard_until(run().planted + 7).habits[1]
+  twin = copy sample.orchard_until(on("2027-03-01")).habits[1]
   tab = open_tab("/")
   tab.click("Morning run")
   tab.click("Dig up")
   expect question(tab) == "Dig up Morning run? It has {twin.checks.size} check marks."
   tab.store(:unsent, "orchard", saved_text([twin]))
   expect question(tab) == "" and tab.stored(:unsent, "orchard") == saved_text([twin])
-}
-
-fn three() -> List<Habit> {
-  List.filled_by(3, i => kept("2027-03-01", 3, "", name: ["Run", "Stretch", "Read"][i], id: 9 - i))
 }
 
 fn dig_up_named(tab: BrowserTab, names: [Str]) {
@@ -120,10 +115,10 @@ fn names(tab: BrowserTab) -> Text { tab.texts(css(".habit h3")).join(", ") }
 
 test "two Undos in either order leave the orchard as it was, and the key 1 with the same habit" {
   set_time_limit(2m)
-  tab = open_with(three())
+  tab = open_with(run_stretch_read())
   dig_up_named(tab, ["Run", "Stretch"])
   undo(tab, each(["Run", "Stretch"], ["Stretch", "Run"]))
-  expect tab.stored(:unsent, "orchard") == saved_text(three())
+  expect tab.stored(:unsent, "orchard") == saved_text(run_stretch_read())
   tab.reload()
   tab.press("1")
   expect names(tab) == "Run, Stretch, Read" and blossoms(tab).contains("Run has 1 blossom.")
@@ -141,7 +136,7 @@ test "trees that come back stand in their old order, before one that was planted
     ("Read Run", "Run, Read, Swim"),
   )
 
-  tab = open_with(three())
+  tab = open_with(run_stretch_read())
   dig_up_named(tab, ["Stretch", "Run", "Read"])
   plant_named(tab, "Swim")
   undo(tab, undone.split(' ').list())
@@ -151,7 +146,7 @@ test "trees that come back stand in their old order, before one that was planted
 test "the order is kept when the Undos are waiting in two tabs" {
   set_time_limit(2m)
   (first, second) = each(("Run", "Stretch"), ("Stretch", "Run"))
-  tab = open_with(three())
+  tab = open_with(run_stretch_read())
   other = open_tab("/")
   dig_up_named(tab, [first])
   dig_up_named(other, [second])

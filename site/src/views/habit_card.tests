@@ -1,13 +1,13 @@
 import test_tabs { BrowserTab, css, open_blank_tab, open_tab, wait }
-import ../rules/fixtures { kept, paused, span }
+import ../rules/fixtures { kept, paused, run, span, week_old_read, week_old_run }
 import ../steps { blossoms, days_later, open_with, rest_days, story, visit_with }
 
 with test_tabs
 
 test "today's check mark is counted and saved, and a second press takes it back" {
   tab = open_with([
-    kept("2027-02-22", 2, "x.x.x.."),
-    kept("2027-02-22", 1, "", name: "Read", id: 2),
+    week_old_run("x.x.x.."),
+    week_old_read(""),
   ])
   expect tab.texts(css(".habit p"))
     == ["0 of 2 this week 1 fan ready for one lean week", "0 of 1 this week"]
@@ -41,7 +41,7 @@ test "a page that stays in view brings frost at Sunday's midnight, and not befor
   tab = open_blank_tab()
   tab.set_time_zone("Pacific/Honolulu")
   tab.set_reduced_motion(true)
-  visit_with(tab, [kept("2027-02-22", 2, "x")])
+  visit_with(tab, [week_old_run("x")])
   tab.click("Run")
   wait(59m)
   expect tab.texts(css(".figures dd")) == ["1", "0", "0", "0"]
@@ -119,9 +119,8 @@ test "Yesterday is offered on a Monday, for a tree that was there, and fits a sm
 }
 
 test "the start of a rest has its year whenever that isn't this one" {
-  run = paused(kept("2027-03-01", 3, ""), "2027-03-01")
   read = paused(kept("2027-03-01", 3, "", name: "Read", id: 2), "2028-01-05")
-  new_years_eve = days_later(open_with([run, read]), 305)
+  new_years_eve = days_later(open_with([paused(run(), "2027-03-01"), read]), 305)
   expect new_years_eve.is_visible("Friday, December 31, 2027")
   expect new_years_eve.texts(css(".pause span"))
     == ["Resting from Jan 5, 2028 until you resume", "Resting from Mar 1 until you resume"]

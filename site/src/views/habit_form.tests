@@ -1,5 +1,5 @@
 import test_tabs { css, open_tab, role }
-import ../rules/fixtures { kept, on }
+import ../rules/fixtures { kept, on, week_old_run }
 import ../steps { open_with, saved_text }
 
 with test_tabs
@@ -56,7 +56,7 @@ test "each mistake gets its own advice, and plants nothing" {
 test "saving the form changes just the fields that were edited, whatever else has been saved" {
   set_time_limit(2m)
   edited = each("nothing", "name", "color", "goal")
-  tab = open_with([kept("2027-02-22", 2, "x")])
+  tab = open_with([week_old_run("x")])
   tab.click("Run")
   tab.click("Change")
 

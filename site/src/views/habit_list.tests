@@ -1,7 +1,6 @@
 import test_tabs { BrowserTab, css, open_tab }
-import ../steps {
-  blossoms, choose, days_later, enter_rest, open_with, rest_days, restore, story, three_habits,
-}
+import ../steps { blossoms, choose, days_later, enter_rest, open_with, rest_days, restore, story }
+import ../rules/fixtures { mixed_goals }
 
 with test_tabs
 
@@ -19,7 +18,7 @@ fn pauses(tab: BrowserTab) -> List<Text> { tab.texts(css(".pause span")) }
 
 test "a rest with no end outlasts clearing, a reload and a backup, and Resume ends it" {
   set_time_limit(3m)
-  first = open_with(three_habits())
+  first = open_with(mixed_goals())
   picture = blossoms(first)
   send_for_run(first, "Plan it", "2027-04-05", last: "2027-04-11")
   send_for_run(first, "Plan it", "2027-03-01")
@@ -55,7 +54,7 @@ test "a rest with no end outlasts clearing, a reload and a backup, and Resume en
 
 test "a card goes last only once its rest with no end has begun" {
   set_time_limit(2m)
-  var tab = open_with(three_habits())
+  var tab = open_with(mixed_goals())
   send_for_run(tab, "Plan it", "2027-03-04")
   tab = days_later(tab, 2)
   expect pauses(tab) == ["Resting from Mar 4 until you resume"]
@@ -69,7 +68,7 @@ test "a card goes last only once its rest with no end has begun" {
 }
 
 test "the calendar can't change a rest with no end, and resuming before it begins cancels it" {
-  tab = open_with(three_habits())
+  tab = open_with(mixed_goals())
   tab.resize(320, 640)
   send_for_run(tab, "Plan it", "2027-03-26")
   expect not tab.overflows_horizontally(css("html, .habit"))

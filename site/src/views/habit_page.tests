@@ -5,9 +5,9 @@ import ../steps { dig_up, open_with, saved_text, story }
 
 with test_tabs
 
-fn open_run() -> BrowserTab {
-  run = kept("2027-01-20", 2, "x.... xxx.... xxxx... x...... ....... xx.....")
-  tab = open_with([run, kept("2027-03-01", 1, "", name: "Read", id: 2)])
+fn open_weathered_run() -> BrowserTab {
+  habit = kept("2027-01-20", 2, "x.... xxx.... xxxx... x...... ....... xx.....")
+  tab = open_with([habit, kept("2027-03-01", 1, "", name: "Read", id: 2)])
   tab.click("Run")
   tab
 }
@@ -16,7 +16,7 @@ fn open_run() -> BrowserTab {
 fn figures(tab: BrowserTab) -> Text { tab.texts(css(".figures dd")).join(" ") }
 
 test "a tree's page adds up its history, and tells each week's story" {
-  tab = open_run()
+  tab = open_weathered_run()
   expect figures(tab) == "11 3 1 1"
   tab.click("Earlier month")
   expect [1, 2, 3, 4].map(row => story(tab, row)) == [
@@ -32,7 +32,7 @@ test "a tree's page adds up its history, and tells each week's story" {
 }
 
 test "in a replay, the figures are those of the day shown" {
-  tab = open_run()
+  tab = open_weathered_run()
   for (date, expected) in [
     ("2027-01-26", "3 1 0 0"),
     ("2027-02-14", "9 2 0 0"),
@@ -48,7 +48,7 @@ test "in a replay, the figures are those of the day shown" {
 }
 
 test "filling in a forgotten day passes the fans on to the next lean week" {
-  tab = open_run()
+  tab = open_weathered_run()
   tab.click("Earlier month")
   tab.click("Run, Feb 10, 2027")
   expect figures(tab) == "12 4 1 0"
@@ -56,7 +56,7 @@ test "filling in a forgotten day passes the fans on to the next lean week" {
 }
 
 test "taking back a past day's check mark takes its fan too" {
-  tab = open_run()
+  tab = open_weathered_run()
   tab.click("Earlier month")
   for date in ["Feb 1", "Feb 2"] { tab.click("Run, {date}, 2027") }
   expect figures(tab) == "9 3 1 1"
@@ -64,7 +64,7 @@ test "taking back a past day's check mark takes its fan too" {
 }
 
 test "rest that's planned for a later month is kept for just that week" {
-  tab = open_run()
+  tab = open_weathered_run()
   tab.click("Later month")
   expect tab.texts(css(".month h3")) == ["April 2027"]
   tab.click("Rest in the week of Apr 12")
@@ -77,7 +77,7 @@ test "rest that's planned for a later month is kept for just that week" {
 }
 
 test "a week of planned rest passes without frost" {
-  tab = open_run()
+  tab = open_weathered_run()
   tab.click("Rest in the week of Mar 1")
   tab.click("Rest in the week of Mar 8")
   tab.click("Rest in the week of Mar 8")
@@ -92,7 +92,7 @@ test "a week of planned rest passes without frost" {
 }
 
 test "a higher goal counts from this week, and brings no frost to the past" {
-  tab = open_run()
+  tab = open_weathered_run()
   tab.click("Change")
   tab.type("Name", "Jog")
   tab.click("Every day")
@@ -120,7 +120,7 @@ test "a new name leaves the goal and the color alone, and a goal can go back to 
 }
 
 test "a new name keeps the goal that another tab set while the form was open" {
-  tab = open_run()
+  tab = open_weathered_run()
   tab.click("Change")
   other = open_tab("/")
   for label in ["Run", "Change", "Every day", "Save"] { other.click(label) }
@@ -130,7 +130,7 @@ test "a new name keeps the goal that another tab set while the form was open" {
 }
 
 test "a tree that's dug up by mistake comes back whole" {
-  tab = open_run()
+  tab = open_weathered_run()
   dig_up(tab)
   expect tab.texts(css(".habit h3")) == ["Read"]
   tab.click("Undo")
@@ -140,7 +140,7 @@ test "a tree that's dug up by mistake comes back whole" {
 }
 
 test "a tree that Undo brings back beside a new one of its name can still be given a goal" {
-  tab = open_run()
+  tab = open_weathered_run()
   dig_up(tab)
   tab.click("Plant a habit")
   tab.type("Name", "Run")
@@ -163,7 +163,7 @@ test "undoing in the sample never puts a sample tree in one's own orchard" {
 }
 
 test "a tree's page closes when another tab digs it up" {
-  tab = open_run()
+  tab = open_weathered_run()
   other = open_tab("/")
   other.click("Run")
   dig_up(other)

@@ -1,11 +1,11 @@
 import test_tabs { becomes_true, css, open_blank_tab, open_tab }
-import ../rules/fixtures { kept }
+import ../rules/fixtures { kept, week_old_run }
 import ../steps { choose, open_with, restore, saved_text }
 
 with test_tabs
 
 test "a backup takes the orchard to another browser" {
-  tab = open_with([kept("2027-02-22", 2, "x.x.x..")])
+  tab = open_with([week_old_run("x.x.x..")])
   choose(tab, "Back up or restore…")
   tab.click("Download a backup")
   expect tab.downloads()[0].name == "orchard-2027-03-01.json"
@@ -21,7 +21,7 @@ test "a backup takes the orchard to another browser" {
 }
 
 test "the wrong file, or a change of mind, leaves the orchard as it was" {
-  tab = open_with([kept("2027-02-22", 2, "x.x.x..")])
+  tab = open_with([week_old_run("x.x.x..")])
   saved = tab.stored(:unsent, "orchard")
   restore(tab, `{"name": "something else"}`)
   expect tab.is_visible("That file isn't a backup of an orchard, so nothing was changed.")
@@ -41,7 +41,7 @@ test "a visit to the sample leaves one's own orchard alone" {
 }
 
 test "a backup that's made while visiting the sample has one's own orchard" {
-  tab = open_with([kept("2027-02-22", 2, "x.x")])
+  tab = open_with([week_old_run("x.x")])
   choose(tab, "Visit the sample orchard")
   choose(tab, "Back up or restore…")
   tab.click("Download a backup")
@@ -59,7 +59,7 @@ test "the picture can be saved as a PNG" {
 test "restoring over a save that can't be read says so" {
   tab = open_tab("/")
   tab.store(:unsent, "orchard", `{"habits":[{"name":"Café`)
-  restore(tab, saved_text([kept("2027-02-22", 2, "x")]))
+  restore(tab, saved_text([week_old_run("x")]))
   expect tab.texts(css(".confirm p"))
     == ["Your saved orchard couldn't be read. The backup has 1 tree with 1 check mark."]
 }
@@ -67,7 +67,7 @@ test "restoring over a save that can't be read says so" {
 // What a browser may hold, with what there is to say of it.
 const saves: List<(Text?, Text)> = [
   (none, "You have 0 trees with 0 check marks."),
-  (saved_text([kept("2027-02-22", 2, "x.x")]), "You have 1 tree with 2 check marks."),
+  (saved_text([week_old_run("x.x")]), "You have 1 tree with 2 check marks."),
   ("\{broken", "Your saved orchard couldn't be read."),
 ]
 

@@ -1,12 +1,12 @@
 import test_tabs { css }
-import ../rules/fixtures { kept, span }
-import ../steps { blossoms, days_later, open_with, rest_days, story, three_habits }
+import ../rules/fixtures { kept, run, span }
+import ../steps { blossoms, days_later, open_with, rest_days, story }
 
 with test_tabs
 
 test "a day that was missed can be made a rest day until its week is over" {
   stretch = kept("2027-03-01", 7, "xx.xxxx", name: "Stretch", id: 2)
-  sunday = days_later(open_with([three_habits()[0], stretch]), 6)
+  sunday = days_later(open_with([run(), stretch]), 6)
   for label in ["Stretch", "Rest days", "Rest on Mar 3, 2027"] { sunday.click(label) }
   monday = days_later(sunday, 1)
   for label in ["Stretch", "Rest days"] { monday.click(label) }
@@ -33,9 +33,9 @@ test "a day's rest and its check mark are set and cleared apart, by keyboard too
 }
 
 test "a week's Rest button sets all seven days, or clears them if all are set" {
-  var run = three_habits()[0]
-  run.set_rest(span("2027-03-04", "2027-03-09"), true, run.planted)
-  tab = open_with([run])
+  var habit = run()
+  habit.set_rest(span("2027-03-04", "2027-03-09"), true, habit.planted)
+  tab = open_with([habit])
   for label in ["Run", "Rest in the week of Mar 8"] { tab.click(label) }
   expect rest_days(tab) == "4 5 6 7 8 9 10 11 12 13 14"
   tab.click("Rest in the week of Mar 8")

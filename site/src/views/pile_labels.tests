@@ -5,7 +5,7 @@ import ../steps { frame_of, open_with }
 
 with test_tabs
 
-fn open_two() -> BrowserTab {
+fn open_to_shake() -> BrowserTab {
   run = kept("2027-02-01", 2, "x.x.... x...... xx..... ......x")
   open_with([run, kept("2027-02-24", 1, "x.x", name: "Read", id: 2)])
 }
@@ -25,7 +25,7 @@ fn painted_piles(tab: BrowserTab) -> Text {
 }
 
 test "a shake drops the petals into piles by weekday, and they can be gathered up again" {
-  tab = open_two()
+  tab = open_to_shake()
   tab.click("Shake")
   wait(4s)
   expect tab.texts(css(".piles li"))
@@ -38,7 +38,7 @@ test "a shake drops the petals into piles by weekday, and they can be gathered u
 }
 
 test "the piles follow the tree in view, the day shown and new check marks" {
-  tab = open_two()
+  tab = open_to_shake()
   tab.click("Shake")
   tab.type("Day shown", "-20")
   expect counts(tab) == "2 0 1 0 0 0 0"
@@ -49,7 +49,7 @@ test "the piles follow the tree in view, the day shown and new check marks" {
 }
 
 test "gathering partway through the fall and shaking again loses no petal" {
-  tab = open_two()
+  tab = open_to_shake()
   for button in ["Shake", "Gather", "Shake"] {
     tab.click(button)
     wait(700ms)
@@ -60,7 +60,7 @@ test "gathering partway through the fall and shaking again loses no petal" {
 }
 
 test "dragging to and fro shakes the trees, and doesn't open one" {
-  tab = open_two()
+  tab = open_to_shake()
   tab.point_at(css("#orchard"), 220.0, 500.0)
   tab.pointer_down()
   for x in [320.0, 220.0, 320.0, 220.0] { tab.point_at(css("#orchard"), x, 500.0) }
@@ -69,7 +69,7 @@ test "dragging to and fro shakes the trees, and doesn't open one" {
 }
 
 test "short drags that are interrupted don't add up to a shake" {
-  tab = open_two()
+  tab = open_to_shake()
   for _ in 0..2 {
     tab.finger_down(css("#orchard"), 200.0, 300.0)
     tab.finger_move(css("#orchard"), 400.0, 300.0)

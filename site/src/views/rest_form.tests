@@ -1,16 +1,14 @@
 import test_tabs { BrowserTab, css, open_tab, role, wait }
-import ../rules/fixtures { kept, paused }
-import ../rules/habit { Habit }
+import ../rules/fixtures { daily_stretch, kept, mixed_goals, paused, run, stretch }
 import ../steps {
   blossoms, days_later, enter_rest, open_with, rest_days, rest_with_no_end, saved_text, story,
-  three_habits,
 }
 
 with test_tabs
 
 // The trip is from Thursday, March 4 to Tuesday, March 9.
 fn open_with_trip() -> BrowserTab {
-  tab = open_with(three_habits())
+  tab = open_with(mixed_goals())
   enter_rest(tab, "2027-03-04", "2027-03-09")
   tab.click("Plan it")
   tab
@@ -130,10 +128,6 @@ test "a form that was filled in on Sunday can't change Sunday on Monday" {
   }
 }
 
-fn run() -> Habit { kept("2027-03-01", 3, "") }
-
-fn stretch() -> Habit { kept("2027-03-01", 3, "", name: "Stretch", id: 2) }
-
 // It's Thursday, March 18, and Run rests from that day with no end.
 fn open_resting_from(from: Str) -> BrowserTab {
   days_later(open_with([paused(run(), from), stretch()]), 17)
@@ -208,7 +202,7 @@ test "the refusal goes by what's saved and the date when it's sent, and names ev
 }
 
 test "a plan keeps what another tab has only just saved, and leaves a new tree unchosen" {
-  tab = open_with(three_habits())
+  tab = open_with(mixed_goals())
   enter_rest(tab, "2027-03-04", "2027-03-09")
   others = [kept("2027-03-01", 3, "x"), kept("2027-03-01", 2, "", name: "Swim", id: 4)]
   tab.store(:unsent, "orchard", saved_text(others), is_heard: false)
@@ -226,7 +220,7 @@ test "rest that's planned in the sample isn't saved" {
 }
 
 test "the form fits a small phone, and works by keyboard" {
-  tab = open_with([kept("2027-03-01", 7, "", name: "W".repeat(40)), three_habits()[1]])
+  tab = open_with([kept("2027-03-01", 7, "", name: "W".repeat(40)), daily_stretch()])
   tab.resize(320, 640)
   tab.press_in("Plan rest", "enter")
   expect tab.is_focused("First day") and not tab.overflows_horizontally(css("html, dialog"))

@@ -1,6 +1,6 @@
 import test_tabs { BrowserTab, TestColor, css, open_tab, wait }
 import ../rules/calendar { week_of, weekday_of }
-import ../rules/fixtures { kept, numbered, on, span }
+import ../rules/fixtures { kept, numbered, on, span, week_old_run }
 import ../rules/geometry { Point, toward }
 import ../rules/habit { Habit }
 import ../rules/layout { Plot }
@@ -16,17 +16,17 @@ import ../rules/weather { Verdict }
 
 with test_tabs
 
-fn run() -> Habit { kept("2027-02-01", 2, "x.x...x ....... .x..... ...xx..") }
+fn month_old_run() -> Habit { kept("2027-02-01", 2, "x.x...x ....... .x..... ...xx..") }
 
 fn spot(habit: Habit, day: Int) -> Point {
   twig_of(habit.id, week_of(habit.planted), week_of(day)).spot(weekday_of(day))
 }
 
 test "the canvas has a blossom for each check mark, and none for any other day" {
-  tab = open_with([run()])
-  plot = plot_of(tab, [run()], 0)
+  tab = open_with([month_old_run()])
+  plot = plot_of(tab, [month_old_run()], 0)
   days = List.filled_by(29, offset => on("2027-02-01") + offset)
-  blooming = days.filter(day => is_pollen(color_on(tab, plot, spot(run(), day))))
+  blooming = days.filter(day => is_pollen(color_on(tab, plot, spot(month_old_run(), day))))
   expect blooming.map(day => day - on("2027-01-31")) == [1, 3, 7, 16, 25, 26]
 }
 
@@ -36,15 +36,15 @@ fn blooming(tab: BrowserTab, plot: Plot, habit: Habit, days: [Int]) -> List<Int>
 }
 
 test "each tree is painted with its own blossoms" {
-  habits = [kept("2027-02-22", 2, "x.x"), kept("2027-02-22", 2, ".x..x", name: "Read", id: 2)]
+  habits = [week_old_run("x.x"), kept("2027-02-22", 2, ".x..x", name: "Read", id: 2)]
   tab = open_with(habits)
   painted = [0, 1].map(i => blooming(tab, plot_of(tab, habits, i), habits[i], [0, 1, 2, 3, 4]))
   expect painted == [[0, 2], [1, 4]]
 }
 
 test "a tree that Undo brings back beside a copy is painted just as it was" {
-  habits = [run(), kept("2027-02-01", 2, "x")]
-  tab = open_with([run()])
+  habits = [month_old_run(), kept("2027-02-01", 2, "x")]
+  tab = open_with([month_old_run()])
   tab.click("Run")
   dig_up(tab)
   restore(tab, saved_text([habits[1]]))
@@ -64,18 +64,18 @@ test "a replay paints the blossoms up to its day, just where they are today" {
 }
 
 test "checking today paints its blossom, and leaves the older limb as it was" {
-  tab = open_with([run()])
-  plot = plot_of(tab, [run()], 0)
-  older = List.filled_by(28, offset => spot(run(), on("2027-02-01") + offset))
+  tab = open_with([month_old_run()])
+  plot = plot_of(tab, [month_old_run()], 0)
+  older = List.filled_by(28, offset => spot(month_old_run(), on("2027-02-01") + offset))
   before = older.map(point => color_on(tab, plot, point))
   tab.click("Run, today")
-  expect is_pollen(color_on(tab, plot, spot(run(), on("2027-03-01"))))
+  expect is_pollen(color_on(tab, plot, spot(month_old_run(), on("2027-03-01"))))
   expect older.map(point => color_on(tab, plot, point)) == before
 }
 
 test "a ripple shows for a moment where the new blossom opened" {
-  tab = open_with([run()])
-  at = plot_of(tab, [run()], 0).place(spot(run(), on("2027-03-01")))
+  tab = open_with([month_old_run()])
+  at = plot_of(tab, [month_old_run()], 0).place(spot(month_old_run(), on("2027-03-01")))
   tab.click("Run, today")
   (ripple, stage) = (tab.bounding_box(css(".bloom")), tab.bounding_box(css("#orchard")))
   expect (Point { x: ripple.x - stage.x, y: ripple.y - stage.y } - at).length() < 2.0
@@ -86,9 +86,9 @@ test "a ripple shows for a moment where the new blossom opened" {
 fn is_icy(color: TestColor) -> Bool { color.b > 240 and color.g > 235 and color.r < color.b }
 
 test "only the twig of the week that had frost is iced" {
-  tab = open_with([run()])
-  plot = plot_of(tab, [run()], 0)
-  first = week_of(run().planted)
+  tab = open_with([month_old_run()])
+  plot = plot_of(tab, [month_old_run()], 0)
+  first = week_of(month_old_run().planted)
   iced = [0, 1, 2, 3, 4].filter(
     n => is_icy(color_on(tab, plot, twig_of(1, first, first + n).shoot.at(0.08)))
   )
@@ -96,7 +96,7 @@ test "only the twig of the week that had frost is iced" {
 }
 
 test "a click on a tree opens it, and one on the sky goes back" {
-  habits = [kept("2027-03-01", 1, "", name: "Read", id: 2), run()]
+  habits = [kept("2027-03-01", 1, "", name: "Read", id: 2), month_old_run()]
   tab = open_with(habits)
   click_at(tab, plot_of(tab, habits, 1).place(Point { y: -60.0 }))
   expect tab.texts(css(".habit h3")) == ["Run"]
@@ -160,10 +160,14 @@ test "a double click on the picture does just what a click does, with or without
 }
 
 test "a click on a twig tells its story, and turns the calendar to its month" {
-  tab = open_with([run()])
+  tab = open_with([month_old_run()])
   tab.click("Run")
   wait(1s)
-  click_at(tab, plot_of(tab, [run()], 0, closeness: 1.0).place(spot(run(), on("2027-02-13"))))
+  click_at(
+    tab,
+    plot_of(tab, [month_old_run()], 0, closeness: 1.0)
+      .place(spot(month_old_run(), on("2027-02-13"))),
+  )
   expect tab.texts(css(".story")) == ["Week of Feb 8, 2027: 0 of 2. Sheltered by 1 fan."]
   expect tab.texts(css(".month h3")) == ["February 2027"]
   expect tab.texts(css(".pointed .day"))[0] == "8"
