@@ -1,6 +1,6 @@
 import test_tabs { css, open_blank_tab, open_tab, role, wait }
 import ./rules/fixtures { kept }
-import ./steps { open_with }
+import ./steps { figures, open_with }
 
 with test_tabs
 
@@ -43,7 +43,7 @@ test "a tree from a clock that was ahead waits for its first day" {
   expect tab.is_disabled("Run, today") and tab.is_disabled("Replay")
   tab.click("Run")
   wait(1s)
-  expect tab.texts(css(".figures dd")) == ["0", "0", "0", "0"]
+  expect figures(tab) == "0 0 0 0"
 }
 
 test "a check mark that can't be saved is reported" {

@@ -15,6 +15,19 @@ pub fn saved_text(habits: [Habit]) -> Text {
   json.encode(orchard)
 }
 
+// What this tab's browser keeps now.
+pub fn saved(tab: BrowserTab) -> Text? { tab.stored(:unsent, "orchard") }
+
+// Another tab saves this text.
+pub fn save_elsewhere(tab: BrowserTab, text: Text?, is_heard: Bool = true) {
+  tab.store(:unsent, "orchard", text, is_heard: is_heard)
+}
+
+// Another tab saves these habits, a moment before this one hears of it.
+pub fn save_unheard(tab: BrowserTab, habits: [Habit]) {
+  save_elsewhere(tab, saved_text(habits), is_heard: false)
+}
+
 // Opens the page in a browser where these habits are saved.
 pub fn open_with(habits: [Habit]) -> BrowserTab {
   tab = open_blank_tab()
@@ -26,7 +39,7 @@ pub fn open_with(habits: [Habit]) -> BrowserTab {
 // Only a page that's open can be given what's in `:unsent`, so it's loaded twice.
 pub fn visit_with(tab: BrowserTab, habits: [Habit]) {
   tab.visit("/")
-  tab.store(:unsent, "orchard", saved_text(habits))
+  save_elsewhere(tab, saved_text(habits))
   tab.reload()
 }
 
@@ -55,6 +68,19 @@ pub fn restore(tab: BrowserTab, contents: [u8]) {
 }
 
 pub fn blossoms(tab: BrowserTab) -> Text { tab.name_of(css("#orchard")) }
+
+// The names on the cards, in order.
+pub fn names(tab: BrowserTab) -> Text { tab.texts(css(".habit h3")).join(", ") }
+
+pub fn progress(tab: BrowserTab) -> List<Text> { tab.texts(css(".progress")) }
+
+pub fn endless_rests(tab: BrowserTab) -> List<Text> { tab.texts(css(".pause span")) }
+
+// The open tree's blossoms, goals met, sheltered weeks and frosts.
+pub fn figures(tab: BrowserTab) -> Text { tab.texts(css(".figures dd")).join(" ") }
+
+// The reason that the open form gives for refusing, if it gives one.
+pub fn advice(tab: BrowserTab) -> List<Text> { tab.texts(css("form .alert")) }
 
 pub fn frame_of(tab: BrowserTab) -> Frame {
   box = tab.bounding_box(css("#orchard"))

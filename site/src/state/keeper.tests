@@ -1,13 +1,11 @@
 import test_tabs { BrowserTab, css, open_blank_tab, open_tab }
 import ../rules/fixtures { kept, on, week_old_read, week_old_run }
-import ../steps { blossoms, choose, dig_up, open_with, plant_named, restore, saved_text }
+import ../steps {
+  blossoms, choose, dig_up, names, open_with, plant_named, restore, save_elsewhere, save_unheard,
+  saved, saved_text,
+}
 
 with test_tabs
-
-// Another tab saves these habits, a moment before this one hears of it.
-fn save_unheard(tab: BrowserTab, habits: [Habit]) {
-  tab.store(:unsent, "orchard", saved_text(habits), is_heard: false)
-}
 
 test "each new tree is planted after the others, which keep their history" {
   tab = open_with([week_old_run("x.x")])
@@ -34,8 +32,8 @@ test "every kind of change is saved where it outlasts a killed browser, and nowh
     ["Undo"],
   ] {
     for label in presses { tab.click(label) }
-    expect tab.stored(:unsent, "orchard") != earlier and tab.stored_keys(:local).is_empty()
-    earlier = tab.stored(:unsent, "orchard")
+    expect saved(tab) != earlier and tab.stored_keys(:local).is_empty()
+    earlier = saved(tab)
   }
 }
 
@@ -55,10 +53,10 @@ test "digging up, and undoing that, keep what another tab has only just saved" {
   tab.click("Run")
   save_unheard(tab, [week_old_run("x.x"), week_old_read("x")])
   dig_up(tab)
-  expect tab.stored(:unsent, "orchard") == saved_text([week_old_read("x")])
+  expect saved(tab) == saved_text([week_old_read("x")])
   save_unheard(tab, [week_old_read("xx")])
   tab.click("Undo")
-  expect tab.stored(:unsent, "orchard") == saved_text([week_old_run("x.x"), week_old_read("xx")])
+  expect saved(tab) == saved_text([week_old_run("x.x"), week_old_read("xx")])
 }
 
 test "Undo brings back a check mark that another tab gave the tree just before it was dug up" {
@@ -67,7 +65,7 @@ test "Undo brings back a check mark that another tab gave the tree just before i
   save_unheard(tab, [week_old_read("x")])
   dig_up(tab)
   tab.click("Undo")
-  expect tab.stored(:unsent, "orchard") == saved_text([week_old_read("x")])
+  expect saved(tab) == saved_text([week_old_read("x")])
 }
 
 test "Undo keeps both the tree that was dug up and an older copy that was restored meanwhile" {
@@ -101,10 +99,10 @@ test "a restore is saved even after a save has failed and another tab has saved 
   tab.set_storage_full(true)
   tab.click("Run, today")
   tab.set_storage_full(false)
-  tab.store(:unsent, "orchard", saved_text([week_old_read("x")]))
+  save_elsewhere(tab, saved_text([week_old_read("x")]))
   restore(tab, saved_text([week_old_read("xx")]))
   tab.click("Replace")
-  expect tab.stored(:unsent, "orchard") == saved_text([week_old_read("xx")])
+  expect saved(tab) == saved_text([week_old_read("xx")])
 }
 
 test "a sample tree can be dug up and put back, and one's own tree with the same id stays" {
@@ -114,10 +112,10 @@ test "a sample tree can be dug up and put back, and one's own tree with the same
   tab.click("Visit the sample orchard")
   tab.click("Morning run")
   dig_up(tab)
-  expect tab.texts(css(".habit h3")) == ["Practice piano", "Read before bed"]
-  expect tab.stored(:unsent, "orchard") == saved_text([mine])
+  expect names(tab) == "Practice piano, Read before bed"
+  expect saved(tab) == saved_text([mine])
   tab.click("Undo")
-  expect tab.texts(css(".habit h3")) == ["Practice piano", "Morning run", "Read before bed"]
+  expect names(tab) == "Practice piano, Morning run, Read before bed"
 }
 
 // Opens the page in a browser where an older version of it saved this text.
@@ -145,7 +143,7 @@ test "what an older version saved doesn't come back once it's dug up, or hide a 
   dig_up(tab)
   tab.reload()
   expect tab.has_text(css(".empty"), "Nothing grows here yet")
-  tab.store(:unsent, "orchard", "\{broken")
+  save_elsewhere(tab, "\{broken")
   tab.reload()
   expect tab.is_visible("Your saved orchard couldn't be read")
 }

@@ -1,6 +1,6 @@
 import test_tabs { BrowserTab, css, open_blank_tab, open_tab }
 import ../rules/fixtures { week_old_run }
-import ../steps { blossoms, choose, plant_named, restore, saved_text }
+import ../steps { blossoms, choose, plant_named, restore, save_elsewhere, saved, saved_text }
 
 with test_tabs
 
@@ -20,7 +20,7 @@ fn offered(tab: BrowserTab) -> Text? {
 fn open_with_text(text: Str) -> BrowserTab {
   tab = open_tab("/")
   tab.set_frame_rate(10)
-  tab.store(:unsent, "orchard", text)
+  save_elsewhere(tab, text)
   tab.reload()
   tab
 }
@@ -56,7 +56,7 @@ test "any backup replaces an unreadable save for good, even one that matches an 
   tab.store(:local, "orchard", older)
   restore(tab, backup)
   tab.click("Replace")
-  expect tab.stored(:unsent, "orchard") == backup and offered(tab) == cut_short
+  expect saved(tab) == backup and offered(tab) == cut_short
 }
 
 test "there's no offer until there's a save that can't be read" {
@@ -67,7 +67,7 @@ test "there's no offer until there's a save that can't be read" {
   tab.click("Replace")
   expect offered(tab) is none
   choose(tab, "Back up or restore…")
-  tab.store(:unsent, "orchard", cut_short)
+  save_elsewhere(tab, cut_short)
   expect tab.is_visible(offer)
 }
 
@@ -75,7 +75,7 @@ test "the file has the text exactly, even if it's empty or odd" {
   set_time_limit(2m)
   tab = open_tab("/")
   for text in ["", "\u{feff} \{\r\n\u{0}🍑\n", `{"habits":[{"id":1}]}`] {
-    tab.store(:unsent, "orchard", text)
+    save_elsewhere(tab, text)
     expect offered(tab) == text
   }
 }
@@ -85,7 +85,7 @@ test "whatever saves over an unreadable save, the latest is offered, even one th
   tab = open_with_text("\{zero")
   tab.store(:local, "orchard", "\{older")
   for step, text in ["\{one", "\{two", "\{one", "\{two", "\{two", "\{one", "\{three"] {
-    tab.store(:unsent, "orchard", text, is_heard: step % 2 == 1)
+    save_elsewhere(tab, text, is_heard: step % 2 == 1)
     match step % 3 {
       0 => plant_named(tab, "Swim {step}")
       1 => {
@@ -95,7 +95,7 @@ test "whatever saves over an unreadable save, the latest is offered, even one th
       else => tab.click("Run, today")
     }
 
-    expect tab.stored(:unsent, "orchard") != text and offered(tab) == text
+    expect saved(tab) != text and offered(tab) == text
   }
 }
 
@@ -126,7 +126,7 @@ test "what was done while there was no room is saved once there is, and so is th
   tab = open_with_text(cut_short)
   tab.set_storage_full(true)
   plant_named(tab, "Swim")
-  expect tab.stored(:unsent, "orchard") == cut_short
+  expect saved(tab) == cut_short
   tab.set_storage_full(false)
   tab.click("Swim, today")
   tab.reload()

@@ -1,7 +1,7 @@
 import test_tabs { BrowserTab, css }
 import ../rules/fixtures { numbered }
 import ../rules/geometry { Point }
-import ../steps { click_at, open_with, plot_of }
+import ../steps { click_at, names, open_with, plot_of }
 
 with test_tabs
 
@@ -44,7 +44,7 @@ test "going back from a tree that was opened in the picture stays with the pictu
   tab.resize(390, 800)
   before = tab.bounding_box(css("#orchard"))
   click_at(tab, plot_of(tab, numbered(8), 6).place(Point { y: -60.0 }))
-  expect tab.texts(css(".habit h3")) == ["Habit 6"]
+  expect names(tab) == "Habit 6"
   tab.click("Whole orchard")
   expect tab.bounding_box(css("#orchard")) == before
 }

@@ -3,7 +3,8 @@ import ../rules/fixtures { daily_stretch, kept, on, paused, run, span }
 import ../rules/habit { Habit }
 import ../rules/sample
 import ../steps {
-  blossoms, days_later, dig_up, open_with, rest_days, rest_with_no_end, saved_text, story,
+  advice, blossoms, days_later, dig_up, endless_rests, open_with, progress, rest_days,
+  rest_with_no_end, save_elsewhere, saved, saved_text, story,
 }
 
 with test_tabs
@@ -27,10 +28,6 @@ fn come_back(tab: BrowserTab, name: Str, day: Str) {
 fn cards(tab: BrowserTab) -> List<Text> {
   tab.texts(css(".habit :is(h3, .progress, .eased, .pause span)"))
 }
-
-fn advice(tab: BrowserTab) -> Text { tab.texts(css("form .alert")).join(" ") }
-
-fn saved(tab: BrowserTab) -> Text? { tab.stored(:unsent, "orchard") }
 
 test "a habit that was back on Monday has its whole goal, and can get frost" {
   var tab = open_resting()
@@ -85,7 +82,7 @@ test "a day on or before the start cancels the rest, and a later one keeps the d
   come_back(tab, "Stretch", day)
   tab.click("Stretch")
   expect rest_days(tab) == kept_days and tab.count(css(".pause")) == 0
-  expect days_later(tab, 7).texts(css(".progress"))[1] == "0 of {goal} this week"
+  expect progress(days_later(tab, 7))[1] == "0 of {goal} this week"
 }
 
 test "the day starts at today, which saves just what Resume does" {
@@ -94,7 +91,7 @@ test "the day starts at today, which saves just what Resume does" {
   before = saved(tab) else ""
   tab.click("Resume Run")
   resumed = saved(tab)
-  tab.store(:unsent, "orchard", before)
+  save_elsewhere(tab, before)
   tab.click("Back on… for Run")
   expect tab.value("First day back") == "2027-03-18"
   tab.click("Save")
@@ -119,7 +116,7 @@ test "a day that's refused says why and changes nothing, and nor do Cancel and E
   ] {
     tab.type("First day back", day)
     tab.click("Save")
-    expect advice(tab) == reason and saved(tab) == before
+    expect advice(tab) == [reason] and saved(tab) == before
   }
 
   tab.type("First day back", "2027-03-24")
@@ -140,7 +137,7 @@ test "a form that was filled in on Sunday can't change Sunday on Monday" {
   wait(15h)
   tab.show()
   tab.click("Save")
-  expect advice(tab) == week_is_over and saved(tab) == before
+  expect advice(tab) == [week_is_over] and saved(tab) == before
 }
 
 const rest_has_ended = "Another tab has resumed or dug up this habit, so nothing was changed."
@@ -153,7 +150,7 @@ test "sending it once another tab has resumed changes nothing, even if there's a
   other = open_tab("/")
   other.click("Resume Run")
   tab.click("Save")
-  expect advice(tab) == rest_has_ended
+  expect advice(tab) == [rest_has_ended]
   tab.click("Cancel")
   for each_tab in [tab, other] {
     expect cards(each_tab)[..3] == ["Run", "0 of 1 this week", "Eased from 3 by 3 rest days"]
@@ -167,7 +164,7 @@ test "sending it once another tab has resumed changes nothing, even if there's a
   rest_with_no_end(other, new_start)
   before = saved(other)
   tab.click("Save")
-  expect advice(tab) == rest_has_ended and saved(tab) == before
+  expect advice(tab) == [rest_has_ended] and saved(tab) == before
 }
 
 test "sending it once another tab has dug up the tree changes nothing" {
@@ -178,16 +175,16 @@ test "sending it once another tab has dug up the tree changes nothing" {
   other.click("Run")
   dig_up(other)
   tab.click("Save")
-  expect advice(tab) == rest_has_ended and saved(tab) == saved_text([daily_stretch()])
+  expect advice(tab) == [rest_has_ended] and saved(tab) == saved_text([daily_stretch()])
 }
 
 test "nor does it if the page hasn't yet heard from that tab" {
   left = saved_text(each<List<Habit>>([], [run()], [paused(run(), "2027-03-02")]))
   tab = open_with([paused(run(), "2027-03-01")])
   enter_day(tab, "Run", "2027-03-24")
-  tab.store(:unsent, "orchard", left, is_heard: false)
+  save_elsewhere(tab, left, is_heard: false)
   tab.click("Save")
-  expect advice(tab) == rest_has_ended and saved(tab) == left
+  expect advice(tab) == [rest_has_ended] and saved(tab) == left
 }
 
 const start_has_moved = "Another tab has changed when this rest starts, so nothing was changed."
@@ -196,17 +193,17 @@ test "nor does it if the rest now starts earlier, whether or not the page has he
   tab = days_later(open_with([paused(run(), "2027-03-17"), daily_stretch()]), 17)
   enter_day(tab, "Run", "2027-03-24")
   replanned = saved_text([paused(run(), "2027-03-15"), daily_stretch()])
-  tab.store(:unsent, "orchard", replanned, is_heard: each(false, true))
+  save_elsewhere(tab, replanned, is_heard: each(false, true))
   tab.click("Save")
-  expect advice(tab) == start_has_moved and saved(tab) == replanned
-  expect tab.texts(css(".pause span")) == ["Resting from Mar 15 until you resume"]
+  expect advice(tab) == [start_has_moved] and saved(tab) == replanned
+  expect endless_rests(tab) == ["Resting from Mar 15 until you resume"]
 }
 
 test "it keeps another tab's check mark and new name" {
   tab = open_with([paused(run(), "2027-03-02")])
   enter_day(tab, "Run", "2027-03-05")
   changed = paused(kept("2027-03-01", 3, "x", name: "Jog"), "2027-03-02")
-  tab.store(:unsent, "orchard", saved_text([changed]), is_heard: each(true, false))
+  save_elsewhere(tab, saved_text([changed]), is_heard: each(true, false))
   tab.click("Save")
   expect cards(tab) == ["Jog", "1 of 1, goal met", "Eased from 3 by 3 rest days"]
   expect tab.is_visible("Jog's first day back is Mar 5, 2027.")
@@ -217,9 +214,9 @@ test "the sample's form never reaches a tree of one's own" {
   tab = open_tab("/")
   rest_with_no_end(tab, "2027-03-01")
   enter_day(tab, "Morning run", "2027-03-03")
-  tab.store(:unsent, "orchard", saved_text([twin]))
+  save_elsewhere(tab, saved_text([twin]))
   tab.click("Save")
-  expect advice(tab) == rest_has_ended and saved(tab) == saved_text([twin])
+  expect advice(tab) == [rest_has_ended] and saved(tab) == saved_text([twin])
 }
 
 test "a day that's given in the sample isn't saved" {

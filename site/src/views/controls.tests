@@ -1,6 +1,6 @@
 import test_tabs { BrowserTab, css, wait }
 import ../rules/fixtures { kept, week_old_read }
-import ../steps { open_with }
+import ../steps { blossoms, open_with, saved }
 
 with test_tabs
 
@@ -8,25 +8,23 @@ fn open_to_replay() -> BrowserTab {
   open_with([kept("2027-02-01", 2, "x.x.... x...... xx..... ......x"), week_old_read("xx")])
 }
 
-fn picture(tab: BrowserTab) -> Text { tab.name_of(css("#orchard")) }
-
 const in_full = "The orchard. Run has 6 blossoms. Read has 2 blossoms."
 
 test "the slider shows the orchard as it stood on a day" {
   tab = open_to_replay()
-  expect picture(tab) == in_full
+  expect blossoms(tab) == in_full
   tab.type("Day shown", "-14")
-  expect picture(tab) == "The orchard. Run has 4 blossoms."
+  expect blossoms(tab) == "The orchard. Run has 4 blossoms."
   expect tab.texts(css(".when strong")) == ["February 2027"] and tab.is_visible("Feb 15, 2027")
   tab.click("Back to today")
-  expect picture(tab) == in_full and tab.value("Day shown") == "0"
+  expect blossoms(tab) == in_full and tab.value("Day shown") == "0"
 }
 
 test "a replay starts at the first planting, can be paused, and ends on today" {
   tab = open_to_replay()
-  saved = tab.stored(:unsent, "orchard")
+  before = saved(tab)
   tab.click("Replay")
-  expect picture(tab) == "The orchard. Run has 1 blossom."
+  expect blossoms(tab) == "The orchard. Run has 1 blossom."
   wait(1s)
   tab.click("Pause")
   paused = tab.value("Day shown")
@@ -35,8 +33,8 @@ test "a replay starts at the first planting, can be paused, and ends on today" {
   expect tab.value("Day shown") == paused
   tab.click("Go on")
   wait(3s)
-  expect picture(tab) == in_full and tab.is_visible("Replay")
-  expect tab.stored(:unsent, "orchard") == saved
+  expect blossoms(tab) == in_full and tab.is_visible("Replay")
+  expect saved(tab) == before
 }
 
 test "a check mark during a replay counts for the real today, and brings the picture back" {
@@ -44,7 +42,7 @@ test "a check mark during a replay counts for the real today, and brings the pic
   tab.click("Replay")
   tab.click("Run, today")
   wait(500ms)
-  expect picture(tab) == "The orchard. Run has 7 blossoms. Read has 2 blossoms."
+  expect blossoms(tab) == "The orchard. Run has 7 blossoms. Read has 2 blossoms."
   expect tab.attribute("Run, Mar 1, 2027", "aria-pressed") == "true"
 }
 

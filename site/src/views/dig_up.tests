@@ -1,7 +1,9 @@
 import test_tabs { BrowserTab, css, open_tab, wait }
 import ../rules/fixtures { kept, on, run_stretch_read, week_old_run }
 import ../rules/sample
-import ../steps { blossoms, dig_up, open_with, plant_named, saved_text }
+import ../steps {
+  blossoms, dig_up, names, open_with, plant_named, save_elsewhere, saved, saved_text,
+}
 
 with test_tabs
 
@@ -14,8 +16,7 @@ fn open_week_old_run() -> BrowserTab {
 fn question(tab: BrowserTab) -> Text { tab.texts(css(".confirm :is(h2, p)")).join(" ") }
 
 fn is_untouched(tab: BrowserTab) -> Bool {
-  tab.stored(:unsent, "orchard") == saved_text([week_old_run("x.x.x")])
-    and tab.count(css("#back")) == 1
+  saved(tab) == saved_text([week_old_run("x.x.x")]) and tab.count(css("#back")) == 1
 }
 
 test "digging up asks first, and only a yes takes the tree, which Undo brings back" {
@@ -83,8 +84,8 @@ test "the question goes if another tab takes its tree away, or puts another in i
   other = kept("2027-02-22", 2, "x.x.x", name: "Swim", id: each(1, 2))
   tab = open_week_old_run()
   tab.click("Dig up")
-  tab.store(:unsent, "orchard", saved_text([other]))
-  expect question(tab) == "" and tab.stored(:unsent, "orchard") == saved_text([other])
+  save_elsewhere(tab, saved_text([other]))
+  expect question(tab) == "" and saved(tab) == saved_text([other])
 }
 
 test "the sample asks too, and its question never reaches a tree of one's own" {
@@ -93,8 +94,8 @@ test "the sample asks too, and its question never reaches a tree of one's own" {
   tab.click("Morning run")
   tab.click("Dig up")
   expect question(tab) == "Dig up Morning run? It has {twin.checks.size} check marks."
-  tab.store(:unsent, "orchard", saved_text([twin]))
-  expect question(tab) == "" and tab.stored(:unsent, "orchard") == saved_text([twin])
+  save_elsewhere(tab, saved_text([twin]))
+  expect question(tab) == "" and saved(tab) == saved_text([twin])
 }
 
 fn dig_up_named(tab: BrowserTab, names: [Str]) {
@@ -111,14 +112,12 @@ fn undo(tab: BrowserTab, names: [Str]) {
   }
 }
 
-fn names(tab: BrowserTab) -> Text { tab.texts(css(".habit h3")).join(", ") }
-
 test "two Undos in either order leave the orchard as it was, and the key 1 with the same habit" {
   set_time_limit(2m)
   tab = open_with(run_stretch_read())
   dig_up_named(tab, ["Run", "Stretch"])
   undo(tab, each(["Run", "Stretch"], ["Stretch", "Run"]))
-  expect tab.stored(:unsent, "orchard") == saved_text(run_stretch_read())
+  expect saved(tab) == saved_text(run_stretch_read())
   tab.reload()
   tab.press("1")
   expect names(tab) == "Run, Stretch, Read" and blossoms(tab).contains("Run has 1 blossom.")

@@ -1,6 +1,9 @@
 import test_tabs { BrowserTab, css, open_blank_tab, open_tab, wait }
 import ../rules/fixtures { kept, paused, run, span, week_old_read, week_old_run }
-import ../steps { blossoms, days_later, open_with, rest_days, story, visit_with }
+import ../steps {
+  blossoms, days_later, endless_rests, figures, open_with, progress, rest_days, save_elsewhere,
+  saved, story, visit_with,
+}
 
 with test_tabs
 
@@ -13,10 +16,10 @@ test "today's check mark is counted and saved, and a second press takes it back"
     == ["0 of 2 this week 1 fan ready for one lean week", "0 of 1 this week"]
   tab.click("Read, today")
   tab.reload()
-  expect tab.texts(css(".progress")) == ["0 of 2 this week", "1 of 1, goal met"]
+  expect progress(tab) == ["0 of 2 this week", "1 of 1, goal met"]
   expect tab.attribute("Read, Mar 1, 2027", "aria-pressed") == "true"
   tab.click("Read, today")
-  expect tab.texts(css(".progress")) == ["0 of 2 this week", "0 of 1 this week"]
+  expect progress(tab) == ["0 of 2 this week", "0 of 1 this week"]
 }
 
 test "a page that's left open moves on at midnight, and an extra check mark earns a fan" {
@@ -44,10 +47,10 @@ test "a page that stays in view brings frost at Sunday's midnight, and not befor
   visit_with(tab, [week_old_run("x")])
   tab.click("Run")
   wait(59m)
-  expect tab.texts(css(".figures dd")) == ["1", "0", "0", "0"]
+  expect figures(tab) == "1 0 0 0"
   expect tab.is_enabled("Rest in the week of Feb 22")
   wait(1m)
-  expect tab.texts(css(".figures dd")) == ["1", "0", "0", "1"]
+  expect figures(tab) == "1 0 0 1"
   expect not tab.is_visible("Rest in the week of Feb 22")
 }
 
@@ -68,12 +71,10 @@ test "waiting fans are all for one lean week, and the card says so on a small ph
 }
 
 test "the fans shelter that one week, and the next has frost" {
-  open_read().close()
-  wait(24h * 14)
-  tab = open_tab("/")
+  tab = days_later(open_read(), 14)
   expect tab.texts(css(".habit p")) == ["0 of 1 this week"]
   tab.click("Read")
-  expect [3, 4].map(row => tab.name_of(css(".week:nth-child({row}) .verdict"))) == [
+  expect [1, 2].map(row => story(tab, row)) == [
     "Week of Mar 1, 2027: 0 of 1. Sheltered by 3 fans.",
     "Week of Mar 8, 2027: 0 of 1. Frost, with no fan to keep it off.",
   ]
@@ -85,15 +86,15 @@ test "two tabs keep each other's check marks" {
   first.click("Run, today")
   second.click("Read, today")
   for tab in [first, second] {
-    expect tab.texts(css(".progress")) == ["1 of 1, goal met", "1 of 2 this week"]
+    expect progress(tab) == ["1 of 1, goal met", "1 of 2 this week"]
   }
 }
 
 test "the sample can be checked, and isn't saved" {
   tab = open_tab("/")
   tab.click("Morning run, today")
-  expect tab.texts(css(".progress"))[1] == "1 of 4 this week"
-  expect tab.stored(:unsent, "orchard") is none
+  expect progress(tab)[1] == "1 of 4 this week"
+  expect saved(tab) is none
 }
 
 test "an eased week's card and story go by the eased goal, and say what eased it" {
@@ -122,9 +123,9 @@ test "the start of a rest has its year whenever that isn't this one" {
   read = paused(kept("2027-03-01", 3, "", name: "Read", id: 2), "2028-01-05")
   new_years_eve = days_later(open_with([paused(run(), "2027-03-01"), read]), 305)
   expect new_years_eve.is_visible("Friday, December 31, 2027")
-  expect new_years_eve.texts(css(".pause span"))
+  expect endless_rests(new_years_eve)
     == ["Resting from Jan 5, 2028 until you resume", "Resting from Mar 1 until you resume"]
-  expect days_later(new_years_eve, 1).texts(css(".pause span"))
+  expect endless_rests(days_later(new_years_eve, 1))
     == ["Resting from Jan 5 until you resume", "Resting from Mar 1, 2027 until you resume"]
 }
 
@@ -135,13 +136,13 @@ const older_save =
 
 test "a save with whole weeks of rest turns out as it did, and yesterday can be checked" {
   tab = open_with([])
-  tab.store(:unsent, "orchard", older_save)
+  save_elsewhere(tab, older_save)
   tab.reload()
   tab.click("Read")
-  expect tab.texts(css(".figures dd")) == ["3", "1", "1", "0"]
+  expect figures(tab) == "3 1 1 0"
   expect rest_days(tab) == "8 9 10 11 12 13 14"
   tab.type("Day shown", "-20")
-  expect tab.texts(css(".figures dd")) == ["2", "1", "0", "0"]
+  expect figures(tab) == "2 1 0 0"
   for target in ["Whole orchard", css(".day", text: "Yesterday")] { tab.click(target) }
   expect blossoms(tab) == "The orchard. Read has 4 blossoms."
   for label in ["Read", "Earlier month"] { tab.click(label) }

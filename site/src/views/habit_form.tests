@@ -1,6 +1,9 @@
 import test_tabs { css, open_tab, role }
 import ../rules/fixtures { kept, on, week_old_run }
-import ../steps { open_with, saved_text }
+import ../steps {
+  advice, figures, names, open_with, plant_named, progress, save_elsewhere, save_unheard, saved,
+  saved_text,
+}
 
 with test_tabs
 
@@ -13,8 +16,8 @@ test "the first habit that's planted takes the sample's place, and is saved" {
   tab.click("Plant it")
   tab.reload()
   expect not tab.is_visible("This is a sample orchard")
-  expect tab.texts(css(".habit h3")) == ["Morning run"]
-  expect tab.texts(css(".progress")) == ["0 of 2 this week"]
+  expect names(tab) == "Morning run"
+  expect progress(tab) == ["0 of 2 this week"]
 }
 
 test "a habit can begin in the past, with the color that was chosen" {
@@ -24,17 +27,17 @@ test "a habit can begin in the past, with the color that was chosen" {
   tab.click("lilac")
   tab.type(css("[type=date]"), "2027-02-15")
   tab.press_in("Name", "enter")
-  expect (tab.stored(:unsent, "orchard") else "").contains(`"variety":"lilac"`)
+  expect (saved(tab) else "").contains(`"variety":"lilac"`)
   tab.click("Swim")
   expect tab.is_visible("3 times a week. Planted on Feb 15, 2027.")
-  expect tab.texts(css(".figures dd")) == ["0", "0", "0", "2"]
+  expect figures(tab) == "0 0 0 2"
 }
 
 test "each mistake gets its own advice, and plants nothing" {
   set_time_limit(2m)
   tab = open_with([kept("2027-03-01", 1, "")])
   tab.click("Plant a habit")
-  for (name, start, advice) in [
+  for (name, start, reason) in [
     (" ", "2027-03-01", "Give the habit a name."),
     ("\u{200b}", "2027-03-01", "Give the habit a name."),
     ("RUN", "2027-03-01", "Another tree has that name."),
@@ -46,11 +49,11 @@ test "each mistake gets its own advice, and plants nothing" {
     tab.type("Name", name)
     tab.type(css("[type=date]"), start)
     tab.click("Plant it")
-    expect tab.texts(css("form .alert")) == [advice]
+    expect advice(tab) == [reason]
   }
 
   tab.click("Cancel")
-  expect tab.texts(css(".habit h3")) == ["Run"]
+  expect names(tab) == "Run"
 }
 
 test "saving the form changes just the fields that were edited, whatever else has been saved" {
@@ -64,7 +67,7 @@ test "saving the form changes just the fields that were edited, whatever else ha
   var habit = kept("2027-02-22", 2, "xx", name: "Sprint")
   habit.variety = :coral
   habit.set_goal(5, on("2027-03-01"))
-  tab.store(:unsent, "orchard", saved_text([habit]), is_heard: false)
+  save_unheard(tab, [habit])
 
   match edited {
     "name" => {
@@ -83,7 +86,7 @@ test "saving the form changes just the fields that were edited, whatever else ha
   }
 
   tab.click("Save")
-  expect tab.stored(:unsent, "orchard") == saved_text([habit])
+  expect saved(tab) == saved_text([habit])
 }
 
 test "whatever the trees are called, only a name that's edited can be refused or changed" {
@@ -95,14 +98,14 @@ test "whatever the trees are called, only a name that's edited can be refused or
   for target in [css("#open-1"), "Change", "lilac", "Every day", "Save"] { tab.click(target) }
   habit.variety = :lilac
   habit.set_goal(7, on("2027-03-01"))
-  expect tab.stored(:unsent, "orchard") == saved_text([habit, other])
+  expect saved(tab) == saved_text([habit, other])
 
   tab.click("Change")
   tab.type("Name", "run")
   tab.click("blush")
   tab.click("Save")
-  expect tab.texts(css("form .alert")) == ["Another tree has that name."]
-  expect tab.stored(:unsent, "orchard") == saved_text([habit, other])
+  expect advice(tab) == ["Another tree has that name."]
+  expect saved(tab) == saved_text([habit, other])
 }
 
 test "a form that's left half filled starts afresh" {
@@ -117,10 +120,8 @@ test "a form that's left half filled starts afresh" {
 
 test "a saved orchard that can't be read is reported, and planting doesn't erase it" {
   tab = open_tab("/")
-  tab.store(:unsent, "orchard", "\{broken")
+  save_elsewhere(tab, "\{broken")
   expect tab.is_visible("Your saved orchard couldn't be read")
-  tab.click("Plant a habit")
-  tab.type("Name", "Swim")
-  tab.click("Plant it")
+  plant_named(tab, "Swim")
   expect tab.stored(:unsent, "orchard.unread") == "\{broken"
 }

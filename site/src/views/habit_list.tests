@@ -1,5 +1,8 @@
 import test_tabs { BrowserTab, css, open_tab }
-import ../steps { blossoms, choose, days_later, enter_rest, open_with, rest_days, restore, story }
+import ../steps {
+  blossoms, choose, days_later, endless_rests, enter_rest, figures, names, open_with, rest_days,
+  restore, saved, story,
+}
 import ../rules/fixtures { mixed_goals }
 
 with test_tabs
@@ -12,14 +15,10 @@ fn send_for_run(tab: BrowserTab, button: Str, first: Str, last: Str = "") {
   for label in [button, "Whole orchard"] { tab.click(label) }
 }
 
-fn names(tab: BrowserTab) -> Text { tab.texts(css(".habit h3")).join(", ") }
-
-fn pauses(tab: BrowserTab) -> List<Text> { tab.texts(css(".pause span")) }
-
 test "a rest with no end outlasts clearing, a reload and a backup, and Resume ends it" {
   set_time_limit(3m)
   first = open_with(mixed_goals())
-  picture = blossoms(first)
+  before = blossoms(first)
   send_for_run(first, "Plan it", "2027-04-05", last: "2027-04-11")
   send_for_run(first, "Plan it", "2027-03-01")
   send_for_run(first, "Clear rest", "2027-03-02", last: "2027-03-03")
@@ -32,20 +31,20 @@ test "a rest with no end outlasts clearing, a reload and a backup, and Resume en
   phone = open_tab("/", browser: "phone")
   restore(phone, first.downloads()[0].body)
   phone.click("Replace")
-  expect phone.stored(:unsent, "orchard") == first.stored(:unsent, "orchard")
+  expect saved(phone) == saved(first)
   for each_tab in [first, phone] {
-    expect names(each_tab) == "Stretch, Call home, Run" and blossoms(each_tab) == picture
-    expect pauses(each_tab) == ["Resting from Mar 1 until you resume"]
+    expect names(each_tab) == "Stretch, Call home, Run" and blossoms(each_tab) == before
+    expect endless_rests(each_tab) == ["Resting from Mar 1 until you resume"]
   }
 
   phone.close()
   tab = days_later(first, 17)
   tab.press_in("Resume Run", "enter")
-  expect names(tab) == "Run, Stretch, Call home" and pauses(tab).is_empty()
+  expect names(tab) == "Run, Stretch, Call home" and endless_rests(tab).is_empty()
   expect tab.is_focused(css("#card-1"))
   expect tab.texts(css("#card-1 p span")) == ["0 of 1 this week", "Eased from 3 by 3 rest days"]
   tab.click("Run")
-  expect tab.texts(css(".figures dd")) == ["0", "0", "0", "0"]
+  expect figures(tab) == "0 0 0 0"
   expect rest_days(tab) == "1 2 3 4 5 6 7 8 9 10 11 12 13 14 15 16 17"
   expect story(tab, 1) == "Week of Mar 1, 2027: 0 of 3. Planned rest, so no frost."
   tab.click("Later month")
@@ -57,7 +56,7 @@ test "a card goes last only once its rest with no end has begun" {
   var tab = open_with(mixed_goals())
   send_for_run(tab, "Plan it", "2027-03-04")
   tab = days_later(tab, 2)
-  expect pauses(tab) == ["Resting from Mar 4 until you resume"]
+  expect endless_rests(tab) == ["Resting from Mar 4 until you resume"]
   expect names(tab) == "Run, Stretch, Call home"
   tab = days_later(tab, 1)
   expect names(tab) == "Stretch, Call home, Run"

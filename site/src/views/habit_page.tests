@@ -1,7 +1,9 @@
-import test_tabs { BrowserTab, css, open_tab, wait }
+import test_tabs { BrowserTab, css, open_tab }
 import ../rules/fixtures { kept, on }
 import ../rules/rest { Span }
-import ../steps { dig_up, open_with, saved_text, story }
+import ../steps {
+  days_later, dig_up, figures, names, open_with, plant_named, progress, saved, saved_text, story,
+}
 
 with test_tabs
 
@@ -11,9 +13,6 @@ fn open_weathered_run() -> BrowserTab {
   tab.click("Run")
   tab
 }
-
-// The blossoms, the goals met, the sheltered weeks and the frosts.
-fn figures(tab: BrowserTab) -> Text { tab.texts(css(".figures dd")).join(" ") }
 
 test "a tree's page adds up its history, and tells each week's story" {
   tab = open_weathered_run()
@@ -40,7 +39,7 @@ test "in a replay, the figures are those of the day shown" {
     ("2027-02-22", "10 2 1 1"),
   ] {
     tab.type("Day shown", "{on(date) - on("2027-03-01")}")
-    expect figures(tab) == expected and tab.texts(css(".progress")) == ["0 of 2 this week"]
+    expect figures(tab) == expected and progress(tab) == ["0 of 2 this week"]
   }
 
   tab.click("Back to today")
@@ -68,9 +67,7 @@ test "rest that's planned for a later month is kept for just that week" {
   tab.click("Later month")
   expect tab.texts(css(".month h3")) == ["April 2027"]
   tab.click("Rest in the week of Apr 12")
-  tab.close()
-  wait(24h * 56)
-  later = open_tab("/")
+  later = days_later(tab, 56)
   later.click("Run")
   expect figures(later) == "11 3 1 8"
   expect story(later, 3) == "Week of Apr 12, 2027: 0 of 2. Planned rest, so no frost."
@@ -81,10 +78,8 @@ test "a week of planned rest passes without frost" {
   tab.click("Rest in the week of Mar 1")
   tab.click("Rest in the week of Mar 8")
   tab.click("Rest in the week of Mar 8")
-  expect tab.texts(css(".progress")) == ["Resting this week"]
-  tab.close()
-  wait(24h * 14)
-  later = open_tab("/")
+  expect progress(tab) == ["Resting this week"]
+  later = days_later(tab, 14)
   later.click("Run")
   expect figures(later) == "11 3 1 2"
   expect story(later, 1) == "Week of Mar 1, 2027: 0 of 2. Planned rest, so no frost."
@@ -97,8 +92,8 @@ test "a higher goal counts from this week, and brings no frost to the past" {
   tab.type("Name", "Jog")
   tab.click("Every day")
   tab.click("Save")
-  expect tab.texts(css(".habit h3")) == ["Jog"] and figures(tab) == "11 3 1 1"
-  expect tab.texts(css(".progress")) == ["0 of 7 this week"]
+  expect names(tab) == "Jog" and figures(tab) == "11 3 1 1"
+  expect progress(tab) == ["0 of 7 this week"]
   expect tab.is_visible("Every day. Planted on Jan 20, 2027.")
 }
 
@@ -112,11 +107,11 @@ test "a new name leaves the goal and the color alone, and a goal can go back to 
   tab.type("Name", "Jog")
   tab.click("Save")
   habit.name = "Jog"
-  expect tab.stored(:unsent, "orchard") == saved_text([habit])
+  expect saved(tab) == saved_text([habit])
   tab.click("Change")
   tab.click("3 times a week")
   tab.click("Save")
-  expect tab.texts(css(".progress")) == ["0 of 3 this week"]
+  expect progress(tab) == ["0 of 3 this week"]
 }
 
 test "a new name keeps the goal that another tab set while the form was open" {
@@ -132,9 +127,9 @@ test "a new name keeps the goal that another tab set while the form was open" {
 test "a tree that's dug up by mistake comes back whole" {
   tab = open_weathered_run()
   dig_up(tab)
-  expect tab.texts(css(".habit h3")) == ["Read"]
+  expect names(tab) == "Read"
   tab.click("Undo")
-  expect tab.texts(css(".habit h3")) == ["Run", "Read"]
+  expect names(tab) == "Run, Read"
   tab.click("Run")
   expect figures(tab) == "11 3 1 1"
 }
@@ -155,11 +150,9 @@ test "undoing in the sample never puts a sample tree in one's own orchard" {
   tab = open_tab("/")
   tab.click("Morning run")
   dig_up(tab)
-  tab.click("Plant a habit")
-  tab.type("Name", "Swim")
-  tab.click("Plant it")
+  plant_named(tab, "Swim")
   tab.click("Undo")
-  expect tab.texts(css(".habit h3")) == ["Swim"]
+  expect names(tab) == "Swim"
 }
 
 test "a tree's page closes when another tab digs it up" {
@@ -167,7 +160,7 @@ test "a tree's page closes when another tab digs it up" {
   other = open_tab("/")
   other.click("Run")
   dig_up(other)
-  expect tab.texts(css(".habit h3")) == ["Read"]
+  expect names(tab) == "Read"
 }
 
 test "the calendar marks each finished week, and counts only unspent fans as ready" {

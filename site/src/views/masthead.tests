@@ -1,6 +1,6 @@
 import test_tabs { becomes_true, css, open_blank_tab, open_tab }
 import ../rules/fixtures { kept, week_old_run }
-import ../steps { choose, open_with, restore, saved_text }
+import ../steps { choose, names, open_with, restore, save_elsewhere, saved, saved_text }
 
 with test_tabs
 
@@ -16,28 +16,28 @@ test "a backup takes the orchard to another browser" {
     "You have 0 trees with 0 check marks. The backup has 1 tree with 3 check marks."
   )
   phone.click("Replace")
-  expect phone.stored(:unsent, "orchard") == tab.stored(:unsent, "orchard")
-  expect phone.texts(css(".habit h3")) == ["Run"]
+  expect saved(phone) == saved(tab)
+  expect names(phone) == "Run"
 }
 
 test "the wrong file, or a change of mind, leaves the orchard as it was" {
   tab = open_with([week_old_run("x.x.x..")])
-  saved = tab.stored(:unsent, "orchard")
+  before = saved(tab)
   restore(tab, `{"name": "something else"}`)
   expect tab.is_visible("That file isn't a backup of an orchard, so nothing was changed.")
   tab.click("Close")
   restore(tab, `{"habits": []}`)
   tab.click("Cancel")
-  expect tab.stored(:unsent, "orchard") == saved
+  expect saved(tab) == before
 }
 
 test "a visit to the sample leaves one's own orchard alone" {
   tab = open_with([kept("2027-03-01", 2, "")])
-  saved = tab.stored(:unsent, "orchard")
+  before = saved(tab)
   choose(tab, "Visit the sample orchard")
   tab.click("Morning run, today")
   tab.click("Back to my orchard")
-  expect tab.texts(css(".habit h3")) == ["Run"] and tab.stored(:unsent, "orchard") == saved
+  expect names(tab) == "Run" and saved(tab) == before
 }
 
 test "a backup that's made while visiting the sample has one's own orchard" {
@@ -45,7 +45,7 @@ test "a backup that's made while visiting the sample has one's own orchard" {
   choose(tab, "Visit the sample orchard")
   choose(tab, "Back up or restore…")
   tab.click("Download a backup")
-  expect tab.stored(:unsent, "orchard") == tab.downloads()[0].text()
+  expect saved(tab) == tab.downloads()[0].text()
 }
 
 test "the picture can be saved as a PNG" {
@@ -58,7 +58,7 @@ test "the picture can be saved as a PNG" {
 
 test "restoring over a save that can't be read says so" {
   tab = open_tab("/")
-  tab.store(:unsent, "orchard", `{"habits":[{"name":"Café`)
+  save_elsewhere(tab, `{"habits":[{"name":"Café`)
   restore(tab, saved_text([week_old_run("x")]))
   expect tab.texts(css(".confirm p"))
     == ["Your saved orchard couldn't be read. The backup has 1 tree with 1 check mark."]
@@ -77,7 +77,7 @@ test "Restore says what would be replaced, whichever version saved it" {
   tab = open_blank_tab()
   tab.store(:local, "orchard", older.0)
   tab.visit("/")
-  tab.store(:unsent, "orchard", newer.0)
+  save_elsewhere(tab, newer.0)
   tab.reload()
   restore(tab, saved_text([]))
   at_stake = if newer.0 is none { older.1 } else { newer.1 }
@@ -88,10 +88,10 @@ test "Restore keeps up with a save that changes while it asks" {
   tab = open_tab("/")
   restore(tab, saved_text([]))
   for (text, at_stake) in saves {
-    tab.store(:unsent, "orchard", text)
+    save_elsewhere(tab, text)
     expect tab.texts(css(".confirm p")) == ["{at_stake} The backup has 0 trees with 0 check marks."]
   }
 
   tab.click("Replace")
-  expect tab.stored(:unsent, "orchard") == saved_text([]) and tab.count(css(".confirm")) == 0
+  expect saved(tab) == saved_text([]) and tab.count(css(".confirm")) == 0
 }

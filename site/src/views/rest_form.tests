@@ -1,7 +1,8 @@
 import test_tabs { BrowserTab, css, open_tab, role, wait }
 import ../rules/fixtures { daily_stretch, kept, mixed_goals, paused, run, stretch }
 import ../steps {
-  blossoms, days_later, enter_rest, open_with, rest_days, rest_with_no_end, saved_text, story,
+  advice, blossoms, days_later, enter_rest, figures, open_with, progress, rest_days,
+  rest_with_no_end, save_elsewhere, save_unheard, saved, saved_text, story,
 }
 
 with test_tabs
@@ -13,8 +14,6 @@ fn open_with_trip() -> BrowserTab {
   tab.click("Plan it")
   tab
 }
-
-fn progress(tab: BrowserTab) -> List<Text> { tab.texts(css(".progress")) }
 
 fn chosen(tab: BrowserTab) -> List<Text> { tab.texts(css("fieldset label:has(:checked)")) }
 
@@ -28,7 +27,7 @@ test "a trip eases each habit's goal in both of its weeks, and in no other" {
   tab = days_later(tab, 7)
   expect progress(tab) == ["0 of 3 this week", "0 of 7 this week", "0 of 1 this week"]
   tab.click("Call home")
-  expect tab.texts(css(".figures dd")) == ["0", "0", "0", "0"]
+  expect figures(tab) == "0 0 0 0"
   expect story(tab, 2) == "Week of Mar 8, 2027: 0 of 1. Planned rest, so no frost."
 }
 
@@ -63,12 +62,12 @@ test "days that are planned twice count once, and can be cleared for just the op
     enter_rest(tab, first, "2027-03-11")
     expect chosen(tab) == ["Run"]
     tab.click(button)
-    saves.push(tab.stored(:unsent, "orchard") else "")
+    saves.push(saved(tab) else "")
   }
 
   for label in ["Change", "5 times a week", "Save"] { tab.click(label) }
   expect progress(tab) == ["0 of 2 this week"] and rest_days(tab) == "4 5 6 7 8 9"
-  saves.push(tab.stored(:unsent, "orchard") else "")
+  saves.push(saved(tab) else "")
 
   // Each of those three saves is opened in the week of March 8.
   later = days_later(tab, 7)
@@ -84,7 +83,7 @@ const too_late = "Rest can be planned 365 days ahead, up to Mar 7, 2028."
 test "each mistake is refused whole, with its reason, whether it plans or clears" {
   set_time_limit(3m)
   tab = days_later(open_with_trip(), 7)
-  saved = tab.stored(:unsent, "orchard")
+  before = saved(tab)
   tab.click("Plan rest")
   for (first, last, reason) in [
     ("2027-03-07", "2027-03-09", too_early),
@@ -101,15 +100,15 @@ test "each mistake is refused whole, with its reason, whether it plans or clears
       tab.type("First day", first)
       tab.type("Last day", last)
       tab.click(button)
-      expect tab.texts(css("form .alert")) == [reason]
+      expect advice(tab) == [reason]
     }
   }
 
   tab.type("Last day", "2028-03-07")
   for name in chosen(tab) { tab.click(role(:checkbox, name)) }
   tab.click("Plan it")
-  expect tab.texts(css("form .alert")) == ["Choose at least one habit."]
-  expect tab.stored(:unsent, "orchard") == saved
+  expect advice(tab) == ["Choose at least one habit."]
+  expect saved(tab) == before
   for target in [role(:checkbox, "Stretch"), "Plan it"] { tab.click(target) }
   expect progress(tab) == ["0 of 2 this week", "Resting this week", "Resting this week"]
 }
@@ -117,14 +116,14 @@ test "each mistake is refused whole, with its reason, whether it plans or clears
 test "a form that was filled in on Sunday can't change Sunday on Monday" {
   set_time_limit(2m)
   tab = days_later(open_with_trip(), 6)
-  saved = tab.stored(:unsent, "orchard")
+  before = saved(tab)
   enter_rest(tab, "2027-03-07", "2027-03-10")
   tab.hide()
   wait(15h)
   tab.show()
   for button in ["Plan it", "Clear rest"] {
     tab.click(button)
-    expect tab.texts(css("form .alert")) == [too_early] and tab.stored(:unsent, "orchard") == saved
+    expect advice(tab) == [too_early] and saved(tab) == before
   }
 }
 
@@ -133,7 +132,7 @@ fn open_resting_from(from: Str) -> BrowserTab {
   days_later(open_with([paused(run(), from), stretch()]), 17)
 }
 
-fn pauses(tab: BrowserTab) -> List<Text> { tab.texts(css(".habit :is(h3, .pause span)")) }
+fn names_and_rests(tab: BrowserTab) -> List<Text> { tab.texts(css(".habit :is(h3, .pause span)")) }
 
 fn since(date: Str) -> Text { "Resting from {date} until you resume" }
 
@@ -144,20 +143,20 @@ fn already_resting(name: Str) -> Text {
 test "a second rest with no end is refused whole if either is still to come, and names its habit" {
   set_time_limit(3m)
   tab = open_resting_from("2027-03-10")
-  var saved = tab.stored(:unsent, "orchard")
+  var before = saved(tab)
   rest_with_no_end(tab, "2027-06-01")
-  expect tab.texts(css("form .alert")) == [already_resting("Run")]
-  expect tab.stored(:unsent, "orchard") == saved
+  expect advice(tab) == [already_resting("Run")]
+  expect saved(tab) == before
   for target in [role(:checkbox, "Run"), "Plan it"] { tab.click(target) }
-  expect pauses(tab) == ["Stretch", since("Jun 1"), "Run", since("Mar 10")]
+  expect names_and_rests(tab) == ["Stretch", since("Jun 1"), "Run", since("Mar 10")]
 
-  saved = tab.stored(:unsent, "orchard")
+  before = saved(tab)
   tab.click("Stretch")
   rest_with_no_end(tab, "2027-06-01")
-  expect tab.count(css("form")) == 0 and tab.stored(:unsent, "orchard") == saved
+  expect tab.count(css("form")) == 0 and saved(tab) == before
   rest_with_no_end(tab, "2027-03-18")
-  expect tab.texts(css("form .alert")) == [already_resting("Stretch")]
-  expect tab.stored(:unsent, "orchard") == saved
+  expect advice(tab) == [already_resting("Stretch")]
+  expect saved(tab) == before
 }
 
 test "dated rest can be planned under a rest with no end, and outlasts it" {
@@ -174,12 +173,12 @@ test "of two rests with no end that have both begun, the earlier start stands" {
   set_time_limit(2m)
   tab = open_resting_from("2027-03-17")
   rest_with_no_end(tab, "2027-03-19")
-  expect tab.texts(css("form .alert")) == [already_resting("Run")]
+  expect advice(tab) == [already_resting("Run")]
   tab.type("First day", "2027-03-18")
   tab.click("Plan it")
-  expect pauses(tab) == ["Run", since("Mar 17"), "Stretch", since("Mar 18")]
+  expect names_and_rests(tab) == ["Run", since("Mar 17"), "Stretch", since("Mar 18")]
   rest_with_no_end(tab, "2027-03-15")
-  expect pauses(tab) == ["Run", since("Mar 15"), "Stretch", since("Mar 15")]
+  expect names_and_rests(tab) == ["Run", since("Mar 15"), "Stretch", since("Mar 15")]
 }
 
 test "the refusal goes by what's saved and the date when it's sent, and names every such habit" {
@@ -188,9 +187,9 @@ test "the refusal goes by what's saved and the date when it's sent, and names ev
   enter_rest(tab, "2027-03-02", "")
   tab.click("No end")
   resting = saved_text([run(), stretch()].map(habit => paused(habit, "2027-03-01")))
-  tab.store(:unsent, "orchard", resting, is_heard: false)
+  save_elsewhere(tab, resting, is_heard: false)
   tab.click("Plan it")
-  expect tab.texts(css("form .alert")) == [
+  expect advice(tab) == [
     "Run and Stretch already have rests with no end. End those rests first, or leave the habits out.",
   ]
 
@@ -198,14 +197,14 @@ test "the refusal goes by what's saved and the date when it's sent, and names ev
   wait(15h)
   tab.show()
   tab.click("Plan it")
-  expect tab.count(css("form")) == 0 and tab.stored(:unsent, "orchard") == resting
+  expect tab.count(css("form")) == 0 and saved(tab) == resting
 }
 
 test "a plan keeps what another tab has only just saved, and leaves a new tree unchosen" {
   tab = open_with(mixed_goals())
   enter_rest(tab, "2027-03-04", "2027-03-09")
   others = [kept("2027-03-01", 3, "x"), kept("2027-03-01", 2, "", name: "Swim", id: 4)]
-  tab.store(:unsent, "orchard", saved_text(others), is_heard: false)
+  save_unheard(tab, others)
   tab.click("Plan it")
   expect progress(tab) == ["1 of 1, goal met", "0 of 2 this week"]
   expect tab.is_visible("Rest is planned for 1 habit.")
@@ -216,7 +215,7 @@ test "rest that's planned in the sample isn't saved" {
   enter_rest(tab, "2027-03-01", "2027-03-07")
   tab.click("Plan it")
   expect progress(tab) == List.filled(3, "Resting this week")
-  expect tab.stored(:unsent, "orchard") is none
+  expect saved(tab) is none
 }
 
 test "the form fits a small phone, and works by keyboard" {
@@ -234,6 +233,6 @@ test "a refusal that names a habit fits a small phone" {
   tab = open_with([paused(kept("2027-03-01", 7, "", name: name), "2027-03-01")])
   tab.resize(320, 640)
   rest_with_no_end(tab, "2027-06-01")
-  expect tab.texts(css("form .alert")) == [already_resting(name)]
+  expect advice(tab) == [already_resting(name)]
   expect not tab.overflows_horizontally(css("html, dialog, form .alert"))
 }

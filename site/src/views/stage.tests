@@ -7,8 +7,8 @@ import ../rules/layout { Plot }
 import ../rules/rest { Span }
 import ../rules/sample
 import ../steps {
-  click_at, color_on, days_later, dig_up, double_click_at, frame_of, is_pollen, open_with, plot_of,
-  restore, saved_text,
+  click_at, color_on, days_later, dig_up, double_click_at, frame_of, is_pollen, names, open_with,
+  plot_of, restore, saved_text,
 }
 import ../rules/shape { Twig, twig_of }
 import ../rules/tree { grow }
@@ -99,10 +99,10 @@ test "a click on a tree opens it, and one on the sky goes back" {
   habits = [kept("2027-03-01", 1, "", name: "Read", id: 2), month_old_run()]
   tab = open_with(habits)
   click_at(tab, plot_of(tab, habits, 1).place(Point { y: -60.0 }))
-  expect tab.texts(css(".habit h3")) == ["Run"]
+  expect names(tab) == "Run"
   wait(1s)
   click_at(tab, Point { x: 20.0, y: 20.0 })
-  expect tab.texts(css(".habit h3")) == ["Read", "Run"]
+  expect names(tab) == "Read, Run"
 }
 
 // The middle of the sign that has a tree's name.
@@ -115,7 +115,7 @@ fn sign_of(tab: BrowserTab, habits: [Habit], place: Int) -> Point {
 test "a click on a tree's sign opens that tree, and not the one whose crown is behind it" {
   tab = open_with(numbered(8))
   click_at(tab, sign_of(tab, numbered(8), 1))
-  expect tab.texts(css(".habit h3")) == ["Habit 1"]
+  expect names(tab) == "Habit 1"
 }
 
 test "each sign opens its own tree from either end, in any orchard and on any screen" {
@@ -128,7 +128,7 @@ test "each sign opens its own tree from either end, in any orchard and on any sc
   for place, habit in habits {
     end = Point { x: if place % 2 == 0 { -18.0 } else { 18.0 } }
     click_at(tab, sign_of(tab, habits, place) + end)
-    expect tab.texts(css(".habit h3")) == [habit.name]
+    expect names(tab) == habit.name
     tab.press("escape")
     wait(1s)
   }
