@@ -1,7 +1,7 @@
 // Steps that several files of page tests share. A test's clock starts on Monday, March 1, 2027.
 import json
 import test_tabs { BrowserTab, TestColor, css, open_blank_tab, open_tab, wait }
-import ./rules/fixtures { on }
+import ./rules/fixtures { kept, on }
 import ./rules/geometry { Point }
 import ./rules/habit { Habit }
 import ./rules/layout { Frame, Plot, close_in, whole_orchard }
@@ -145,4 +145,20 @@ pub fn enter_rest(tab: BrowserTab, first: Str, last: Str) {
 pub fn rest_with_no_end(tab: BrowserTab, first: Str) {
   enter_rest(tab, first, "")
   for label in ["No end", "Plan it"] { tab.click(label) }
+}
+
+// Sends the form for rest, for Run alone. With no last day, it ticks No end.
+pub fn send_rest_for_run(tab: BrowserTab, button: Str, first: Str, last: Str = "") {
+  tab.click("Run")
+  enter_rest(tab, first, last)
+  if last.is_empty() { tab.click("No end") }
+  for label in [button, "Whole orchard"] { tab.click(label) }
+}
+
+// Opens the page of a Run that has had fans, shelter and frost. Read stands beside it.
+pub fn open_weathered_run() -> BrowserTab {
+  habit = kept("2027-01-20", 2, "x.... xxx.... xxxx... x...... ....... xx.....")
+  tab = open_with([habit, kept("2027-03-01", 1, "", name: "Read", id: 2)])
+  tab.click("Run")
+  tab
 }

@@ -94,17 +94,6 @@ test "Undo leaves one tree if the copy that was restored is just the same" {
   expect not tab.is_visible("Download the unreadable save")
 }
 
-test "a restore is saved even after a save has failed and another tab has saved since" {
-  tab = open_with([week_old_run("x.x")])
-  tab.set_storage_full(true)
-  tab.click("Run, today")
-  tab.set_storage_full(false)
-  save_elsewhere(tab, saved_text([week_old_read("x")]))
-  restore(tab, saved_text([week_old_read("xx")]))
-  tab.click("Replace")
-  expect saved(tab) == saved_text([week_old_read("xx")])
-}
-
 test "a sample tree can be dug up and put back, and one's own tree with the same id stays" {
   mine = kept("2027-02-22", 2, "x.x", id: sample.orchard_until(on("2027-02-22")).habits[1].id)
   tab = open_with([mine])

@@ -140,3 +140,11 @@ test "the notice and Backups fit a small phone with the offer in them" {
   choose(tab, "Back up or restore…")
   expect not tab.overflows_horizontally(css("dialog"))
 }
+
+test "a saved orchard that can't be read is reported, and planting doesn't erase it" {
+  tab = open_tab("/")
+  save_elsewhere(tab, "\{broken")
+  expect tab.is_visible("Your saved orchard couldn't be read")
+  plant_named(tab, "Swim")
+  expect tab.stored(:unsent, "orchard.unread") == "\{broken"
+}

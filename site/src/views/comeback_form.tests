@@ -178,7 +178,7 @@ test "sending it once another tab has dug up the tree changes nothing" {
   expect advice(tab) == [rest_has_ended] and saved(tab) == saved_text([daily_stretch()])
 }
 
-test "nor does it if the page hasn't yet heard from that tab" {
+test "sending it changes nothing if the page hasn't yet heard that the rest has ended" {
   left = saved_text(each<List<Habit>>([], [run()], [paused(run(), "2027-03-02")]))
   tab = open_with([paused(run(), "2027-03-01")])
   enter_day(tab, "Run", "2027-03-24")
@@ -189,7 +189,7 @@ test "nor does it if the page hasn't yet heard from that tab" {
 
 const start_has_moved = "Another tab has changed when this rest starts, so nothing was changed."
 
-test "nor does it if the rest now starts earlier, whether or not the page has heard" {
+test "sending it changes nothing if the rest now starts earlier, whether or not the page has heard" {
   tab = days_later(open_with([paused(run(), "2027-03-17"), daily_stretch()]), 17)
   enter_day(tab, "Run", "2027-03-24")
   replanned = saved_text([paused(run(), "2027-03-15"), daily_stretch()])

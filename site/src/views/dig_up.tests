@@ -1,9 +1,7 @@
 import test_tabs { BrowserTab, css, open_tab, wait }
 import ../rules/fixtures { kept, on, run_stretch_read, week_old_run }
 import ../rules/sample
-import ../steps {
-  blossoms, dig_up, names, open_with, plant_named, save_elsewhere, saved, saved_text,
-}
+import ../steps { blossoms, dig_up, names, open_with, plant_named, save_elsewhere, saved, saved_text }
 
 with test_tabs
 

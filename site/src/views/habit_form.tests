@@ -1,8 +1,7 @@
 import test_tabs { css, open_tab, role }
 import ../rules/fixtures { kept, on, week_old_run }
 import ../steps {
-  advice, figures, names, open_with, plant_named, progress, save_elsewhere, save_unheard, saved,
-  saved_text,
+  advice, figures, names, open_weathered_run, open_with, progress, save_unheard, saved, saved_text,
 }
 
 with test_tabs
@@ -118,10 +117,40 @@ test "a form that's left half filled starts afresh" {
   expect tab.value("Name") == ""
 }
 
-test "a saved orchard that can't be read is reported, and planting doesn't erase it" {
-  tab = open_tab("/")
-  save_elsewhere(tab, "\{broken")
-  expect tab.is_visible("Your saved orchard couldn't be read")
-  plant_named(tab, "Swim")
-  expect tab.stored(:unsent, "orchard.unread") == "\{broken"
+test "a higher goal counts from this week, and brings no frost to the past" {
+  tab = open_weathered_run()
+  tab.click("Change")
+  tab.type("Name", "Jog")
+  tab.click("Every day")
+  tab.click("Save")
+  expect names(tab) == "Jog" and figures(tab) == "11 3 1 1"
+  expect progress(tab) == ["0 of 7 this week"]
+  expect tab.is_visible("Every day. Planted on Jan 20, 2027.")
+}
+
+test "a new name leaves the goal and the color alone, and a goal can go back to what it was" {
+  var habit = kept("2027-02-01", 3, "")
+  habit.variety = :lilac
+  habit.set_goal(5, on("2027-02-15"))
+  tab = open_with([habit])
+  tab.click("Run")
+  tab.click("Change")
+  tab.type("Name", "Jog")
+  tab.click("Save")
+  habit.name = "Jog"
+  expect saved(tab) == saved_text([habit])
+  tab.click("Change")
+  tab.click("3 times a week")
+  tab.click("Save")
+  expect progress(tab) == ["0 of 3 this week"]
+}
+
+test "a new name keeps the goal that another tab set while the form was open" {
+  tab = open_weathered_run()
+  tab.click("Change")
+  other = open_tab("/")
+  for label in ["Run", "Change", "Every day", "Save"] { other.click(label) }
+  tab.type("Name", "Jog")
+  tab.click("Save")
+  expect tab.texts(css(".habit h3, .progress")) == ["Jog", "0 of 7 this week"]
 }

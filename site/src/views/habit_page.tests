@@ -1,18 +1,11 @@
-import test_tabs { BrowserTab, css, open_tab }
+import test_tabs { css, open_tab }
 import ../rules/fixtures { kept, on }
 import ../rules/rest { Span }
 import ../steps {
-  days_later, dig_up, figures, names, open_with, plant_named, progress, saved, saved_text, story,
+  days_later, dig_up, figures, names, open_weathered_run, open_with, plant_named, progress, story,
 }
 
 with test_tabs
-
-fn open_weathered_run() -> BrowserTab {
-  habit = kept("2027-01-20", 2, "x.... xxx.... xxxx... x...... ....... xx.....")
-  tab = open_with([habit, kept("2027-03-01", 1, "", name: "Read", id: 2)])
-  tab.click("Run")
-  tab
-}
 
 test "a tree's page adds up its history, and tells each week's story" {
   tab = open_weathered_run()
@@ -84,44 +77,6 @@ test "a week of planned rest passes without frost" {
   expect figures(later) == "11 3 1 2"
   expect story(later, 1) == "Week of Mar 1, 2027: 0 of 2. Planned rest, so no frost."
   expect later.count(css(".rest")) == 3
-}
-
-test "a higher goal counts from this week, and brings no frost to the past" {
-  tab = open_weathered_run()
-  tab.click("Change")
-  tab.type("Name", "Jog")
-  tab.click("Every day")
-  tab.click("Save")
-  expect names(tab) == "Jog" and figures(tab) == "11 3 1 1"
-  expect progress(tab) == ["0 of 7 this week"]
-  expect tab.is_visible("Every day. Planted on Jan 20, 2027.")
-}
-
-test "a new name leaves the goal and the color alone, and a goal can go back to what it was" {
-  var habit = kept("2027-02-01", 3, "")
-  habit.variety = :lilac
-  habit.set_goal(5, on("2027-02-15"))
-  tab = open_with([habit])
-  tab.click("Run")
-  tab.click("Change")
-  tab.type("Name", "Jog")
-  tab.click("Save")
-  habit.name = "Jog"
-  expect saved(tab) == saved_text([habit])
-  tab.click("Change")
-  tab.click("3 times a week")
-  tab.click("Save")
-  expect progress(tab) == ["0 of 3 this week"]
-}
-
-test "a new name keeps the goal that another tab set while the form was open" {
-  tab = open_weathered_run()
-  tab.click("Change")
-  other = open_tab("/")
-  for label in ["Run", "Change", "Every day", "Save"] { other.click(label) }
-  tab.type("Name", "Jog")
-  tab.click("Save")
-  expect tab.texts(css(".habit h3, .progress")) == ["Jog", "0 of 7 this week"]
 }
 
 test "a tree that's dug up by mistake comes back whole" {

@@ -1,9 +1,6 @@
 import test_tabs { BrowserTab, css, open_tab, role, wait }
 import ../rules/fixtures { daily_stretch, kept, mixed_goals, paused, run, stretch }
-import ../steps {
-  advice, blossoms, days_later, enter_rest, figures, open_with, progress, rest_days,
-  rest_with_no_end, save_elsewhere, save_unheard, saved, saved_text, story,
-}
+import ../steps { advice, blossoms, days_later, enter_rest, figures, open_with, progress, rest_days, rest_with_no_end, save_elsewhere, save_unheard, saved, saved_text, story }
 
 with test_tabs
 
