@@ -1,8 +1,7 @@
 import test_tabs { BrowserTab, css, open_blank_tab, open_tab }
-import ../rules/fixtures { kept, on, week_old_read, week_old_run }
+import ../rules/fixtures { week_old_read, week_old_run }
 import ../steps {
-  blossoms, choose, dig_up, names, open_with, plant_named, restore, save_elsewhere, save_unheard,
-  saved, saved_text,
+  blossoms, dig_up, open_with, plant_named, save_elsewhere, save_unheard, saved, saved_text,
 }
 
 with test_tabs
@@ -46,65 +45,6 @@ test "a check mark or a planting keeps what another tab has only just saved" {
   plant_named(tab, "Swim")
   expect blossoms(tab)
     == "The orchard. Run has 2 blossoms. Read has 2 blossoms. Swim has 0 blossoms."
-}
-
-test "digging up, and undoing that, keep what another tab has only just saved" {
-  tab = open_with([week_old_run("x.x"), week_old_read("")])
-  tab.click("Run")
-  save_unheard(tab, [week_old_run("x.x"), week_old_read("x")])
-  dig_up(tab)
-  expect saved(tab) == saved_text([week_old_read("x")])
-  save_unheard(tab, [week_old_read("xx")])
-  tab.click("Undo")
-  expect saved(tab) == saved_text([week_old_run("x.x"), week_old_read("xx")])
-}
-
-test "Undo brings back a check mark that another tab gave the tree just before it was dug up" {
-  tab = open_with([week_old_read("")])
-  tab.click("Read")
-  save_unheard(tab, [week_old_read("x")])
-  dig_up(tab)
-  tab.click("Undo")
-  expect saved(tab) == saved_text([week_old_read("x")])
-}
-
-test "Undo keeps both the tree that was dug up and an older copy that was restored meanwhile" {
-  tab = open_with([week_old_run("x.x.x")])
-  tab.click("Run")
-  dig_up(tab)
-  restore(tab, saved_text([week_old_run("x")]))
-  tab.click("Replace")
-  tab.click("Undo")
-  expect blossoms(tab) == "The orchard. Run has 3 blossoms. Run has 1 blossom."
-  tab.click(css(".habit:first-child .today"))
-  tab.reload()
-  expect blossoms(tab) == "The orchard. Run has 4 blossoms. Run has 1 blossom."
-}
-
-test "Undo leaves one tree if the copy that was restored is just the same" {
-  tab = open_with([week_old_run("x.x.x")])
-  choose(tab, "Back up or restore…")
-  for label in ["Download a backup", "Close", "Run"] { tab.click(label) }
-  dig_up(tab)
-  restore(tab, tab.downloads()[0].body)
-  tab.click("Replace")
-  tab.click("Undo")
-  expect blossoms(tab) == "The orchard. Run has 3 blossoms."
-  choose(tab, "Back up or restore…")
-  expect not tab.is_visible("Download the unreadable save")
-}
-
-test "a sample tree can be dug up and put back, and one's own tree with the same id stays" {
-  mine = kept("2027-02-22", 2, "x.x", id: sample.orchard_until(on("2027-02-22")).habits[1].id)
-  tab = open_with([mine])
-  tab.click("More")
-  tab.click("Visit the sample orchard")
-  tab.click("Morning run")
-  dig_up(tab)
-  expect names(tab) == "Practice piano, Read before bed"
-  expect saved(tab) == saved_text([mine])
-  tab.click("Undo")
-  expect names(tab) == "Practice piano, Morning run, Read before bed"
 }
 
 // Opens the page in a browser where an older version of it saved this text.

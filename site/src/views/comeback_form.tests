@@ -2,10 +2,7 @@ import test_tabs { BrowserTab, css, open_tab, wait }
 import ../rules/fixtures { daily_stretch, kept, on, paused, run, span }
 import ../rules/habit { Habit }
 import ../rules/sample
-import ../steps {
-  advice, blossoms, days_later, dig_up, endless_rests, open_with, progress, rest_days,
-  rest_with_no_end, save_elsewhere, saved, saved_text, story,
-}
+import ../steps { advice, blossoms, days_later, dig_up, endless_rests, open_with, progress, rest_days, rest_with_no_end, save_elsewhere, saved, saved_text, story }
 
 with test_tabs
 

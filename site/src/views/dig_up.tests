@@ -1,7 +1,10 @@
 import test_tabs { BrowserTab, css, open_tab, wait }
-import ../rules/fixtures { kept, on, run_stretch_read, week_old_run }
+import ../rules/fixtures { kept, on, run_stretch_read, week_old_read, week_old_run }
 import ../rules/sample
-import ../steps { blossoms, dig_up, names, open_with, plant_named, save_elsewhere, saved, saved_text }
+import ../steps {
+  blossoms, choose, dig_up, figures, names, open_weathered_run, open_with, plant_named, restore,
+  save_elsewhere, save_unheard, saved, saved_text,
+}
 
 with test_tabs
 
@@ -157,4 +160,94 @@ test "the sample keeps its order too" {
   dig_up_named(tab, ["Practice piano", "Morning run"])
   undo(tab, ["Practice piano", "Morning run"])
   expect names(tab) == "Practice piano, Morning run, Read before bed"
+}
+
+test "a tree that's dug up by mistake comes back whole" {
+  tab = open_weathered_run()
+  dig_up(tab)
+  expect names(tab) == "Read"
+  tab.click("Undo")
+  expect names(tab) == "Run, Read"
+  tab.click("Run")
+  expect figures(tab) == "11 3 1 1"
+}
+
+test "a tree that Undo brings back beside a new one of its name can still be given a goal" {
+  tab = open_weathered_run()
+  dig_up(tab)
+  tab.click("Plant a habit")
+  tab.type("Name", "Run")
+  for target in ["Plant it", "Undo", css("#open-1"), "Change", "Every day", "Save"] {
+    tab.click(target)
+  }
+
+  expect tab.texts(css("form .alert, .progress")) == ["0 of 7 this week"]
+}
+
+test "undoing in the sample never puts a sample tree in one's own orchard" {
+  tab = open_tab("/")
+  tab.click("Morning run")
+  dig_up(tab)
+  plant_named(tab, "Swim")
+  tab.click("Undo")
+  expect names(tab) == "Swim"
+}
+
+test "a sample tree can be dug up and put back, and one's own tree with the same id stays" {
+  mine = kept("2027-02-22", 2, "x.x", id: sample.orchard_until(on("2027-02-22")).habits[1].id)
+  tab = open_with([mine])
+  tab.click("More")
+  tab.click("Visit the sample orchard")
+  tab.click("Morning run")
+  dig_up(tab)
+  expect names(tab) == "Practice piano, Read before bed"
+  expect saved(tab) == saved_text([mine])
+  tab.click("Undo")
+  expect names(tab) == "Practice piano, Morning run, Read before bed"
+}
+
+test "digging up, and undoing that, keep what another tab has only just saved" {
+  tab = open_with([week_old_run("x.x"), week_old_read("")])
+  tab.click("Run")
+  save_unheard(tab, [week_old_run("x.x"), week_old_read("x")])
+  dig_up(tab)
+  expect saved(tab) == saved_text([week_old_read("x")])
+  save_unheard(tab, [week_old_read("xx")])
+  tab.click("Undo")
+  expect saved(tab) == saved_text([week_old_run("x.x"), week_old_read("xx")])
+}
+
+test "Undo brings back a check mark that another tab gave the tree just before it was dug up" {
+  tab = open_with([week_old_read("")])
+  tab.click("Read")
+  save_unheard(tab, [week_old_read("x")])
+  dig_up(tab)
+  tab.click("Undo")
+  expect saved(tab) == saved_text([week_old_read("x")])
+}
+
+test "Undo keeps both the tree that was dug up and an older copy that was restored meanwhile" {
+  tab = open_with([week_old_run("x.x.x")])
+  tab.click("Run")
+  dig_up(tab)
+  restore(tab, saved_text([week_old_run("x")]))
+  tab.click("Replace")
+  tab.click("Undo")
+  expect blossoms(tab) == "The orchard. Run has 3 blossoms. Run has 1 blossom."
+  tab.click(css(".habit:first-child .today"))
+  tab.reload()
+  expect blossoms(tab) == "The orchard. Run has 4 blossoms. Run has 1 blossom."
+}
+
+test "Undo leaves one tree if the copy that was restored is just the same" {
+  tab = open_with([week_old_run("x.x.x")])
+  choose(tab, "Back up or restore…")
+  for label in ["Download a backup", "Close", "Run"] { tab.click(label) }
+  dig_up(tab)
+  restore(tab, tab.downloads()[0].body)
+  tab.click("Replace")
+  tab.click("Undo")
+  expect blossoms(tab) == "The orchard. Run has 3 blossoms."
+  choose(tab, "Back up or restore…")
+  expect not tab.is_visible("Download the unreadable save")
 }

@@ -1,8 +1,6 @@
 import test_tabs { css, open_tab, role }
 import ../rules/fixtures { kept, on, week_old_run }
-import ../steps {
-  advice, figures, names, open_weathered_run, open_with, progress, save_unheard, saved, saved_text,
-}
+import ../steps { advice, figures, names, open_weathered_run, open_with, progress, save_unheard, saved, saved_text }
 
 with test_tabs
 

@@ -2,7 +2,7 @@ import test_tabs { css, open_tab }
 import ../rules/fixtures { kept, on }
 import ../rules/rest { Span }
 import ../steps {
-  days_later, dig_up, figures, names, open_weathered_run, open_with, plant_named, progress, story,
+  days_later, dig_up, figures, names, open_weathered_run, open_with, progress, story,
 }
 
 with test_tabs
@@ -77,37 +77,6 @@ test "a week of planned rest passes without frost" {
   expect figures(later) == "11 3 1 2"
   expect story(later, 1) == "Week of Mar 1, 2027: 0 of 2. Planned rest, so no frost."
   expect later.count(css(".rest")) == 3
-}
-
-test "a tree that's dug up by mistake comes back whole" {
-  tab = open_weathered_run()
-  dig_up(tab)
-  expect names(tab) == "Read"
-  tab.click("Undo")
-  expect names(tab) == "Run, Read"
-  tab.click("Run")
-  expect figures(tab) == "11 3 1 1"
-}
-
-test "a tree that Undo brings back beside a new one of its name can still be given a goal" {
-  tab = open_weathered_run()
-  dig_up(tab)
-  tab.click("Plant a habit")
-  tab.type("Name", "Run")
-  for target in ["Plant it", "Undo", css("#open-1"), "Change", "Every day", "Save"] {
-    tab.click(target)
-  }
-
-  expect tab.texts(css("form .alert, .progress")) == ["0 of 7 this week"]
-}
-
-test "undoing in the sample never puts a sample tree in one's own orchard" {
-  tab = open_tab("/")
-  tab.click("Morning run")
-  dig_up(tab)
-  plant_named(tab, "Swim")
-  tab.click("Undo")
-  expect names(tab) == "Swim"
 }
 
 test "a tree's page closes when another tab digs it up" {
