@@ -127,6 +127,9 @@ pub fn days_later(tab: BrowserTab, days: Int) -> BrowserTab {
   later
 }
 
+// Opens the page with these habits on Thursday, March 18.
+pub fn open_on_march_18(habits: [Habit]) -> BrowserTab { days_later(open_with(habits), 17) }
+
 // The story of the calendar's week, counting its rows from 1.
 pub fn story(tab: BrowserTab, row: Int) -> Text {
   tab.name_of(css(".week:nth-child({row + 2}) .verdict"))

@@ -46,6 +46,13 @@ pub fn run_stretch_read() -> List<Habit> {
   List.filled_by(3, i => kept("2027-03-01", 3, "", name: ["Run", "Stretch", "Read"][i], id: 9 - i))
 }
 
+// The same three, where Run rests from March 17 with no end.
+pub fn resting_run_stretch_read() -> List<Habit> {
+  var habits = run_stretch_read()
+  habits[0] = paused(habits[0], "2027-03-17")
+  habits
+}
+
 // These were planted a week earlier.
 pub fn week_old_run(diary: Str) -> Habit { kept("2027-02-22", 2, diary) }
 pub fn week_old_read(diary: Str) -> Habit { kept("2027-02-22", 1, diary, name: "Read", id: 2) }

@@ -2,13 +2,16 @@ import test_tabs { BrowserTab, css, open_tab, wait }
 import ../rules/fixtures { daily_stretch, kept, on, paused, run, span }
 import ../rules/habit { Habit }
 import ../rules/sample
-import ../steps { advice, blossoms, days_later, dig_up, endless_rests, open_with, progress, rest_days, rest_with_no_end, save_elsewhere, saved, saved_text, story }
+import ../steps {
+  advice, blossoms, days_later, dig_up, endless_rests, open_on_march_18, open_with, progress,
+  rest_days, rest_with_no_end, save_elsewhere, saved, saved_text, story,
+}
 
 with test_tabs
 
 // It's Thursday, March 18, and Run has rested from March 1 with no end.
 fn open_resting() -> BrowserTab {
-  days_later(open_with([paused(run(), "2027-03-01"), daily_stretch()]), 17)
+  open_on_march_18([paused(run(), "2027-03-01"), daily_stretch()])
 }
 
 fn enter_day(tab: BrowserTab, name: Str, day: Str) {
@@ -60,7 +63,7 @@ test "the days until a later day become dated rest, which can be cleared" {
 test "dated rest stays, and so does another habit's rest with no end" {
   var planned = paused(daily_stretch(), "2027-03-01")
   planned.set_rest(span("2027-03-19", "2027-03-21"), true, planned.planted)
-  tab = days_later(open_with([paused(run(), "2027-03-01"), planned]), 17)
+  tab = open_on_march_18([paused(run(), "2027-03-01"), planned])
   come_back(tab, "Stretch", "2027-03-17")
   expect cards(tab)[..3] == ["Stretch", "0 of 2 this week", "Eased from 7 by 5 rest days"]
   expect cards(tab)[3..] == ["Run", "Resting this week", "Resting from Mar 1 until you resume"]
@@ -187,7 +190,7 @@ test "sending it changes nothing if the page hasn't yet heard that the rest has 
 const start_has_moved = "Another tab has changed when this rest starts, so nothing was changed."
 
 test "sending it changes nothing if the rest now starts earlier, whether or not the page has heard" {
-  tab = days_later(open_with([paused(run(), "2027-03-17"), daily_stretch()]), 17)
+  tab = open_on_march_18([paused(run(), "2027-03-17"), daily_stretch()])
   enter_day(tab, "Run", "2027-03-24")
   replanned = saved_text([paused(run(), "2027-03-15"), daily_stretch()])
   save_elsewhere(tab, replanned, is_heard: each(false, true))

@@ -2,8 +2,8 @@ import test_tabs { BrowserTab, css, open_tab, wait }
 import ../rules/fixtures { kept, on, run_stretch_read, week_old_read, week_old_run }
 import ../rules/sample
 import ../steps {
-  blossoms, choose, dig_up, figures, names, open_weathered_run, open_with, plant_named, restore,
-  save_elsewhere, save_unheard, saved, saved_text,
+  blossoms, choose, dig_up, figures, names, open_on_march_18, open_weathered_run, open_with,
+  plant_named, restore, save_elsewhere, save_unheard, saved, saved_text,
 }
 
 with test_tabs
@@ -250,4 +250,13 @@ test "Undo leaves one tree if the copy that was restored is just the same" {
   expect blossoms(tab) == "The orchard. Run has 3 blossoms."
   choose(tab, "Back up or restore…")
   expect not tab.is_visible("Download the unreadable save")
+}
+
+test "Undo has gone after 22 seconds, and the tree stays dug up" {
+  set_time_limit(2m)
+  tab = open_on_march_18(run_stretch_read())
+  dig_up_named(tab, ["Run"])
+  expect tab.is_visible("Undo")
+  wait(22s)
+  expect not tab.is_visible("Undo") and names(tab) == "Stretch, Read"
 }

@@ -1,6 +1,9 @@
 import test_tabs { BrowserTab, css, open_blank_tab, open_tab, wait }
 import ../rules/fixtures { kept, mixed_goals, paused, run, span, week_old_read, week_old_run }
-import ../steps { blossoms, choose, days_later, endless_rests, figures, names, open_with, progress, rest_days, restore, save_elsewhere, saved, send_rest_for_run, story, visit_with }
+import ../steps {
+  blossoms, choose, days_later, endless_rests, figures, names, open_with, progress, rest_days,
+  restore, save_elsewhere, saved, send_rest_for_run, story, visit_with,
+}
 
 with test_tabs
 

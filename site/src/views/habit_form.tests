@@ -1,6 +1,9 @@
 import test_tabs { css, open_tab, role }
-import ../rules/fixtures { kept, on, week_old_run }
-import ../steps { advice, figures, names, open_weathered_run, open_with, progress, save_unheard, saved, saved_text }
+import ../rules/fixtures { kept, on, run_stretch_read, week_old_run }
+import ../steps {
+  advice, choose, figures, names, open_on_march_18, open_weathered_run, open_with, plant_named,
+  progress, save_unheard, saved, saved_text,
+}
 
 with test_tabs
 
@@ -151,4 +154,30 @@ test "a new name keeps the goal that another tab set while the form was open" {
   tab.type("Name", "Jog")
   tab.click("Save")
   expect tab.texts(css(".habit h3, .progress")) == ["Jog", "0 of 7 this week"]
+}
+
+test "a first day can be ten years back, and no further" {
+  set_time_limit(2m)
+  tab = open_on_march_18(run_stretch_read())
+  tab.click("Plant a habit")
+  tab.type("Name", "Swim")
+  tab.type(css("[type=date]"), "2017-03-16")
+  tab.click("Plant it")
+  expect advice(tab) == ["Choose a first day in the last ten years, up to today."]
+  tab.type(css("[type=date]"), "2017-03-17")
+  for label in ["Plant it", "Swim"] { tab.click(label) }
+  expect figures(tab) == "0 0 0 521"
+}
+
+test "planting while visiting the sample goes by one's own names, and ends the visit" {
+  set_time_limit(2m)
+  tab = open_on_march_18(run_stretch_read())
+  choose(tab, "Visit the sample orchard")
+  tab.click("Shake")
+  plant_named(tab, "run")
+  expect advice(tab) == ["Another tree has that name."]
+  tab.type("Name", "Morning run")
+  tab.click("Plant it")
+  expect names(tab) == "Run, Stretch, Read, Morning run"
+  expect tab.is_visible("Shake") and not tab.is_visible("Gather")
 }

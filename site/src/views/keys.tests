@@ -1,6 +1,6 @@
-import test_tabs { role }
+import test_tabs { css, role }
 import ../rules/fixtures { kept }
-import ../steps { open_with, progress }
+import ../steps { open_on_march_18, open_with, progress }
 
 with test_tabs
 
@@ -35,4 +35,16 @@ test "letters run their commands, but not in a form or a menu" {
   expect tab.is_visible("Gather") and tab.is_visible("Pause")
   tab.press("?")
   expect tab.has_text(role(:dialog), "Check today for Run")
+}
+
+test "only the first nine habits have a digit" {
+  tab = open_on_march_18(
+    List.filled_by(10, i => kept("2027-03-01", 3, "", name: "Habit {i + 1}", id: i))
+  )
+  for key in ["9", "0"] { tab.press(key) }
+  expect tab.texts(css(".habit:has(.today[aria-pressed=true]) h3")) == ["Habit 9"]
+  tab.press("?")
+  for n in 1..=10 {
+    expect tab.has_text(role(:dialog), "Check today for Habit {n}") == (n <= 9)
+  }
 }

@@ -1,6 +1,8 @@
 import test_tabs { css }
-import ../rules/fixtures { kept, run, span }
-import ../steps { blossoms, days_later, open_with, rest_days, story }
+import ../rules/fixtures { kept, run, run_stretch_read, span }
+import ../steps {
+  advice, blossoms, days_later, enter_rest, open_on_march_18, open_with, rest_days, story,
+}
 
 with test_tabs
 
@@ -40,4 +42,18 @@ test "a week's Rest button sets all seven days, or clears them if all are set" {
   expect rest_days(tab) == "4 5 6 7 8 9 10 11 12 13 14"
   tab.click("Rest in the week of Mar 8")
   expect rest_days(tab) == "4 5 6 7"
+}
+
+test "the calendar reaches to the end of the twelfth month ahead, which is further than Plan rest" {
+  set_time_limit(2m)
+  tab = open_on_march_18(run_stretch_read())
+  tab.click("Run")
+  for _ in 0..12 { tab.click("Later month") }
+  expect tab.texts(css(".month h3")) == ["March 2028"] and tab.is_disabled("Later month")
+  for label in ["Rest days", "Rest on Mar 31, 2028"] { tab.click(label) }
+  enter_rest(tab, "2028-03-31", "2028-03-31")
+  tab.click("Clear rest")
+  expect advice(tab) == ["Rest can be planned 365 days ahead, up to Mar 17, 2028."]
+  tab.click("Cancel")
+  expect rest_days(tab) == "31"
 }

@@ -1,6 +1,12 @@
 import test_tabs { BrowserTab, css, open_tab, role, wait }
-import ../rules/fixtures { daily_stretch, kept, mixed_goals, paused, run, stretch }
-import ../steps { advice, blossoms, days_later, enter_rest, figures, open_with, progress, rest_days, rest_with_no_end, save_elsewhere, save_unheard, saved, saved_text, story }
+import ../rules/fixtures {
+  daily_stretch, kept, mixed_goals, paused, run, run_stretch_read, stretch,
+}
+import ../steps {
+  advice, blossoms, days_later, enter_rest, figures, open_on_march_18, open_with, progress,
+  rest_days, rest_with_no_end, save_elsewhere, save_unheard, saved, saved_text, send_rest_for_run,
+  story,
+}
 
 with test_tabs
 
@@ -125,9 +131,7 @@ test "a form that was filled in on Sunday can't change Sunday on Monday" {
 }
 
 // It's Thursday, March 18, and Run rests from that day with no end.
-fn open_resting_from(from: Str) -> BrowserTab {
-  days_later(open_with([paused(run(), from), stretch()]), 17)
-}
+fn open_resting_from(from: Str) -> BrowserTab { open_on_march_18([paused(run(), from), stretch()]) }
 
 fn names_and_rests(tab: BrowserTab) -> List<Text> { tab.texts(css(".habit :is(h3, .pause span)")) }
 
@@ -232,4 +236,22 @@ test "a refusal that names a habit fits a small phone" {
   rest_with_no_end(tab, "2027-06-01")
   expect advice(tab) == [already_resting(name)]
   expect not tab.overflows_horizontally(css("html, dialog, form .alert"))
+}
+
+test "clearing with No end takes all dated rest from that day on, for just the chosen habit" {
+  set_time_limit(2m)
+  tab = open_on_march_18(run_stretch_read())
+  enter_rest(tab, "2027-03-19", "2027-03-30")
+  for target in [role(:checkbox, "Read"), "Plan it"] { tab.click(target) }
+  send_rest_for_run(tab, "Clear rest", "2027-03-24")
+  expect tab.is_visible("Rest is cleared for 1 habit.")
+  for (name, days) in [
+    ("Run", "19 20 21 22 23"),
+    ("Stretch", "19 20 21 22 23 24 25 26 27 28 29 30"),
+  ] {
+    tab.click(name)
+    expect rest_days(tab) == days
+    expect tab.texts(css(".habit p span")) == ["0 of 1 this week", "Eased from 3 by 3 rest days"]
+    tab.click("Whole orchard")
+  }
 }

@@ -6,7 +6,10 @@ import ../rules/habit { Habit }
 import ../rules/layout { Plot }
 import ../rules/rest { Span }
 import ../rules/sample
-import ../steps { click_at, color_on, days_later, dig_up, double_click_at, frame_of, is_pollen, names, open_with, plot_of, restore, saved_text }
+import ../steps {
+  click_at, color_on, days_later, dig_up, double_click_at, frame_of, is_pollen, names, open_with,
+  plot_of, restore, saved_text,
+}
 import ../rules/shape { Twig, twig_of }
 import ../rules/tree { grow }
 import ../rules/weather { Verdict }
