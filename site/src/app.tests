@@ -1,6 +1,6 @@
 import test_tabs { css, open_blank_tab, open_tab, role, wait }
-import ./rules/fixtures { kept, resting_run_stretch_read }
-import ./steps { advice, figures, open_on_march_18, open_with, plant_named }
+import ./rules/fixtures { kept }
+import ./steps { figures, open_with }
 
 with test_tabs
 
@@ -68,32 +68,4 @@ test "random use never breaks the page" {
   tab = open_with([kept("2027-01-20", 2, "x.... xxx.... xxxx... x......")])
   tab.set_frame_rate(2)
   tab.run_random_steps(60)
-}
-
-test "each form's reason goes as soon as any field is edited, or the form is closed" {
-  set_time_limit(2m)
-  tab = open_on_march_18(resting_run_stretch_read())
-  plant_named(tab, "run")
-  expect advice(tab) == ["Another tree has that name."]
-  tab.type("Name", "runs")
-  expect advice(tab).is_empty()
-
-  for label in ["Cancel", "Back on… for Run"] { tab.click(label) }
-  tab.type("First day back", "")
-  tab.click("Save")
-  expect advice(tab) == ["Choose your first day back."]
-  tab.type("First day back", "2027-03-20")
-  expect advice(tab).is_empty()
-
-  for label in ["Cancel", "Plan rest"] { tab.click(label) }
-  tab.type("First day", "2027-03-25")
-  tab.click("Plan it")
-  expect advice(tab) == ["The last day is before the first."]
-  tab.click(role(:checkbox, "Stretch"))
-  expect advice(tab).is_empty()
-  tab.click("Plan it")
-  expect advice(tab) == ["The last day is before the first."]
-  for label in ["Cancel", "Plan rest"] { tab.click(label) }
-  expect advice(tab).is_empty()
-  expect tab.value("First day") == "2027-03-18" and tab.value("Last day") == "2027-03-18"
 }

@@ -1,13 +1,13 @@
 // The dialog that asks for a habit's first day back from a rest with no end.
 import locale
 import time
-import widgets/dialog
 import widgets/toasts
 import ../rules/calendar { date_of, monday_of, week_of }
 import ../rules/habit { Habit, Name }
 import ../rules/rest { Comeback, ComebackRefusal, DayBack, RestDay, furthest_ahead }
 import ../state/clock
 import ../state/keeper
+import ./form_dialog { FormDialog, Mistake }
 
 data Draft {
   id: Int,
@@ -41,13 +41,13 @@ task notice_the_end {
   if edit @draft is some(stale) { stale.has_ended = true }
 }
 
-type Blank {}
-
-fn save(entered: Draft) {
-  if entered.has_ended { fail ComebackRefusal.rest_has_ended }
-  date = entered.day else fail Blank {}
-  day = DayBack.of(date.day_number()) else fail ComebackRefusal.too_far_ahead
-  keeper.come_back(Comeback { id: entered.id, from: entered.from, day })
+fn save() {
+  entered = @draft else return
+  if entered.has_ended { fail mistake_for(:rest_has_ended) }
+  date = entered.day else fail Mistake { advice: "Choose your first day back." }
+  day = DayBack.of(date.day_number()) else fail mistake_for(:too_far_ahead)
+  comeback = Comeback { id: entered.id, from: entered.from, day }
+  keeper.come_back(comeback) catch refusal { fail mistake_for(refusal) }
   name = keeper.orchard.find(entered.id)?.name else entered.name
   toasts.show("{name}'s first day back is {locale.date(date)}.")
 
@@ -56,47 +56,32 @@ fn save(entered: Draft) {
   @draft = none
 }
 
-fn reason_for(refusal: ComebackRefusal) -> Text {
-  match refusal {
+fn mistake_for(refusal: ComebackRefusal) -> Mistake {
+  advice: Text = match refusal {
     :rest_has_ended => "Another tab has resumed or dug up this habit, so nothing was changed."
     :start_has_moved => "Another tab has changed when this rest starts, so nothing was changed."
     :week_is_over => "A week that's over can't be changed. Choose {locale.date(@monday)} or later."
     :too_far_ahead =>
       "Choose a day at most {furthest_ahead} days ahead, up to {locale.date(@latest)}."
   }
+
+  Mistake { advice }
 }
 
 pub view ComebackDialog() {
-  if @draft is some(entered) {
-    title = "Back to {entered.name}"
-    <dialog.Dialog aria-label={title} on.close={@draft = none}>
-      <h2>{title}</h2>
-      <Form entered={edit entered}/>
-    </dialog.Dialog>
-  }
+  if @draft is some(entered) { <Form entered={edit entered}/> }
 }
 
 view Form(edit entered: Draft) {
-  var advice = ""
-
-  fn send() {
-    save(copy @entered) catch mistake {
-      @advice = match mistake {
-        Blank(_) => "Choose your first day back."
-        ComebackRefusal(refusal) => reason_for(refusal)
-      }
-    }
-  }
-
-  <form novalidate on.submit={send()} on.input={@advice = ""}>
+  <FormDialog
+    title="Back to {@entered.name}"
+    accept="Save"
+    send={_ => save()}
+    on.close={@draft = none}
+  >
     <label>
       "First day back"
       <input autofocus type="date" max="{@latest}" value={edit @entered.day}/>
     </label>
-    if not @advice.is_empty() { <p class="alert danger" role="alert">{@advice}</p> }
-    <footer>
-      <button type="button" class="ghost" on.click={@draft = none}>"Cancel"</button>
-      <button class="primary">"Save"</button>
-    </footer>
-  </form>
+  </FormDialog>
 }

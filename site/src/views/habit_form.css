@@ -1,6 +1,3 @@
-h2 { margin-bottom: 1rem }
-fieldset { display: grid; gap: 0.4rem; margin: 0; padding: 0; border: 0 }
-legend { margin-bottom: 0.4rem; padding: 0; font-size: inherit; font-weight: 500 }
 small { color: var(--muted-foreground) }
 .choices { display: flex; gap: 0.35rem }
 

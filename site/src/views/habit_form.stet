@@ -1,13 +1,13 @@
 // The dialog in which a habit is planted or changed.
 import time
 import unicode
-import widgets/dialog
 import ../paint/ornaments { tint_of }
 import ../rules/calendar { Day, date_of, day_of, week_of }
 import ../rules/habit { Goal, Habit, Name, Variety, longest_name }
 import ../rules/words
 import ../state/clock
 import ../state/keeper
+import ./form_dialog { FormDialog, Mistake }
 
 // A start that's further back than ten years is much likelier to be a slip in typing the year.
 const furthest_back = 3653
@@ -30,8 +30,6 @@ pub fn open_for(habit: Habit) {
   original = Original { id: habit.id, name, goal, variety }
   @draft = Draft { original, name, goal, variety, start: date_of(habit.planted) }
 }
-
-type Mistake { advice: Text }
 
 fn name_in(entered: Draft) -> Name {
   typed = unicode.trim(entered.name)
@@ -73,24 +71,17 @@ fn save() {
 }
 
 pub view HabitDialog() {
-  if @draft is some(entered) {
-    title = if entered.original is none { "Plant a habit" } else { "Change this habit" }
-    <dialog.Dialog aria-label={title} on.close={@draft = none}>
-      <h2>{title}</h2>
-      <Form entered={edit entered}/>
-    </dialog.Dialog>
-  }
+  if @draft is some(entered) { <Form entered={edit entered}/> }
 }
 
 view Form(edit entered: Draft) {
-  var advice = ""
-
   live is_new = @entered.original is none
 
-  <form
-    novalidate
-    on.submit={save() catch mistake { @advice = mistake.advice }}
-    on.input={@advice = ""}
+  <FormDialog
+    title={if @is_new { "Plant a habit" } else { "Change this habit" }}
+    accept={if @is_new { "Plant it" } else { "Save" }}
+    send={_ => save()}
+    on.close={@draft = none}
   >
     <label>
       "Name"
@@ -112,14 +103,7 @@ view Form(edit entered: Draft) {
         </small>
       </label>
     }
-    if not @advice.is_empty() { <p class="alert danger" role="alert">{@advice}</p> }
-    <footer>
-      <button type="button" class="ghost" on.click={@draft = none}>"Cancel"</button>
-      <button class="primary">
-        if @is_new { "Plant it" } else { "Save" }
-      </button>
-    </footer>
-  </form>
+  </FormDialog>
 }
 
 view GoalField(edit goal: Goal, is_new: Bool) {

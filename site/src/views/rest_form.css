@@ -1,4 +1,1 @@
-h2 { margin-bottom: 1rem }
-fieldset { display: grid; gap: 0.4rem; margin: 0; padding: 0; border: 0 }
-fieldset label, .alert { overflow-wrap: anywhere }
-legend { margin-bottom: 0.4rem; padding: 0; font-size: inherit; font-weight: 500 }
+fieldset label { overflow-wrap: anywhere }

@@ -2,13 +2,13 @@
 import icons { Icon }
 import locale
 import time
-import widgets/dialog
 import widgets/toasts
 import ../rules/calendar { Day, date_of, day_of, monday_of, week_of }
 import ../rules/rest { Plan, Refusal, furthest_ahead }
 import ../state/clock
 import ../state/keeper
 import ../state/viewing
+import ./form_dialog { FormDialog, Mistake }
 
 data Draft { first: time.Date?, last: time.Date?, has_no_end: Bool = false, ids: Set<Int> }
 
@@ -23,11 +23,9 @@ fn open() {
   @draft = Draft { first: today, last: today, ids: Set.of(chosen.map(habit => habit.id)) }
 }
 
-type Blank { advice: Text }
-
 fn day_in(field: time.Date?, advice: Str) -> Day {
-  date = field else fail Blank { advice }
-  day_of(date) else fail if date < @earliest { Refusal.too_early } else { Refusal.too_late }
+  date = field else fail Mistake { advice }
+  day_of(date) else fail mistake_for(if date < @earliest { :too_early } else { :too_late })
 }
 
 fn save(is_rest: Bool) {
@@ -40,7 +38,7 @@ fn save(is_rest: Bool) {
   }
 
   plan = Plan { first, last, ids: entered.ids, is_rest }
-  keeper.plan_rest(plan)
+  keeper.plan_rest(plan) catch refusal { fail mistake_for(refusal) }
   @draft = none
   toasts.show(summary(plan))
 }
@@ -57,8 +55,8 @@ fn summary(plan: Plan) -> Text {
   }
 }
 
-fn reason_for(refusal: Refusal) -> Text {
-  match refusal {
+fn mistake_for(refusal: Refusal) -> Mistake {
+  advice: Text = match refusal {
     :too_early => "A week that's over can't be changed. Start on {locale.date(@earliest)} or later."
     :too_late => "Rest can be planned {furthest_ahead} days ahead, up to {locale.date(@latest)}."
     :backward => "The last day is before the first."
@@ -67,6 +65,8 @@ fn reason_for(refusal: Refusal) -> Text {
       "{name} already has a rest with no end. End that rest first, or leave the habit out."
     :already_resting(names) => "{locale.list(names)} already have rests with no end. End those rests first, or leave the habits out."
   }
+
+  Mistake { advice }
 }
 
 pub view PlanRestButton() {
@@ -77,27 +77,17 @@ pub view PlanRestButton() {
 }
 
 pub view RestDialog() {
-  if @draft is some(entered) {
-    <dialog.Dialog aria-label="Plan rest" on.close={@draft = none}>
-      <h2>"Plan rest"</h2>
-      <Form entered={edit entered}/>
-    </dialog.Dialog>
-  }
+  if @draft is some(entered) { <Form entered={edit entered}/> }
 }
 
 view Form(edit entered: Draft) {
-  var advice = ""
-
-  fn send(is_rest: Bool) {
-    save(is_rest) catch mistake {
-      @advice = match mistake {
-        Blank(blank) => blank.advice
-        Refusal(refusal) => reason_for(refusal)
-      }
-    }
-  }
-
-  <form novalidate on.submit={send(true)} on.input={@advice = ""}>
+  <FormDialog
+    title="Plan rest"
+    accept="Plan it"
+    alternative="Clear rest"
+    send={button => save(button == :accept)}
+    on.close={@draft = none}
+  >
     <label>
       "First day"
       <input autofocus type="date" min="{@earliest}" max="{@latest}" value={edit @entered.first}/>
@@ -114,13 +104,7 @@ view Form(edit entered: Draft) {
     </label>
     <label><input type="checkbox" checked={edit @entered.has_no_end}/>"No end"</label>
     <HabitsField ids={edit @entered.ids}/>
-    if not @advice.is_empty() { <p class="alert danger" role="alert">{@advice}</p> }
-    <footer>
-      <button type="button" class="ghost" on.click={@draft = none}>"Cancel"</button>
-      <button type="button" on.click={send(false)}>"Clear rest"</button>
-      <button class="primary">"Plan it"</button>
-    </footer>
-  </form>
+  </FormDialog>
 }
 
 view HabitsField(edit ids: Set<Int>) {

@@ -1,1 +1,0 @@
-h2 { margin-bottom: 1rem }
