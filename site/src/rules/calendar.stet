@@ -24,6 +24,9 @@ pub fn weekday_of(day: Day) -> Weekday {
 
 pub fn monday_of(week: Week) -> Int { week * 7 - 3 }
 
+// The Monday of the day's week. Any earlier day is in a week that's over by then.
+pub fn start_of_week(day: Day) -> Int { monday_of(week_of(day)) }
+
 pub fn date_of(day: Int) -> time.Date { time.Date.from_day_number(day) }
 
 pub fn day_of(date: time.Date) -> Day? { Day.of(date.day_number()) }

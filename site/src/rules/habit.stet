@@ -1,6 +1,6 @@
 // A habit, and all that its keeper has entered. Everything else is worked out from this.
 import json { Json }
-import ./calendar { Day, Week, monday_of, week_of }
+import ./calendar { Day, Week, monday_of, start_of_week, week_of }
 import ./rest { DayBack, RestDay, Span }
 
 pub const longest_name = 40
@@ -97,7 +97,7 @@ pub fn Habit.set_rest(edit self, span: Span, is_rest: Bool, today: Day) {
     @has_rest_set(span, is_rest, old self)
   }
 
-  if span.first < monday_of(week_of(today)) { return }
+  if span.first < start_of_week(today) { return }
   if not is_rest {
     @split_rest_weeks(week_of(today))
     @rest_days.retain(day => not span.has(day))
@@ -122,7 +122,7 @@ pub fn Habit.would_lose_past_rest(self, back: DayBack, today: Day) -> Bool {
   claim result == not @keeps_past_rest(back, today)
 
   from = @resting_from else return false
-  for day in max(from, back)..monday_of(week_of(today)) {
+  for day in max(from, back)..start_of_week(today) {
     if not @has_dated_rest(day) { return true }
   }
 

@@ -4,7 +4,9 @@ import unicode
 import ./calendar { Day, Week, monday_of, week_of }
 import ./habit { Goal, Habit, Name, Variety }
 import ./lineup { Lineup }
-import ./rest { Comeback, ComebackRefusal, DayBack, Plan, Refusal, RestDay, Span, furthest_ahead }
+import ./rest {
+  Comeback, ComebackRefusal, DayBack, Plan, PlanRefusal, RestDay, Span, furthest_ahead,
+}
 import ./tree { grow, growth_stays, is_part_of }
 import ./weather {
   finished_weeks_stay, is_no_harsher, judge, more_rest_brings_no_frost, same_weather_before,
@@ -196,11 +198,11 @@ pub fn Orchard.plan_rest(edit self, plan: Plan, today: Day) {
   }
 
   span = plan.span(today)
-  if not @habits.any(habit => plan.ids.has(habit.id)) { fail Refusal.no_habits }
+  if not @habits.any(habit => plan.ids.has(habit.id)) { fail PlanRefusal.no_habits }
   names = @habits
     .filter(habit => plan.ids.has(habit.id) and plan.clashes_with(habit.resting_from, today))
     .map(habit => habit.name)
-  if not names.is_empty() { fail Refusal.already_resting(names) }
+  if not names.is_empty() { fail PlanRefusal.already_resting(names) }
   for edit habit in @habits {
     if plan.ids.has(habit.id) { habit.set_rest(span, plan.is_rest, today) }
   }

@@ -1,5 +1,5 @@
 // The days that rest is planned for.
-import ./calendar { Day, Week, monday_of, week_of }
+import ./calendar { Day, Week, monday_of, start_of_week }
 
 // Any day of a Week. The first and last weeks run a little past the ends of Day.
 pub type RestDay = Int where -3 <= it <= 2_900_005
@@ -22,13 +22,18 @@ pub fn Span.has(self, day: Int) -> Bool { @first <= day <= (@last else day) }
 // Days to set or clear for the habits that have these ids, as they were entered.
 pub data Plan { first: Day, last: Day?, ids: Set<Int>, is_rest: Bool }
 
-pub type Refusal = too_early | too_late | backward | no_habits | already_resting(names: List<Text>)
+pub type PlanRefusal =
+  | week_is_over
+  | too_far_ahead
+  | backward
+  | no_habits
+  | already_resting(names: List<Text>)
 
 pub fn Plan.span(self, today: Day) -> Span {
   last_given = @last else @first
-  if @first < monday_of(week_of(today)) { fail Refusal.too_early }
-  if max(@first, last_given) > today + furthest_ahead { fail Refusal.too_late }
-  if last_given < @first { fail Refusal.backward }
+  if @first < start_of_week(today) { fail PlanRefusal.week_is_over }
+  if max(@first, last_given) > today + furthest_ahead { fail PlanRefusal.too_far_ahead }
+  if last_given < @first { fail PlanRefusal.backward }
   Span { first: @first, last: @last }
 }
 

@@ -2,11 +2,12 @@
 import locale
 import time
 import widgets/toasts
-import ../rules/calendar { date_of, monday_of, week_of }
+import ../rules/calendar { date_of }
 import ../rules/habit { Habit, Name }
 import ../rules/rest { Comeback, ComebackRefusal, DayBack, RestDay, furthest_ahead }
 import ../state/clock
 import ../state/keeper
+import ../state/rest_dates
 import ./form_dialog { FormDialog, Mistake }
 
 data Draft {
@@ -19,9 +20,6 @@ data Draft {
 }
 
 var draft: Draft? = none
-
-live monday = date_of(monday_of(week_of(clock.today)))
-live latest = date_of(clock.today + furthest_ahead)
 
 pub fn open_for(habit: Habit) {
   from = habit.resting_from else return
@@ -57,12 +55,12 @@ fn save() {
 }
 
 fn mistake_for(refusal: ComebackRefusal) -> Mistake {
+  (earliest, latest) = (locale.date(rest_dates.earliest), locale.date(rest_dates.latest))
   advice: Text = match refusal {
     :rest_has_ended => "Another tab has resumed or dug up this habit, so nothing was changed."
     :start_has_moved => "Another tab has changed when this rest starts, so nothing was changed."
-    :week_is_over => "A week that's over can't be changed. Choose {locale.date(@monday)} or later."
-    :too_far_ahead =>
-      "Choose a day at most {furthest_ahead} days ahead, up to {locale.date(@latest)}."
+    :week_is_over => "A week that's over can't be changed. Choose {earliest} or later."
+    :too_far_ahead => "Choose a day at most {furthest_ahead} days ahead, up to {latest}."
   }
 
   Mistake { advice }
@@ -81,7 +79,7 @@ view Form(edit entered: Draft) {
   >
     <label>
       "First day back"
-      <input autofocus type="date" max="{@latest}" value={edit @entered.day}/>
+      <input autofocus type="date" max="{rest_dates.latest}" value={edit @entered.day}/>
     </label>
   </FormDialog>
 }

@@ -1,7 +1,7 @@
 import icons { Icon }
 import locale
 import ../paint/ornaments { tint_of }
-import ../rules/calendar { monday_of, week_of, weekday_of }
+import ../rules/calendar { start_of_week, weekday_of }
 import ../rules/habit { Habit }
 import ../rules/weather { judge }
 import ../rules/words
@@ -91,7 +91,7 @@ view ThisWeek(habit: Habit) {
       <DayButton habit={habit} day={clock.today - 1}>"Yesterday"</DayButton>
     }
     for weekday in 0..7 {
-      <DayButton habit={habit} day={monday_of(week_of(clock.today)) + weekday}>
+      <DayButton habit={habit} day={start_of_week(clock.today) + weekday}>
         {locale.weekday_name(weekday + 1, short: true)}
       </DayButton>
     }

@@ -3,19 +3,17 @@ import icons { Icon }
 import locale
 import time
 import widgets/toasts
-import ../rules/calendar { Day, date_of, day_of, monday_of, week_of }
-import ../rules/rest { Plan, Refusal, furthest_ahead }
+import ../rules/calendar { Day, date_of, day_of }
+import ../rules/rest { Plan, PlanRefusal, furthest_ahead }
 import ../state/clock
 import ../state/keeper
+import ../state/rest_dates
 import ../state/viewing
 import ./form_dialog { FormDialog, Mistake }
 
 data Draft { first: time.Date?, last: time.Date?, has_no_end: Bool = false, ids: Set<Int> }
 
 var draft: Draft? = none
-
-live earliest = date_of(monday_of(week_of(clock.today)))
-live latest = date_of(clock.today + furthest_ahead)
 
 fn open() {
   today = date_of(clock.look())
@@ -25,7 +23,8 @@ fn open() {
 
 fn day_in(field: time.Date?, advice: Str) -> Day {
   date = field else fail Mistake { advice }
-  day_of(date) else fail mistake_for(if date < @earliest { :too_early } else { :too_late })
+  day_of(date)
+    else fail mistake_for(if date < rest_dates.earliest { :week_is_over } else { :too_far_ahead })
 }
 
 fn save(is_rest: Bool) {
@@ -55,10 +54,11 @@ fn summary(plan: Plan) -> Text {
   }
 }
 
-fn mistake_for(refusal: Refusal) -> Mistake {
+fn mistake_for(refusal: PlanRefusal) -> Mistake {
+  (earliest, latest) = (locale.date(rest_dates.earliest), locale.date(rest_dates.latest))
   advice: Text = match refusal {
-    :too_early => "A week that's over can't be changed. Start on {locale.date(@earliest)} or later."
-    :too_late => "Rest can be planned {furthest_ahead} days ahead, up to {locale.date(@latest)}."
+    :week_is_over => "A week that's over can't be changed. Start on {earliest} or later."
+    :too_far_ahead => "Rest can be planned {furthest_ahead} days ahead, up to {latest}."
     :backward => "The last day is before the first."
     :no_habits => "Choose at least one habit."
     :already_resting([name]) =>
@@ -90,14 +90,20 @@ view Form(edit entered: Draft) {
   >
     <label>
       "First day"
-      <input autofocus type="date" min="{@earliest}" max="{@latest}" value={edit @entered.first}/>
+      <input
+        autofocus
+        type="date"
+        min="{rest_dates.earliest}"
+        max="{rest_dates.latest}"
+        value={edit @entered.first}
+      />
     </label>
     <label>
       "Last day"
       <input
         type="date"
-        min="{@earliest}"
-        max="{@latest}"
+        min="{rest_dates.earliest}"
+        max="{rest_dates.latest}"
         disabled={@entered.has_no_end}
         value={edit @entered.last}
       />

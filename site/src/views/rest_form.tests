@@ -80,8 +80,8 @@ test "days that are planned twice count once, and can be cleared for just the op
   }
 }
 
-const too_early = "A week that's over can't be changed. Start on Mar 8, 2027 or later."
-const too_late = "Rest can be planned 365 days ahead, up to Mar 7, 2028."
+const week_is_over = "A week that's over can't be changed. Start on Mar 8, 2027 or later."
+const too_far_ahead = "Rest can be planned 365 days ahead, up to Mar 7, 2028."
 
 test "each mistake is refused whole, with its reason, whether it plans or clears" {
   set_time_limit(3m)
@@ -89,13 +89,13 @@ test "each mistake is refused whole, with its reason, whether it plans or clears
   before = saved(tab)
   tab.click("Plan rest")
   for (first, last, reason) in [
-    ("2027-03-07", "2027-03-09", too_early),
-    ("1927-03-08", "2027-03-09", too_early),
+    ("2027-03-07", "2027-03-09", week_is_over),
+    ("1927-03-08", "2027-03-09", week_is_over),
     // The field takes a year before 1000 for one that's half typed.
     ("0027-03-08", "2027-03-09", "Choose a first day."),
     ("2027-03-12", "2027-03-11", "The last day is before the first."),
-    ("2027-03-08", "2028-03-08", too_late),
-    ("2027-03-08", "9999-03-08", too_late),
+    ("2027-03-08", "2028-03-08", too_far_ahead),
+    ("2027-03-08", "9999-03-08", too_far_ahead),
     ("", "2027-03-09", "Choose a first day."),
     ("2027-03-08", "", "Choose a last day, or No end."),
   ] {
@@ -126,7 +126,7 @@ test "a form that was filled in on Sunday can't change Sunday on Monday" {
   tab.show()
   for button in ["Plan it", "Clear rest"] {
     tab.click(button)
-    expect advice(tab) == [too_early] and saved(tab) == before
+    expect advice(tab) == [week_is_over] and saved(tab) == before
   }
 }
 
