@@ -3,7 +3,9 @@ import widgets/toasts
 import widgets/tooltips
 import ./rules/orchard { Orchard }
 import ./state/clock
+import ./state/digging
 import ./state/keeper
+import ./state/own
 import ./state/viewing
 import ./views/backups
 import ./views/comeback_form
@@ -22,11 +24,11 @@ import ./views/stage { Stage }
 claim before keeper.replace_own(_) { dialog.confirm returned true }
 
 // A tree is dug up only after a yes to the question about that tree.
-claim before keeper.remove(id) {
+claim before digging.remove(id) {
   any dig_up.agrees_to_lose(habit) returned true { habit.id == id }
 }
 
-claim never uses Orchard.remove except [keeper.remove]
+claim never uses Orchard.remove except [digging.remove]
 
 // Nothing else in the page can write over the saved orchard.
 claim never uses Storage.set except [
@@ -34,13 +36,13 @@ claim never uses Storage.set except [
   keeper.plan_rest,
   keeper.come_back,
   keeper.plant,
-  keeper.remove,
-  keeper.put_back,
+  digging.remove,
+  digging.put_back,
   keeper.replace_own,
 ]
 
 // And they all save by way of the two functions that first set an unreadable save aside.
-claim never uses Storage.set except [keeper.change_own, keeper.replace_own]
+claim never uses Storage.set except [own.change, keeper.replace_own]
 
 // A tree is tended by the device's date, which has just been read, and never by the day on show.
 claim before Orchard.tend(_, _, _, today) { clock.look returned today and Clock.now called }

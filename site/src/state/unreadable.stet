@@ -1,10 +1,12 @@
 // Saves that couldn't be read, which may still hold someone's history. Before a slot saves over
-// one, it copies the text to "orchard.unread", or if that's taken to "orchard.unread.2", and so on.
+// one, it copies the text to "KEY.unread", or if that's taken to "KEY.unread.2", and so on.
 import json
 import page { StorageArea }
+import storage
 import ../rules/orchard { Orchard }
+import ./own { storage_key }
 
-const first_copy = "orchard.unread"
+const first_copy = "{storage_key}.unread"
 
 fn key_of(number: Int) -> Text {
   if number == 1 { first_copy } else { "{first_copy}.{number}" }
@@ -26,11 +28,11 @@ fn last_copy_in(area: StorageArea) -> Text? {
 }
 
 fn unreadable_in(area: StorageArea) -> Text? {
-  text = try Storage.get(area, "orchard")
+  text = try Storage.get(area, storage_key)
   if json.try_decode<Orchard>(text) is none { text } else { none }
 }
 
-// Older versions of the page saved in `:local`, so whatever is there came first.
+// The page's first version saved in `:local`, so whatever is there came first.
 pub fn latest() -> Text? {
   for area in [StorageArea.unsent, :local] {
     if (unreadable_in(area) else last_copy_in(area)) is some(text) { return text }
@@ -42,7 +44,7 @@ pub fn latest() -> Text? {
 // Makes the save's copy the last one, if it can't be read. Left to itself, the slot copies no text
 // twice, so one that has come back would pass for an old one. Returns whether it made the copy. If
 // there's no room, the slot finds none either, and won't save over the text.
-pub fn set_aside() -> Bool {
+fn set_aside() -> Bool {
   text = unreadable_in(:unsent) else return false
   copies = copies_in(:unsent)
   for key in copies.map(key_of) {
@@ -50,4 +52,16 @@ pub fn set_aside() -> Bool {
   }
 
   Storage.set(:unsent, key_of((copies.last() else 0) + 1), text)
+}
+
+// Copies a save that can't be read, and clears it away. The slot won't save over every such text:
+// not with its default, which a backup can be, nor if the text has half an emoji.
+pub fn clear_from(slot: storage.slot<Orchard>) {
+  slot.read_again()
+  if not slot.is_unreadable or not set_aside() { return }
+  current = copy slot.value
+  _ = Storage.set(:unsent, storage_key, json.encode(current))
+
+  // Without this, a slot whose last save failed would take that write for another tab's.
+  slot.set(current)
 }

@@ -48,7 +48,7 @@ test "Backups still offers an unreadable save after a restore" {
   expect blossoms(tab) == "The orchard. Run has 1 blossom." and offered(tab) == cut_short
 }
 
-test "any backup replaces an unreadable save for good, even one that matches an older version's" {
+test "any backup replaces an unreadable save for good, even one that matches the first version's" {
   set_time_limit(2m)
   run = saved_text([week_old_run("x")])
   (older, backup) = (each(none, some(run)), each(run, saved_text([])))
@@ -99,7 +99,7 @@ test "whatever saves over an unreadable save, the latest is offered, even one th
   }
 }
 
-test "of the saves that an older version set aside, the latest is offered" {
+test "of the saves that the first version set aside, the latest is offered" {
   tab = open_blank_tab()
   tab.store(:local, "orchard", saved_text([week_old_run("x")]))
   for suffix in ["", ".2", ".9", ".10"] {

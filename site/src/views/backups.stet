@@ -7,6 +7,7 @@ import ../rules/calendar { date_of }
 import ../rules/orchard { Orchard }
 import ../state/clock
 import ../state/keeper
+import ../state/own
 import ../state/unreadable
 
 var is_open = false
@@ -15,10 +16,10 @@ var advice = ""
 // The backup that has been chosen, until its question is answered.
 var chosen: Orchard? = none
 
-live at_stake = if keeper.is_unreadable {
+live at_stake = if own.is_unreadable {
   "Your saved orchard couldn't be read."
 } else {
-  "You have {contents(keeper.own)}."
+  "You have {contents(own.orchard)}."
 }
 
 pub fn open() {
@@ -27,7 +28,7 @@ pub fn open() {
 }
 
 fn download() {
-  Files.download(File([json.encode(keeper.own)], "orchard-{date_of(clock.today)}.json"))
+  Files.download(File([json.encode(own.orchard)], "orchard-{date_of(clock.today)}.json"))
 }
 
 pub fn download_unreadable() {
@@ -77,9 +78,9 @@ pub view BackupDialog() {
         "Your orchard is kept only in this browser. A backup keeps it safe, or takes it to another device."
       </p>
       if not @advice.is_empty() { <p class="alert danger" role="alert">{@advice}</p> }
-      <UnreadableOffer key={keeper.is_unreadable}/>
+      <UnreadableOffer key={own.is_unreadable}/>
       <div class="row">
-        <button class="primary" disabled={keeper.own.habits.is_empty()} on.click={download()}>
+        <button class="primary" disabled={own.orchard.habits.is_empty()} on.click={download()}>
           "Download a backup"
         </button>
         <uploads.FileButton

@@ -3,6 +3,7 @@ import icons { Icon }
 import widgets/dialog
 import widgets/toasts
 import ../rules/habit { Habit }
+import ../state/digging
 import ../state/keeper
 import ../state/viewing
 
@@ -22,10 +23,10 @@ pub fn agrees_to_lose(habit: Habit) -> Bool {
 action remove(id: Int) {
   overlap if running
 
-  removed = keeper.remove(id) else return
+  removed = digging.remove(id) else return
   viewing.close()
   if await toasts.show_with_button("{removed.habit.name} was dug up.", "Undo", duration: 20s) {
-    keeper.put_back(removed)
+    digging.put_back(removed)
   }
 }
 

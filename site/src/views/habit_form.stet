@@ -7,6 +7,7 @@ import ../rules/habit { Goal, Habit, Name, Variety, longest_name }
 import ../rules/words
 import ../state/clock
 import ../state/keeper
+import ../state/own
 import ./form_dialog { FormDialog, Mistake }
 
 // A start that's further back than ten years is much likelier to be a slip in typing the year.
@@ -21,7 +22,7 @@ data Draft { original: Original?, name: Text, goal: Goal, variety: Variety, star
 var draft: Draft? = none
 
 pub fn open_new() {
-  variety = Variety.all[keeper.own.habits.size % Variety.all.size]
+  variety = Variety.all[own.orchard.habits.size % Variety.all.size]
   @draft = Draft { original: none, name: "", goal: 3, variety, start: date_of(clock.today) }
 }
 
@@ -34,7 +35,7 @@ pub fn open_for(habit: Habit) {
 fn name_in(entered: Draft) -> Name {
   typed = unicode.trim(entered.name)
   if typed.is_blank() { fail Mistake { advice: "Give the habit a name." } }
-  neighbors = if entered.original is none { keeper.own } else { keeper.orchard }
+  neighbors = if entered.original is none { own.orchard } else { keeper.orchard }
   if neighbors.has_name(typed, entered.original?.id) {
     fail Mistake { advice: "Another tree has that name." }
   }

@@ -2,6 +2,7 @@ import locale
 import ../rules/calendar { date_of }
 import ../state/clock
 import ../state/keeper
+import ../state/own
 import ./backups
 import ./habit_card { HabitCard }
 import ./rest_form { PlanRestButton }
@@ -26,7 +27,7 @@ pub view HabitList() {
 
 view Welcome() {
   <div class="welcome">
-    if keeper.is_unreadable {
+    if own.is_unreadable {
       <strong>"Your saved orchard couldn't be read"</strong>
       <p>"So this is the sample. If you have a backup, restore it from the menu."</p>
       <p>
@@ -34,7 +35,7 @@ view Welcome() {
           "Download the unreadable save"
         </button>
       </p>
-    } else if keeper.has_own {
+    } else if own.exists {
       <strong>"This is a sample orchard"</strong>
       <p>
         <button class="link" on.click={keeper.visit_sample(false)}>"Back to my orchard"</button>
