@@ -74,7 +74,7 @@ pub fn names(tab: BrowserTab) -> Text { tab.texts(css(".habit h3")).join(", ") }
 
 pub fn progress(tab: BrowserTab) -> List<Text> { tab.texts(css(".progress")) }
 
-pub fn endless_rests(tab: BrowserTab) -> List<Text> { tab.texts(css(".pause span")) }
+pub fn endless_rests(tab: BrowserTab) -> List<Text> { tab.texts(css(".endless-rest span")) }
 
 // The open tree's blossoms, goals met, sheltered weeks and frosts.
 pub fn figures(tab: BrowserTab) -> Text { tab.texts(css(".figures dd")).join(" ") }

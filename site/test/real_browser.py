@@ -156,7 +156,7 @@ def enter_date(browser, date):
 
 def a_frozen_tab_ends_only_the_rest_that_it_asked_about(profile, url):
     habits = [habit(1, "Run", resting_from=MARCH_1 + 16), habit(2, "Stretch")]
-    pause = "document.querySelector('#card-1 .pause span')?.innerText"
+    pause = "document.querySelector('#card-1 .endless-rest span')?.innerText"
     with Browser(profile, url) as browser:
         plant_and_check(browser)
         open_on_march_18(browser, habits)

@@ -96,7 +96,7 @@ fn paint_weather(pen: Pen, twig: Twig, verdict: Verdict) {
       paint_bough(pen, shoot, 3.2, 1.8, "#4a90c9")
       paint_bough(pen, shoot, 2.0, 0.8, "#f2fbff")
     }
-    :met | :resting | :unfinished | :settling => {}
+    :met | :planned_rest | :unfinished | :settling => {}
   }
 
   for charm in charms_on(twig, verdict) {

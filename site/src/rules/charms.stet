@@ -26,7 +26,7 @@ pub fn charms_on(twig: Twig, verdict: Verdict) -> List<Charm> {
   var charms = List<Charm>()
   match verdict.outcome {
     :frosted => charms.push(Charm { week, kind: :snowflake, origin: shoot.at(1.2) })
-    :resting => charms.push(Charm { week, kind: :lantern, origin: shoot.at(0.75) })
+    :planned_rest => charms.push(Charm { week, kind: :lantern, origin: shoot.at(0.75) })
     :met | :unfinished | :settling | :sheltered => {}
   }
 

@@ -23,7 +23,7 @@ pub fn kept(planted: Str, goal: Goal, diary: Str, name: Str = "Run", id: Int = 1
 }
 
 // The habit with a rest that has no end, planned on the day of its planting.
-pub fn paused(take habit: Habit, from: Str) -> Habit {
+pub fn with_endless_rest(take habit: Habit, from: Str) -> Habit {
   habit.set_rest(Span { first: on(from), last: none }, true, habit.planted)
   habit
 }
@@ -49,7 +49,7 @@ pub fn run_stretch_read() -> List<Habit> {
 // The same three, where Run rests from March 17 with no end.
 pub fn resting_run_stretch_read() -> List<Habit> {
   var habits = run_stretch_read()
-  habits[0] = paused(habits[0], "2027-03-17")
+  habits[0] = with_endless_rest(habits[0], "2027-03-17")
   habits
 }
 

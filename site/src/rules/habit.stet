@@ -1,7 +1,7 @@
 // A habit, and all that its keeper has entered. Everything else is worked out from this.
 import json { Json }
 import ./calendar { Day, Week, monday_of, start_of_week, week_of }
-import ./rest { DayBack, RestDay, Span }
+import ./rest { DayBack, RestDay, Span, week_holding }
 
 pub const longest_name = 40
 
@@ -23,17 +23,18 @@ pub type Habit {
   pub readonly first_goal: Goal,
   pub readonly goal_changes: List<GoalChange> = [],
   pub readonly checks: Set<Day> = Set(),
-  // Older versions planned whole weeks. Those are saved as they were, so that a tab which still
-  // runs one can read the save, and doesn't take it for a damaged one.
+  // Versions from before rest days planned whole weeks. Those are saved as they were, so that a
+  // tab which still runs one can read the save, and doesn't take it for a damaged one.
   rest_weeks: Set<Week> = Set(),
   rest_days: Set<RestDay> = Set(),
   // The start of a rest that has no end. It's kept apart from the dated rest, which outlasts it.
-  pub readonly resting_from: RestDay? = none,
+  pub readonly endless_rest_from: RestDay? = none,
 }
   // A check mark from before the planting would have no twig to bloom on.
   claim every day in @checks { day >= @planted }
 
-pub Habit is Json { rest_weeks as "rests" }
+// Saves and backups keep the names that these fields first had.
+pub Habit is Json { rest_weeks as "rests", endless_rest_from as "resting_from" }
 
 pub fn Habit.new(id: Int, name: Name, variety: Variety, planted: Day, goal: Goal) -> Habit {
   claim (result.id, result.name, result.variety, result.planted) == (id, name, variety, planted)
@@ -53,6 +54,17 @@ pub fn Habit.take_next_id(edit self) { @id = @id +% (1 << 32) }
 
 pub fn Habit.goal_in(self, week: Week) -> Goal {
   @goal_changes.last_where(change => change.from <= week)?.goal else @first_goal
+}
+
+// A new goal counts from this week on, so raising it can't bring frost to the past.
+pub fn Habit.set_goal(edit self, goal: Goal, today: Day) {
+  claim every week: Week {
+    @goal_in(week) == if week < week_of(today) { (old self).goal_in(week) } else { goal }
+  }
+
+  claim identical(self, Habit { ..old self, goal_changes: @goal_changes })
+
+  @goal_changes.push(GoalChange { from: week_of(today), goal })
 }
 
 pub fn Habit.can_check(self, day: Day, today: Day) -> Bool { @planted <= day <= today }
@@ -75,13 +87,15 @@ pub fn Habit.set_check(edit self, day: Day, is_done: Bool, today: Day) {
 }
 
 pub fn Habit.has_dated_rest(self, day: RestDay) -> Bool {
-  @rest_days.has(day) or @rest_weeks.has((day + 3) / 7)
+  @rest_days.has(day) or @rest_weeks.has(week_holding(day))
 }
 
 // Whether a rest with no end has begun by that day.
-pub fn Habit.is_paused_on(self, day: Int) -> Bool { @resting_from is some(from) and from <= day }
+pub fn Habit.has_endless_rest(self, day: Int) -> Bool {
+  @endless_rest_from is some(from) and from <= day
+}
 
-pub fn Habit.rests_on(self, day: RestDay) -> Bool { @has_dated_rest(day) or @is_paused_on(day) }
+pub fn Habit.rests_on(self, day: RestDay) -> Bool { @has_dated_rest(day) or @has_endless_rest(day) }
 
 pub fn Habit.rest_days_in(self, week: Week) -> Int {
   claim result == range_list(monday_of(week), monday_of(week) + 7).count(day => @rests_on(day))
@@ -103,8 +117,8 @@ pub fn Habit.set_rest(edit self, span: Span, is_rest: Bool, today: Day) {
     @rest_days.retain(day => not span.has(day))
   } else if span.last is some(last) {
     add_days(edit @rest_days, span.first, last + 1)
-  } else if not @is_paused_on(span.first) {
-    @resting_from = span.first
+  } else if not @has_endless_rest(span.first) {
+    @endless_rest_from = span.first
   }
 }
 
@@ -112,16 +126,16 @@ pub fn Habit.set_rest(edit self, span: Span, is_rest: Bool, today: Day) {
 pub fn Habit.resume(edit self, back: DayBack) {
   claim @has_resumed(back, old self)
 
-  from = @resting_from else return
+  from = @endless_rest_from else return
   add_days(edit @rest_days, from, back)
-  @resting_from = none
+  @endless_rest_from = none
 }
 
 // Whether being back on that day would take a rest day from a week that's over.
 pub fn Habit.would_lose_past_rest(self, back: DayBack, today: Day) -> Bool {
   claim result == not @keeps_past_rest(back, today)
 
-  from = @resting_from else return false
+  from = @endless_rest_from else return false
   for day in max(from, back)..start_of_week(today) {
     if not @has_dated_rest(day) { return true }
   }
@@ -137,7 +151,7 @@ fn Habit.split_rest_weeks(edit self, from: Week) {
 
   for week in @rest_weeks {
     invariant every day: RestDay {
-      holder = (day + 3) / 7
+      holder = week_holding(day)
       is_split = holder >= from and @rest_weeks.has(holder) and not _rest.has(holder)
       @rest_days.has(day) == (is_split or (old @rest_days).has(day))
     }
@@ -158,17 +172,6 @@ fn add_days(edit days: Set<RestDay>, from: RestDay, until: Int) {
   for day in from..until { days.add(day) }
 }
 
-// A new goal counts from this week on, so raising it can't bring frost to the past.
-pub fn Habit.set_goal(edit self, goal: Goal, today: Day) {
-  claim every week: Week {
-    @goal_in(week) == if week < week_of(today) { (old self).goal_in(week) } else { goal }
-  }
-
-  claim identical(self, Habit { ..old self, goal_changes: @goal_changes })
-
-  @goal_changes.push(GoalChange { from: week_of(today), goal })
-}
-
 // They're the same but for the check mark of one day, which either may have.
 pub spec fn Habit.differs_only_on(self, day: Day, other: Habit) -> Bool {
   identical(self, Habit { ..other, checks: @checks })
@@ -180,29 +183,29 @@ pub spec fn Habit.differs_only_in_rest(self, other: Habit) -> Bool {
     ..other,
     rest_weeks: @rest_weeks,
     rest_days: @rest_days,
-    resting_from: @resting_from,
+    endless_rest_from: @endless_rest_from,
   })
 }
 
 // It's as it `was`, but that the span's days have been set or cleared. Of two rests with no end the
 // earlier start stands, and clearing touches only dated rest.
 pub spec fn Habit.has_rest_set(self, span: Span, is_rest: Bool, was: Habit) -> Bool {
-  is_pause = is_rest and span.last is none
-  start = if is_pause {
-    min(span.first, was.resting_from else span.first)
+  is_endless = is_rest and span.last is none
+  start = if is_endless {
+    min(span.first, was.endless_rest_from else span.first)
   } else {
-    was.resting_from
+    was.endless_rest_from
   }
 
-  @differs_only_in_rest(was) and @resting_from == start and every day: RestDay {
-    is_touched = not is_pause and span.first <= day <= (span.last else day)
+  @differs_only_in_rest(was) and @endless_rest_from == start and every day: RestDay {
+    is_touched = not is_endless and span.first <= day <= (span.last else day)
     @has_dated_rest(day) == if is_touched { is_rest } else { was.has_dated_rest(day) }
   }
 }
 
 // It's as it `was` until the first day back, and from then on it has only its dated rest.
 pub spec fn Habit.has_resumed(self, back: DayBack, was: Habit) -> Bool {
-  @differs_only_in_rest(was) and @resting_from is none and every day: RestDay {
+  @differs_only_in_rest(was) and @endless_rest_from is none and every day: RestDay {
     @rests_on(day) == if day < back { was.rests_on(day) } else { was.has_dated_rest(day) }
   }
 }
@@ -242,7 +245,7 @@ pub spec fn Habit.agrees_before(self, week: Week, other: Habit) -> Bool {
     and every past: Week { past >= week or @goal_in(past) == other.goal_in(past) }
 }
 
-// It has only the rest that an older version could save, which is these whole weeks.
+// It has only the rest that a version from before rest days could save, which is these whole weeks.
 pub spec fn Habit.rests_only_in(self, weeks: Set<Week>) -> Bool {
-  identical(@rest_weeks, weeks) and @rest_days.is_empty() and @resting_from is none
+  identical(@rest_weeks, weeks) and @rest_days.is_empty() and @endless_rest_from is none
 }

@@ -1,4 +1,4 @@
-import ./fixtures { kept, on, span }
+import ./fixtures { kept, on, span, with_endless_rest }
 
 test "only days from the planting until today take a check mark" {
   var habit = kept("2027-02-10", 3, "")
@@ -40,10 +40,18 @@ test "rest that reaches back into a week that's over is refused whole" {
   expect habit == kept("2027-02-01", 3, "")
 }
 
-test "an older save's week of rest is seven days, which can be cleared one at a time" {
+test "a whole week of rest in a save is seven days, which can be cleared one at a time" {
   saved = `{"id":1,"name":"Run","variety":"blush","planted":0,"first_goal":3,"rests":[0,2,3]}`
   var habit = json.decode<Habit>(saved)
   expect [0, 1, 2, 3].map(week => habit.rest_days_in(week)) == [7, 0, 7, 7]
   habit.set_rest(span("1970-01-18", "1970-01-20"), false, on("1970-01-13"))
   expect [0, 1, 2, 3].map(week => habit.rest_days_in(week)) == [7, 0, 6, 5]
+}
+
+test "a habit is saved under the names that its fields have always been saved under" {
+  var habit = with_endless_rest(kept("1970-01-01", 3, "x"), "1970-01-10")
+  habit.set_rest(span("1970-01-02", "1970-01-03"), true, 0)
+  saved = `{"id":1,"name":"Run","variety":"blush","planted":0,"first_goal":3,"goal_changes":[],`
+    + `"checks":[0],"rests":[],"rest_days":[1,2],"resting_from":9}`
+  expect json.encode(habit) == saved and json.decode<Habit>(saved) == habit
 }

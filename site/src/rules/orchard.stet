@@ -142,7 +142,7 @@ pub fn Orchard.tend(edit self, id: Int, change: Change, today: Day) {
   // Only resuming ends a rest that has no end.
   claim every i, habit in old @habits {
     every day: RestDay {
-      change == :resume or not habit.is_paused_on(day) or @habits[i].is_paused_on(day)
+      change == :resume or not habit.has_endless_rest(day) or @habits[i].has_endless_rest(day)
     }
   }
 
@@ -165,7 +165,7 @@ pub fn Orchard.plan_rest(edit self, plan: Plan, today: Day) {
   // A chosen tree has a rest with no end from another day, and the later start is after today.
   spec has_rival = any habit in old @habits {
     plan.ids.has(habit.id)
-      and habit.resting_from is some(from)
+      and habit.endless_rest_from is some(from)
       and (from < plan.first and today < plan.first or plan.first < from and today < from)
   }
 
@@ -189,20 +189,22 @@ pub fn Orchard.plan_rest(edit self, plan: Plan, today: Day) {
   // No rest that's still to come is swallowed by another, whose Resume would then take it away.
   // That goes for one that the habit had, and for one that's planned now.
   claim every i, habit in old @habits {
-    if habit.resting_from is some(from) and from > today { @habits[i].resting_from == from }
+    if habit.endless_rest_from is some(from) and from > today {
+      @habits[i].endless_rest_from == from
+    }
   }
 
   claim every habit in @habits {
     is_planned = succeeds and plan.ids.has(habit.id) and plan.is_rest and plan.last is none
-    if is_planned and plan.first > today { habit.resting_from == plan.first }
+    if is_planned and plan.first > today { habit.endless_rest_from == plan.first }
   }
 
   span = plan.span(today)
   if not @habits.any(habit => plan.ids.has(habit.id)) { fail PlanRefusal.no_habits }
   names = @habits
-    .filter(habit => plan.ids.has(habit.id) and plan.clashes_with(habit.resting_from, today))
+    .filter(habit => plan.ids.has(habit.id) and plan.clashes_with(habit.endless_rest_from, today))
     .map(habit => habit.name)
-  if not names.is_empty() { fail PlanRefusal.already_resting(names) }
+  if not names.is_empty() { fail PlanRefusal.second_endless_rest(names) }
   for edit habit in @habits {
     if plan.ids.has(habit.id) { habit.set_rest(span, plan.is_rest, today) }
   }
@@ -214,7 +216,7 @@ pub fn Orchard.come_back(edit self, comeback: Comeback, today: Day) {
   claim succeeds
     == (comeback.day <= today + 365 and any habit in old @habits {
       habit.id == comeback.id
-        and habit.resting_from == comeback.from
+        and habit.endless_rest_from == comeback.from
         and habit.keeps_past_rest(comeback.day, today)
     })
 
@@ -229,7 +231,7 @@ pub fn Orchard.come_back(edit self, comeback: Comeback, today: Day) {
 
   // A tree changes only if its rest with no end has the start that it had when the day was asked.
   claim every i, habit in old @habits {
-    habit.resting_from == comeback.from or identical(@habits[i], habit)
+    habit.endless_rest_from == comeback.from or identical(@habits[i], habit)
   }
 
   // Whatever the day is, no check mark changes, no dated rest is lost, and a week that's over has
@@ -247,8 +249,8 @@ pub fn Orchard.come_back(edit self, comeback: Comeback, today: Day) {
   edit habit = @habits[place]
 
   // Planning only moves a start earlier, so a later one is a new rest. An earlier one may be too.
-  if not habit.is_paused_on(comeback.from) { fail ComebackRefusal.rest_has_ended }
-  if habit.resting_from != comeback.from { fail ComebackRefusal.start_has_moved }
+  if not habit.has_endless_rest(comeback.from) { fail ComebackRefusal.rest_has_ended }
+  if habit.endless_rest_from != comeback.from { fail ComebackRefusal.start_has_moved }
   if comeback.day > today + furthest_ahead { fail ComebackRefusal.too_far_ahead }
   if habit.would_lose_past_rest(comeback.day, today) { fail ComebackRefusal.week_is_over }
   habit.resume(comeback.day)
@@ -338,7 +340,7 @@ pub proof fn coming_back_keeps_the_past(
 
 // Giving today as the first day back is never refused, and leaves the orchard just as Resume does.
 pub proof fn back_today_is_resume(orchard: Orchard, id: Int, from: RestDay, today: Day) {
-  require any habit in orchard.habits { habit.id == id and habit.resting_from == from }
+  require any habit in orchard.habits { habit.id == id and habit.endless_rest_from == from }
   claim after_coming_back(orchard, Comeback { id, from, day: today }, today) is some(back)
     and identical(back, after_resuming(orchard, id, today))
 }

@@ -1,4 +1,4 @@
-import ./fixtures { kept, on, paused, span }
+import ./fixtures { kept, on, span, with_endless_rest }
 
 fn three_trees() -> Orchard {
   var orchard = Orchard()
@@ -163,9 +163,9 @@ test "some other JSON isn't taken for an empty orchard" {
 }
 
 // Run rests from that day with no end.
-fn resting_from(from: Str) -> Orchard {
+fn endless_from(from: Str) -> Orchard {
   var orchard = Orchard()
-  orchard.plant(paused(kept("2027-03-01", 3, "x"), from), 0)
+  orchard.plant(with_endless_rest(kept("2027-03-01", 3, "x"), from), 0)
   orchard
 }
 
@@ -175,7 +175,7 @@ fn come_back_on(edit orchard: Orchard, day: Str, from: Str, id: Int = 1) {
 }
 
 test "a day before this week is refused just when a week that's over would lose rest" {
-  var orchard = resting_from("2027-03-01")
+  var orchard = endless_from("2027-03-01")
   orchard.tend(1, :rest(span("2027-03-10", "2027-03-14"), true), on("2027-03-01"))
   planned = copy orchard
   for day in ["2027-02-28", "2027-03-01", "2027-03-09"] {
@@ -190,18 +190,18 @@ test "a day before this week is refused just when a week that's over would lose 
 
 test "a rest that began this week can be canceled by any earlier day, unlike Sunday's" {
   day = each("1970-01-01", "2027-03-14")
-  var orchard = resting_from("2027-03-15")
+  var orchard = endless_from("2027-03-15")
   come_back_on(edit orchard, day, "2027-03-15")
   expect orchard.habits == [kept("2027-03-01", 3, "x")]
-  orchard = resting_from("2027-03-14")
+  orchard = endless_from("2027-03-14")
   expect come_back_on(edit orchard, day, "2027-03-14") fails ComebackRefusal.week_is_over
 }
 
 test "a first day back doesn't reach a later rest, or another habit's" {
-  var orchard = resting_from("2027-03-20")
+  var orchard = endless_from("2027-03-20")
   for (from, id) in [("2027-03-19", 1), ("2027-03-20", 2)] {
     expect come_back_on(edit orchard, "2027-03-24", from, id) fails ComebackRefusal.rest_has_ended
-    expect orchard == resting_from("2027-03-20")
+    expect orchard == endless_from("2027-03-20")
   }
 }
 
@@ -220,7 +220,7 @@ data Diary { dated: List<Bool>, endless: List<Bool> }
 test "rest matches a plain diary, whatever is planned, cleared and resumed" (steps: List<Step>) {
   start = on("2027-03-01")
 
-  // An older version saved this one, with rest in the week of March 8.
+  // A version from before rest days saved this one, with rest in the week of March 8.
   older = `{"id":0,"name":"Run","variety":"blush","planted":20878,"first_goal":3,"rests":[2984]}`
   var orchard = Orchard(), today = 0
   orchard.plant(json.decode<Habit>(older), 0)

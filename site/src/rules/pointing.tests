@@ -3,7 +3,7 @@ import ./geometry { toward }
 import ./rest { Span }
 import ./tree { grow }
 
-type Kind = missed | met | beaten | eased | resting
+type Kind = missed | met | beaten | eased | planned_rest
 
 // A tree that lives through these weeks several times, so that its crown is crowded.
 fn tree_of(id: Int, weeks: [Kind]) -> Tree {
@@ -14,7 +14,7 @@ fn tree_of(id: Int, weeks: [Kind]) -> Tree {
       :met => (2, 0)
       :beaten => (3, 0)
       :eased => (monday % 4, 2)
-      :resting => (0, 7)
+      :planned_rest => (0, 7)
     }
 
     for day in monday..monday + checks { habit.set_check(day, true, day) }
@@ -33,7 +33,7 @@ fn middles(tree: Tree, i: Int) -> List<Point> {
   (twig, verdict) = (tree.twigs[i], tree.verdicts[i])
   [
     (verdict.outcome == :frosted, twig.shoot.at(1.2)),
-    (verdict.outcome == :resting, twig.shoot.at(0.75) + Point { y: 15.0 }),
+    (verdict.outcome == :planned_rest, twig.shoot.at(0.75) + Point { y: 15.0 }),
     (verdict.is_eased(), twig.shoot.at(0.6) + twig.beside()),
     (verdict.fan != :unearned, twig.shoot.at(1.1) + toward(twig.shoot.angle_at(1.0), 13.5)),
   ].filter_map(((has_one, middle)) => if has_one { middle } else { none })

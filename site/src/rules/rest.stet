@@ -1,8 +1,21 @@
-// The days that rest is planned for.
+// The days that rest is planned for. A habit has two kinds of rest, which may overlap:
+// - Dated rest is on days that were each chosen, and can be cleared again.
+// - An endless rest has only a start, and lasts until the habit is resumed. The page calls it a
+//   rest with no end.
+//
+// habit.stet keeps both, orchard.stet accepts or refuses a change to them, and weather.stet eases
+// each week's goal by them.
 import ./calendar { Day, Week, monday_of, start_of_week }
 
 // Any day of a Week. The first and last weeks run a little past the ends of Day.
 pub type RestDay = Int where -3 <= it <= 2_900_005
+
+// This is `week_of` for a RestDay, which that can't take, since it may not be a Day.
+pub fn week_holding(day: RestDay) -> Week {
+  claim monday_of(result) <= day < monday_of(result) + 7
+
+  (day - monday_of(0)) / 7
+}
 
 pub const furthest_ahead = 365
 
@@ -27,7 +40,7 @@ pub type PlanRefusal =
   | too_far_ahead
   | backward
   | no_habits
-  | already_resting(names: List<Text>)
+  | second_endless_rest(names: List<Text>)
 
 pub fn Plan.span(self, today: Day) -> Span {
   last_given = @last else @first

@@ -10,6 +10,6 @@ test "on any day, the sample shows fans, frost, rest and eased weeks, and leaves
   expect judge(habits[2], today).any(it => it.is_eased() and it.outcome == :met)
   for habit in habits {
     outcomes = judge(habit, today).map(verdict => verdict.outcome)
-    expect outcomes.has(:sheltered) and outcomes.has(:frosted) and outcomes.has(:resting)
+    expect outcomes.has(:sheltered) and outcomes.has(:frosted) and outcomes.has(:planned_rest)
   }
 }

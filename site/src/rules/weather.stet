@@ -6,7 +6,7 @@ import ./rest { RestDay }
 pub type Outcome =
   | met
   // Rest days have eased the goal to nothing.
-  | resting
+  | planned_rest
   // The goal isn't met yet, but the week isn't over.
   | unfinished
   // The tree was planted partway through this week, so it never had a whole week to meet its goal.
@@ -56,7 +56,7 @@ fn target_in(habit: Habit, week: Week) -> Goal { eased_goal(habit, week) else ha
 // How a week turned out, leaving fans aside.
 fn bare_outcome(habit: Habit, week: Week, today: Day) -> Outcome {
   if checks_in(habit, week, today) >= target_in(habit, week) { return :met }
-  if eased_goal(habit, week) is none { return :resting }
+  if eased_goal(habit, week) is none { return :planned_rest }
   if monday_of(week) < habit.planted { return :settling }
   if week >= week_of(today) { :unfinished } else { :frosted }
 }
@@ -130,7 +130,7 @@ spec fn is_fair(verdict: Verdict, habit: Habit, today: Day) -> Bool {
     and verdict.target == (if is_rest { verdict.goal } else { eased })
     and (verdict.outcome == :met) == not is_short
     and verdict.is_missed() == (is_short and is_whole and not is_rest)
-    and (verdict.outcome == :resting) == (is_short and is_rest)
+    and (verdict.outcome == :planned_rest) == (is_short and is_rest)
     and (verdict.outcome == :settling) == (is_short and not is_rest and monday < habit.planted)
     and (verdict.fan != :unearned) == (verdict.checks > verdict.goal)
 }
@@ -227,8 +227,8 @@ pub proof fn more_rest_brings_no_frost(before: Habit, after: Habit, today: Day) 
   }
 }
 
-// With only whole weeks of rest, as in an older save, no goal is eased. A week is missed just when
-// it's whole, isn't one of those, and has ended short of its full goal.
+// With only whole weeks of rest, as in a save from before rest days, no goal is eased. A week is
+// missed just when it's whole, isn't one of those, and has ended short of its full goal.
 pub proof fn older_saves_are_judged_as_before(habit: Habit, weeks: Set<Week>, today: Day) {
   require habit.rests_only_in(weeks)
   claim if judge(habit, today) returns verdicts {
@@ -240,7 +240,7 @@ pub proof fn older_saves_are_judged_as_before(habit: Habit, weeks: Set<Week>, to
 
       verdict.target == verdict.goal
         and (verdict.outcome == :met) == not is_short
-        and (verdict.outcome == :resting) == (is_short and is_rest)
+        and (verdict.outcome == :planned_rest) == (is_short and is_rest)
         and (verdict.outcome == :settling) == (is_short and not is_rest and monday < habit.planted)
         and verdict.is_missed() == (is_short and is_whole and not is_rest)
     }

@@ -29,7 +29,7 @@ test "a fan waits through a week of rest" {
   var habit = kept("2027-02-01", 2, "xxx....")
   habit.set_rest(Span.of_week(week_of(on("2027-02-08"))), true, on("2027-02-01"))
   expect judge(habit, on("2027-02-22")).map(it => it.outcome)
-    == [:met, :resting, :sheltered, :unfinished]
+    == [:met, :planned_rest, :sheltered, :unfinished]
 }
 
 test "a tree that's planted midweek gets no frost that week" {
@@ -67,7 +67,7 @@ test "the weather matches a plain model" (weeks: List<(Count, Count)>, goal: Goa
     asked = share(goal, rest_days)
     expected: Outcome = match (count >= goal or 0 < asked <= count, asked == 0, has_fan) {
       (true, _, _) => :met
-      (_, true, _) => :resting
+      (_, true, _) => :planned_rest
       (_, _, true) => :sheltered
       else => :frosted
     }

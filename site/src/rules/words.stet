@@ -20,7 +20,7 @@ pub fn progress(verdict: Verdict) -> Text {
   match verdict.outcome {
     :met if verdict.fan != :unearned => "{tally}, and a fan earned"
     :met => "{tally}, goal met"
-    :resting => "Resting this week"
+    :planned_rest => "Resting this week"
     else => "{tally} this week"
   }
 }
@@ -32,7 +32,7 @@ pub fn easing(verdict: Verdict) -> Text? {
 
 pub fn monday(week: Week) -> Text { locale.date(date_of(monday_of(week)), :month_and_day) }
 
-pub fn pause(from: Int, today: Day) -> Text {
+pub fn endless_rest(from: Int, today: Day) -> Text {
   start = date_of(from)
   is_this_year = start.year == date_of(today).year
   date = if is_this_year { locale.date(start, :month_and_day) } else { locale.date(start) }
@@ -50,7 +50,7 @@ fn ending(verdict: Verdict, verdicts: [Verdict]) -> Text {
     (:waiting, _) => "It earned a fan, which is ready for a lean week."
     (:spent(week), _) => "It earned a fan, spent in the week of {monday(week)}."
     (_, :met) => "Goal met."
-    (_, :resting) => "Planned rest, so no frost."
+    (_, :planned_rest) => "Planned rest, so no frost."
     (_, :unfinished) => "Still growing."
     (_, :settling) => "Just planted, so no frost."
     (_, :frosted) => "Frost, with no fan to keep it off."

@@ -22,14 +22,14 @@ data Draft {
 var draft: Draft? = none
 
 pub fn open_for(habit: Habit) {
-  from = habit.resting_from else return
+  from = habit.endless_rest_from else return
   day = date_of(clock.look())
   @draft = Draft { id: habit.id, name: habit.name, is_in_sample: keeper.is_sample, from, day }
 }
 
 fn is_resting(entered: Draft) -> Bool {
   keeper.is_sample == entered.is_in_sample
-    and keeper.orchard.find(entered.id)?.resting_from is not none
+    and keeper.orchard.find(entered.id)?.endless_rest_from is not none
 }
 
 // Once another tab has ended the rest, the form mustn't reach a new one, even with the same start.

@@ -1,5 +1,5 @@
 import test_tabs { BrowserTab, css, open_tab, wait }
-import ../rules/fixtures { daily_stretch, kept, on, paused, run, span }
+import ../rules/fixtures { daily_stretch, kept, on, run, span, with_endless_rest }
 import ../rules/habit { Habit }
 import ../rules/sample
 import ../steps {
@@ -11,7 +11,7 @@ with test_tabs
 
 // It's Thursday, March 18, and Run has rested from March 1 with no end.
 fn open_resting() -> BrowserTab {
-  open_on_march_18([paused(run(), "2027-03-01"), daily_stretch()])
+  open_on_march_18([with_endless_rest(run(), "2027-03-01"), daily_stretch()])
 }
 
 fn enter_day(tab: BrowserTab, name: Str, day: Str) {
@@ -26,7 +26,7 @@ fn come_back(tab: BrowserTab, name: Str, day: Str) {
 
 // Each card's name, how its week is going and any rest with no end.
 fn cards(tab: BrowserTab) -> List<Text> {
-  tab.texts(css(".habit :is(h3, .progress, .eased, .pause span)"))
+  tab.texts(css(".habit :is(h3, .progress, .eased, .endless-rest span)"))
 }
 
 test "a habit that was back on Monday has its whole goal, and can get frost" {
@@ -61,9 +61,9 @@ test "the days until a later day become dated rest, which can be cleared" {
 }
 
 test "dated rest stays, and so does another habit's rest with no end" {
-  var planned = paused(daily_stretch(), "2027-03-01")
+  var planned = with_endless_rest(daily_stretch(), "2027-03-01")
   planned.set_rest(span("2027-03-19", "2027-03-21"), true, planned.planted)
-  tab = open_on_march_18([paused(run(), "2027-03-01"), planned])
+  tab = open_on_march_18([with_endless_rest(run(), "2027-03-01"), planned])
   come_back(tab, "Stretch", "2027-03-17")
   expect cards(tab)[..3] == ["Stretch", "0 of 2 this week", "Eased from 7 by 5 rest days"]
   expect cards(tab)[3..] == ["Run", "Resting this week", "Resting from Mar 1 until you resume"]
@@ -78,10 +78,10 @@ test "a day on or before the start cancels the rest, and a later one keeps the d
     ("2027-03-12", "10 11", 5),
   )
 
-  tab = open_with([run(), paused(daily_stretch(), "2027-03-10")])
+  tab = open_with([run(), with_endless_rest(daily_stretch(), "2027-03-10")])
   come_back(tab, "Stretch", day)
   tab.click("Stretch")
-  expect rest_days(tab) == kept_days and tab.count(css(".pause")) == 0
+  expect rest_days(tab) == kept_days and tab.count(css(".endless-rest")) == 0
   expect progress(days_later(tab, 7))[1] == "0 of {goal} this week"
 }
 
@@ -130,7 +130,7 @@ test "a day that's refused says why and changes nothing, and nor do Cancel and E
 
 test "a form that was filled in on Sunday can't change Sunday on Monday" {
   set_time_limit(2m)
-  tab = days_later(open_with([paused(run(), "2027-03-01")]), 13)
+  tab = days_later(open_with([with_endless_rest(run(), "2027-03-01")]), 13)
   before = saved(tab)
   tab.click("Back on… for Run")
   tab.hide()
@@ -168,7 +168,7 @@ test "sending it once another tab has resumed changes nothing, even if there's a
 }
 
 test "sending it once another tab has dug up the tree changes nothing" {
-  tab = open_with([paused(run(), "2027-03-01"), daily_stretch()])
+  tab = open_with([with_endless_rest(run(), "2027-03-01"), daily_stretch()])
   tab.click("Run")
   enter_day(tab, "Run", "2027-03-24")
   other = open_tab("/")
@@ -179,8 +179,8 @@ test "sending it once another tab has dug up the tree changes nothing" {
 }
 
 test "sending it changes nothing if the page hasn't yet heard that the rest has ended" {
-  left = saved_text(each<List<Habit>>([], [run()], [paused(run(), "2027-03-02")]))
-  tab = open_with([paused(run(), "2027-03-01")])
+  left = saved_text(each<List<Habit>>([], [run()], [with_endless_rest(run(), "2027-03-02")]))
+  tab = open_with([with_endless_rest(run(), "2027-03-01")])
   enter_day(tab, "Run", "2027-03-24")
   save_elsewhere(tab, left, is_heard: false)
   tab.click("Save")
@@ -190,9 +190,9 @@ test "sending it changes nothing if the page hasn't yet heard that the rest has 
 const start_has_moved = "Another tab has changed when this rest starts, so nothing was changed."
 
 test "sending it changes nothing if the rest now starts earlier, whether or not the page has heard" {
-  tab = open_on_march_18([paused(run(), "2027-03-17"), daily_stretch()])
+  tab = open_on_march_18([with_endless_rest(run(), "2027-03-17"), daily_stretch()])
   enter_day(tab, "Run", "2027-03-24")
-  replanned = saved_text([paused(run(), "2027-03-15"), daily_stretch()])
+  replanned = saved_text([with_endless_rest(run(), "2027-03-15"), daily_stretch()])
   save_elsewhere(tab, replanned, is_heard: each(false, true))
   tab.click("Save")
   expect advice(tab) == [start_has_moved] and saved(tab) == replanned
@@ -200,9 +200,9 @@ test "sending it changes nothing if the rest now starts earlier, whether or not 
 }
 
 test "it keeps another tab's check mark and new name" {
-  tab = open_with([paused(run(), "2027-03-02")])
+  tab = open_with([with_endless_rest(run(), "2027-03-02")])
   enter_day(tab, "Run", "2027-03-05")
-  changed = paused(kept("2027-03-01", 3, "x", name: "Jog"), "2027-03-02")
+  changed = with_endless_rest(kept("2027-03-01", 3, "x", name: "Jog"), "2027-03-02")
   save_elsewhere(tab, saved_text([changed]), is_heard: each(true, false))
   tab.click("Save")
   expect cards(tab) == ["Jog", "1 of 1, goal met", "Eased from 3 by 3 rest days"]
@@ -210,7 +210,7 @@ test "it keeps another tab's check mark and new name" {
 }
 
 test "the sample's form never reaches a tree of one's own" {
-  twin = paused(sample.orchard_until(on("2027-03-01")).habits[1], "2027-03-01")
+  twin = with_endless_rest(sample.orchard_until(on("2027-03-01")).habits[1], "2027-03-01")
   tab = open_tab("/")
   rest_with_no_end(tab, "2027-03-01")
   enter_day(tab, "Morning run", "2027-03-03")
@@ -229,9 +229,12 @@ test "a day that's given in the sample isn't saved" {
 
 test "it fits a small phone, and works by keyboard" {
   name = "W".repeat(40)
-  tab = open_with([paused(kept("2026-11-17", 7, "", name: name), "2026-11-17"), daily_stretch()])
+  tab = open_with([
+    with_endless_rest(kept("2026-11-17", 7, "", name: name), "2026-11-17"),
+    daily_stretch(),
+  ])
   tab.resize(320, 640)
-  expect not tab.overflows_horizontally(css("html, .habit, .pause"))
+  expect not tab.overflows_horizontally(css("html, .habit, .endless-rest"))
   tab.focus("Resume {name}")
   for key in ["tab", "enter"] { tab.press(key) }
   expect tab.is_focused("First day back") and not tab.overflows_horizontally(css("html, dialog"))

@@ -33,7 +33,7 @@ pub view RestDayButton(habit: Habit, day: Day, children: view()) {
     day={day}
     aria-label="Rest on {locale.date(date_of(day))}"
     aria-pressed={@is_rest}
-    disabled={week_of(day) < week_of(clock.today) or habit.is_paused_on(day)}
+    disabled={week_of(day) < week_of(clock.today) or habit.has_endless_rest(day)}
     on.click={keeper.tend(habit.id, :rest(Span { first: day, last: day }, not @is_rest))}
   >
     children()

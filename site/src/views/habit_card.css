@@ -44,6 +44,6 @@ p { display: flex; flex-wrap: wrap; gap: 0 0.6rem; margin: 0; font-size: 0.82rem
 .with-yesterday { grid-column: 1 / -1; grid-template-columns: 4rem repeat(7, minmax(0, 2.1rem)) }
 .with-yesterday :global(.day:first-child) { max-width: none; aspect-ratio: auto; border-radius: 2rem }
 
-.pause { grid-column: 1 / -1; display: flex; align-items: center; flex-wrap: wrap; gap: 0.35rem 0.5rem; font-size: 0.82rem; color: var(--rest-text) }
-.pause span { flex-basis: 100% }
-.pause button { flex: none }
+.endless-rest { grid-column: 1 / -1; display: flex; align-items: center; flex-wrap: wrap; gap: 0.35rem 0.5rem; font-size: 0.82rem; color: var(--rest-text) }
+.endless-rest span { flex-basis: 100% }
+.endless-rest button { flex: none }

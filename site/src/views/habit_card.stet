@@ -58,9 +58,9 @@ pub view HabitCard(habit: Habit, is_open: Bool = false) {
       if @is_done { "Done" } else { "Today" }
     </button>
     if not is_open { <ThisWeek habit={habit}/> }
-    if habit.resting_from is some(from) {
-      <div class="pause">
-        <span>{words.pause(from, clock.today)}</span>
+    if habit.endless_rest_from is some(from) {
+      <div class="endless-rest">
+        <span>{words.endless_rest(from, clock.today)}</span>
         <button class="small" aria-label="Resume {habit.name}" on.click={resume(habit.id)}>
           "Resume"
         </button>

@@ -1,5 +1,7 @@
 import test_tabs { BrowserTab, css, open_blank_tab, open_tab, wait }
-import ../rules/fixtures { kept, mixed_goals, paused, run, span, week_old_read, week_old_run }
+import ../rules/fixtures {
+  kept, mixed_goals, run, span, week_old_read, week_old_run, with_endless_rest,
+}
 import ../steps {
   blossoms, choose, days_later, endless_rests, figures, names, open_with, progress, rest_days,
   restore, save_elsewhere, saved, send_rest_for_run, story, visit_with,
@@ -120,8 +122,8 @@ test "Yesterday is offered on a Monday, for a tree that was there, and fits a sm
 }
 
 test "the start of a rest has its year whenever that isn't this one" {
-  read = paused(kept("2027-03-01", 3, "", name: "Read", id: 2), "2028-01-05")
-  new_years_eve = days_later(open_with([paused(run(), "2027-03-01"), read]), 305)
+  read = with_endless_rest(kept("2027-03-01", 3, "", name: "Read", id: 2), "2028-01-05")
+  new_years_eve = days_later(open_with([with_endless_rest(run(), "2027-03-01"), read]), 305)
   expect new_years_eve.is_visible("Friday, December 31, 2027")
   expect endless_rests(new_years_eve)
     == ["Resting from Jan 5, 2028 until you resume", "Resting from Mar 1 until you resume"]

@@ -19,7 +19,8 @@ pub view HabitList() {
     </p>
   }
   <ul class="cards">
-    for habit in keeper.orchard.habits.sorted_by(it => it.is_paused_on(clock.today)) key habit.id {
+    for habit in keeper.orchard.habits.sorted_by(it => it.has_endless_rest(clock.today))
+        key habit.id {
       <HabitCard habit={habit}/>
     }
   </ul>

@@ -90,7 +90,7 @@ view WeekRow(habit: Habit, verdicts: [Verdict], week: Week, marks_rest: Bool) {
         class="small rest"
         aria-label="Rest in the week of {words.monday(week)}"
         aria-pressed={@is_rest}
-        disabled={habit.is_paused_on(monday_of(week))}
+        disabled={habit.has_endless_rest(monday_of(week))}
         on.click={keeper.tend(habit.id, :rest(Span.of_week(week), not @is_rest))}
       >
         <Icon name={icons.moon}/>
@@ -110,7 +110,7 @@ view WeekRow(habit: Habit, verdicts: [Verdict], week: Week, marks_rest: Bool) {
 
 table emblem_of(outcome: Outcome) -> Kind? {
   :met                     => :leaf
-  :resting                 => :lantern
+  :planned_rest            => :lantern
   :sheltered               => :shelter
   :frosted                 => :frost
   :unfinished or :settling => none

@@ -47,7 +47,7 @@ fn summary(plan: Plan) -> Text {
   habits = keeper.orchard.habits.filter(habit => plan.ids.has(habit.id))
   count = habits.size.with_noun("habit", "habits")
   if plan.is_rest { return "Rest is planned for {count}." }
-  if habits.any(habit => habit.is_paused_on(plan.last else Int.max_value())) {
+  if habits.any(habit => habit.has_endless_rest(plan.last else Int.max_value())) {
     "Dated rest is cleared for {count}. Only Resume or Back on… ends a rest with no end."
   } else {
     "Rest is cleared for {count}."
@@ -61,9 +61,9 @@ fn mistake_for(refusal: PlanRefusal) -> Mistake {
     :too_far_ahead => "Rest can be planned {furthest_ahead} days ahead, up to {latest}."
     :backward => "The last day is before the first."
     :no_habits => "Choose at least one habit."
-    :already_resting([name]) =>
+    :second_endless_rest([name]) =>
       "{name} already has a rest with no end. End that rest first, or leave the habit out."
-    :already_resting(names) => "{locale.list(names)} already have rests with no end. End those rests first, or leave the habits out."
+    :second_endless_rest(names) => "{locale.list(names)} already have rests with no end. End those rests first, or leave the habits out."
   }
 
   Mistake { advice }

@@ -1,6 +1,6 @@
 import test_tabs { BrowserTab, css, open_tab, role, wait }
 import ../rules/fixtures {
-  daily_stretch, kept, mixed_goals, paused, run, run_stretch_read, stretch,
+  daily_stretch, kept, mixed_goals, run, run_stretch_read, stretch, with_endless_rest,
 }
 import ../steps {
   advice, blossoms, days_later, enter_rest, figures, open_on_march_18, open_with, progress,
@@ -131,13 +131,17 @@ test "a form that was filled in on Sunday can't change Sunday on Monday" {
 }
 
 // It's Thursday, March 18, and Run rests from that day with no end.
-fn open_resting_from(from: Str) -> BrowserTab { open_on_march_18([paused(run(), from), stretch()]) }
+fn open_resting_from(from: Str) -> BrowserTab {
+  open_on_march_18([with_endless_rest(run(), from), stretch()])
+}
 
-fn names_and_rests(tab: BrowserTab) -> List<Text> { tab.texts(css(".habit :is(h3, .pause span)")) }
+fn names_and_rests(tab: BrowserTab) -> List<Text> {
+  tab.texts(css(".habit :is(h3, .endless-rest span)"))
+}
 
 fn since(date: Str) -> Text { "Resting from {date} until you resume" }
 
-fn already_resting(name: Str) -> Text {
+fn second_endless_rest(name: Str) -> Text {
   "{name} already has a rest with no end. End that rest first, or leave the habit out."
 }
 
@@ -146,7 +150,7 @@ test "a second rest with no end is refused whole if either is still to come, and
   tab = open_resting_from("2027-03-10")
   var before = saved(tab)
   rest_with_no_end(tab, "2027-06-01")
-  expect advice(tab) == [already_resting("Run")]
+  expect advice(tab) == [second_endless_rest("Run")]
   expect saved(tab) == before
   for target in [role(:checkbox, "Run"), "Plan it"] { tab.click(target) }
   expect names_and_rests(tab) == ["Stretch", since("Jun 1"), "Run", since("Mar 10")]
@@ -156,7 +160,7 @@ test "a second rest with no end is refused whole if either is still to come, and
   rest_with_no_end(tab, "2027-06-01")
   expect tab.count(css("form")) == 0 and saved(tab) == before
   rest_with_no_end(tab, "2027-03-18")
-  expect advice(tab) == [already_resting("Stretch")]
+  expect advice(tab) == [second_endless_rest("Stretch")]
   expect saved(tab) == before
 }
 
@@ -174,7 +178,7 @@ test "of two rests with no end that have both begun, the earlier start stands" {
   set_time_limit(2m)
   tab = open_resting_from("2027-03-17")
   rest_with_no_end(tab, "2027-03-19")
-  expect advice(tab) == [already_resting("Run")]
+  expect advice(tab) == [second_endless_rest("Run")]
   tab.type("First day", "2027-03-18")
   tab.click("Plan it")
   expect names_and_rests(tab) == ["Run", since("Mar 17"), "Stretch", since("Mar 18")]
@@ -187,7 +191,7 @@ test "the refusal goes by what's saved and the date when it's sent, and names ev
   tab = open_with([run(), stretch()])
   enter_rest(tab, "2027-03-02", "")
   tab.click("No end")
-  resting = saved_text([run(), stretch()].map(habit => paused(habit, "2027-03-01")))
+  resting = saved_text([run(), stretch()].map(habit => with_endless_rest(habit, "2027-03-01")))
   save_elsewhere(tab, resting, is_heard: false)
   tab.click("Plan it")
   expect advice(tab) == [
@@ -231,10 +235,10 @@ test "the form fits a small phone, and works by keyboard" {
 
 test "a refusal that names a habit fits a small phone" {
   name = "W".repeat(40)
-  tab = open_with([paused(kept("2027-03-01", 7, "", name: name), "2027-03-01")])
+  tab = open_with([with_endless_rest(kept("2027-03-01", 7, "", name: name), "2027-03-01")])
   tab.resize(320, 640)
   rest_with_no_end(tab, "2027-06-01")
-  expect advice(tab) == [already_resting(name)]
+  expect advice(tab) == [second_endless_rest(name)]
   expect not tab.overflows_horizontally(css("html, dialog, form .alert"))
 }
 
