@@ -2,6 +2,7 @@
 import time
 import ./calendar { Day, day_of }
 import ./habit { Goal, Habit }
+import ./orchard { Orchard }
 import ./rest { Span }
 
 pub fn on(date: Str) -> Day {
@@ -56,3 +57,12 @@ pub fn resting_run_stretch_read() -> List<Habit> {
 // These were planted a week earlier.
 pub fn week_old_run(diary: Str) -> Habit { kept("2027-02-22", 2, diary) }
 pub fn week_old_read(diary: Str) -> Habit { kept("2027-02-22", 1, diary, name: "Read", id: 2) }
+
+pub fn three_trees() -> Orchard {
+  var orchard = Orchard()
+  for id, name in ["Run", "Read", "Élan"] {
+    orchard.plant(kept("2027-02-01", 3, "x.x", name: name, id: id), id)
+  }
+
+  orchard
+}

@@ -1,16 +1,11 @@
-// All of someone's habits. This is what's saved.
+// All of someone's habits. This is what's saved. Only the functions here can write to the habits,
+// so their claims cover every way that an orchard changes.
 import json { Json }
 import unicode
 import ./calendar { Day, Week, monday_of, week_of }
-import ./habit { Goal, Habit, Name, Variety }
-import ./lineup { Lineup }
-import ./rest {
-  Comeback, ComebackRefusal, DayBack, Plan, PlanRefusal, RestDay, Span, furthest_ahead,
-}
-import ./tree { grow, growth_stays, is_part_of }
-import ./weather {
-  finished_weeks_stay, is_no_harsher, judge, more_rest_brings_no_frost, same_weather_before,
-}
+import ./change { Change, follows_change }
+import ./habit { Habit }
+import ./rest { Comeback, ComebackRefusal, Plan, PlanRefusal, RestDay, Span, furthest_ahead }
 
 pub type Orchard { pub readonly habits: List<Habit> }
   // allow(slow-guard): a person keeps only a few habits.
@@ -19,16 +14,6 @@ pub type Orchard { pub readonly habits: List<Habit> }
   }
 
 pub Orchard is Json
-
-// A change says what should be so, and doesn't toggle. Making it twice then does no harm. Each is
-// about one thing, so it can't put back what another tab has done to the rest.
-pub type Change =
-  | check(day: Day, is_done: Bool)
-  | rest(span: Span, is_rest: Bool)
-  | resume
-  | rename(Name)
-  | recolor(Variety)
-  | aim_for(Goal)
 
 pub fn Orchard.new() -> Orchard { Orchard { habits: [] } }
 
@@ -82,29 +67,6 @@ pub fn Orchard.remove(edit self, id: Int) -> (Habit, List<Int>)? {
   place = try @habits.find_where(habit => habit.id == id)
   ids = @ids()
   (@habits.remove(place), ids)
-}
-
-// Plants a habit that was dug up, just after the last tree that's ahead of it in the lineup.
-pub fn Orchard.put_back(edit self, habit: Habit, lineup: Lineup) {
-  claim never panics
-
-  // The whole tree goes in, and no other is lost, changed or moved.
-  spec others = (old @habits).filter(other => other != habit)
-  claim @habits.size == others.size + 1 and any at in 0..=others.size {
-    @habits[at].differs_only_in_id(habit)
-      and @habits[at].seed() == habit.seed()
-      and identical(@habits, others[..at] + [@habits[at]] + others[at..])
-  }
-
-  // Whichever trees have gone, come back or been planted since, it doesn't shuffle them.
-  claim if lineup.is_kept_by(others) and not others.any(other => other.id == habit.id) {
-    lineup.is_kept_by(@habits)
-  }
-
-  ahead = @habits
-    .filter(other => other != habit)
-    .find_last_where(other => lineup.rank(other) < lineup.rank(habit))
-  @plant(habit, if ahead is some(place) { place + 1 } else { 0 })
 }
 
 pub fn Orchard.tend(edit self, id: Int, change: Change, today: Day) {
@@ -254,116 +216,4 @@ pub fn Orchard.come_back(edit self, comeback: Comeback, today: Day) {
   if comeback.day > today + furthest_ahead { fail ComebackRefusal.too_far_ahead }
   if habit.would_lose_past_rest(comeback.day, today) { fail ComebackRefusal.week_is_over }
   habit.resume(comeback.day)
-}
-
-spec fn follows_change(was: Habit, now: Habit, change: Change, today: Day) -> Bool {
-  match change {
-    :check(day, is_done) => if was.planted <= day <= today {
-      now.checks.has(day) == is_done and now.differs_only_on(day, was)
-    } else {
-      identical(now, was)
-    }
-    :rest(span, is_rest) => if span.first >= monday_of(week_of(today)) {
-      now.has_rest_set(span, is_rest, was)
-    } else {
-      identical(now, was)
-    }
-    :resume => now.has_resumed(today, was)
-    :rename(name) => now.name == name and now.differs_only_in_name(was)
-    :recolor(variety) => now.variety == variety and now.differs_only_in_color(was)
-    :aim_for(goal) => now.differs_only_in_goals(was) and every week: Week {
-      now.goal_in(week) == if today <= monday_of(week) + 6 { goal } else { was.goal_in(week) }
-    }
-  }
-}
-
-// No change that tending makes, and no time that has passed since `earlier`, moves a twig or a
-// blossom. A blossom goes only if its own check mark is taken back.
-pub proof fn tending_moves_nothing(
-  was: Habit,
-  now: Habit,
-  change: Change,
-  earlier: Day,
-  today: Day,
-) {
-  require earlier <= today and follows_change(was, now, change, today)
-
-  spec unchecked = if change is :check(day, false) { day } else { none }
-  claim if grow(was, earlier) returns before {
-    if grow(now, today) returns after { is_part_of(before, after, unchecked) }
-  }
-
-  growth_stays(was, now, earlier, today, unchecked)
-}
-
-// Nor does it change how a finished week turned out. Only correcting a past day can do that, and
-// only from that day's week on.
-pub proof fn tending_keeps_the_past(
-  was: Habit,
-  now: Habit,
-  change: Change,
-  earlier: Day,
-  today: Day,
-) {
-  require earlier <= today and follows_change(was, now, change, today)
-
-  spec week = week_of(if change is :check(day, _) { min(day, earlier) } else { earlier })
-  claim if judge(was, earlier) returns before {
-    if judge(now, today) returns after { same_weather_before(week, before, after) }
-  }
-
-  finished_weeks_stay(was, now, earlier, today, week)
-}
-
-// Nor does a first day back that's accepted move anything, or change how a finished week turned
-// out.
-pub proof fn coming_back_keeps_the_past(
-  was: Habit,
-  now: Habit,
-  back: DayBack,
-  earlier: Day,
-  today: Day,
-) {
-  require earlier <= today and was.keeps_past_rest(back, today) and now.has_resumed(back, was)
-
-  claim if grow(was, earlier) returns before {
-    if grow(now, today) returns after { is_part_of(before, after, none) }
-  }
-
-  claim if judge(was, earlier) returns before {
-    if judge(now, today) returns after { same_weather_before(week_of(earlier), before, after) }
-  }
-
-  growth_stays(was, now, earlier, today, none)
-  finished_weeks_stay(was, now, earlier, today, week_of(earlier))
-}
-
-// Giving today as the first day back is never refused, and leaves the orchard just as Resume does.
-pub proof fn back_today_is_resume(orchard: Orchard, id: Int, from: RestDay, today: Day) {
-  require any habit in orchard.habits { habit.id == id and habit.endless_rest_from == from }
-  claim after_coming_back(orchard, Comeback { id, from, day: today }, today) is some(back)
-    and identical(back, after_resuming(orchard, id, today))
-}
-
-spec fn after_coming_back(orchard: Orchard, comeback: Comeback, today: Day) -> Orchard? {
-  var changed = orchard
-  changed.come_back(comeback, today) catch _ { return none }
-  changed
-}
-
-spec fn after_resuming(orchard: Orchard, id: Int, today: Day) -> Orchard {
-  var changed = orchard
-  changed.tend(id, :resume, today)
-  changed
-}
-
-// Planning rest brings no frost, then or on any other day, and the same weeks earn a fan.
-pub proof fn planning_brings_no_frost(was: Habit, now: Habit, span: Span, today: Day, shown: Day) {
-  require follows_change(was, now, :rest(span, true), today)
-
-  claim if judge(was, shown) returns before {
-    if judge(now, shown) returns after { is_no_harsher(before, after) }
-  }
-
-  more_rest_brings_no_frost(was, now, shown)
 }

@@ -1,6 +1,7 @@
 // Taking a tree out of the orchard on show, and putting it back where it stood.
 import ../rules/habit { Habit }
 import ../rules/lineup { Lineup }
+import ../rules/undo
 import ./keeper
 
 // Every tree that this tab has shown, since one that's gone may have an Undo here or in another
@@ -27,5 +28,8 @@ pub fn remove(id: Int) -> Removal? {
 }
 
 pub fn put_back(removal: Removal) {
-  keeper.change_orchard(removal.was_in_sample, it => it.put_back(removal.habit, removal.lineup))
+  keeper.change_orchard(
+    removal.was_in_sample,
+    it => undo.put_back(edit it, removal.habit, removal.lineup),
+  )
 }

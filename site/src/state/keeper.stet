@@ -1,6 +1,7 @@
 // The orchard on show: the keeper's own, or else the sample.
+import ../rules/change { Change }
 import ../rules/habit { Habit }
-import ../rules/orchard { Change, Orchard }
+import ../rules/orchard { Orchard }
 import ../rules/rest { Comeback, Plan }
 import ../rules/sample
 import ./clock
