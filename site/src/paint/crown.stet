@@ -88,7 +88,7 @@ fn paint_nursling(pen: Pen, tree: Tree, palette: Palette) {
 
 // What a twig wears tells how its week turned out.
 fn paint_weather(pen: Pen, twig: Twig, verdict: Verdict) {
-  (shoot, middle) = (twig.shoot, twig.shoot.at(0.6))
+  (shoot, middle) = (twig.shoot, twig.middle())
   match verdict.outcome {
     :sheltered => placed(pen, middle, 0.0, 0.9, () => paint_shelter(pen))
     :frosted => {

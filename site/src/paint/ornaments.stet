@@ -2,7 +2,8 @@
 import browser
 import math { pi, tau }
 import ../rules/charms {
-  fan_radius, fan_spread, lantern_drop, lantern_radius, small_lantern_scale, snowflake_radius,
+  cap_height, cap_offset, cap_width, fan_inner_radius, fan_radius, fan_spread, lantern_drop,
+  lantern_radius, rib_tail, rib_width, small_lantern_scale, snowflake_line_width, snowflake_radius,
 }
 import ../rules/geometry { Point, toward }
 import ../rules/habit { Variety }
@@ -82,18 +83,18 @@ pub fn paint_fan(pen: Pen, openness: F64) {
   half = fan_spread(openness)
   pen.begin_path()
   pen.arc(0, 0, fan_radius, -pi / 2.0 - half, -pi / 2.0 + half)
-  pen.arc(0, 0, 7, -pi / 2.0 + half, -pi / 2.0 - half, true)
+  pen.arc(0, 0, fan_inner_radius, -pi / 2.0 + half, -pi / 2.0 - half, true)
   pen.close_path()
   fill_with(pen, "#149c93")
   pen.begin_path()
-  pen.arc(0, 0, fan_radius - 0.5, -pi / 2.0 - half, -pi / 2.0 + half)
+  pen.arc(0, 0, fan_radius - rib_width / 2.0, -pi / 2.0 - half, -pi / 2.0 + half)
   ribs = if openness < 0.5 { 1 } else { 5 }
   for rib in 0..=ribs {
     angle = half * (2.0 * F64(rib) / F64(ribs) - 1.0)
-    add_line(pen, toward(angle, -3.0), toward(angle, fan_radius))
+    add_line(pen, toward(angle, -rib_tail), toward(angle, fan_radius))
   }
 
-  stroke_with(pen, "#ffe39a", 1.0)
+  stroke_with(pen, "#ffe39a", rib_width)
 }
 
 // The warm breeze that fans leave round the twig that they sheltered.
@@ -125,8 +126,8 @@ pub fn paint_lantern(pen: Pen, is_lit: Bool = true) {
   disc(pen, middle, 5.2, "#ffeab0")
   disc(pen, middle + Point { x: 2.6, y: -1.4 }, 4.4, "#4f4a9e")
   pen.fill_style = "#d9a441"
-  pen.fill_rect(-3.5, 5.2, 7, 2.2)
-  pen.fill_rect(-3.5, 22.6, 7, 2.2)
+  pen.fill_rect(-cap_width / 2.0, middle.y - cap_offset - cap_height, cap_width, cap_height)
+  pen.fill_rect(-cap_width / 2.0, middle.y + cap_offset, cap_width, cap_height)
 }
 
 // A small lantern, on a cord from the origin. `middle` is where its moon is.
@@ -149,6 +150,6 @@ pub fn paint_snowflake(pen: Pen) {
     }
   }
 
-  stroke_with(pen, "#4a90c9", 3.0)
+  stroke_with(pen, "#4a90c9", snowflake_line_width)
   stroke_with(pen, "#f2fbff", 1.3)
 }

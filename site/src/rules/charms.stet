@@ -6,8 +6,20 @@ import ./shape { Twig }
 import ./weather { Verdict }
 
 pub const snowflake_radius = 10.0
+pub const snowflake_line_width = 3.0
+
+// A fan's paper runs from its inner radius to its full one. Its ribs cross at its pivot, and stick
+// out behind it by their tail.
 pub const fan_radius = 20.0
+pub const fan_inner_radius = 7.0
+pub const rib_tail = 3.0
+pub const rib_width = 1.0
+
+// A lantern is a globe, with a cap above and below. Each begins `cap_offset` from its middle.
 pub const lantern_radius = 8.5
+pub const cap_offset = 7.6
+pub const cap_width = 7.0
+pub const cap_height = 2.2
 pub const small_lantern_scale = 0.65
 
 // How far below its hook a lantern's middle is.
@@ -31,7 +43,7 @@ pub fn charms_on(twig: Twig, verdict: Verdict) -> List<Charm> {
   }
 
   if verdict.is_eased() {
-    charms.push(Charm { week, kind: :small_lantern(twig.beside()), origin: shoot.at(0.6) })
+    charms.push(Charm { week, kind: :small_lantern(twig.beside()), origin: twig.middle() })
   }
 
   if verdict.fan != :unearned {
@@ -47,8 +59,7 @@ pub fn Charm.middle(self) -> Point {
     :snowflake => @origin
     :lantern => @origin + Point { y: lantern_drop }
     :small_lantern(offset) => @origin + offset
-    // That's halfway up its paper.
-    :fan(_) => @origin + toward(@angle, 13.5)
+    :fan(_) => @origin + toward(@angle, (fan_inner_radius + fan_radius) / 2.0)
   }
 }
 
@@ -56,22 +67,21 @@ pub fn Charm.middle(self) -> Point {
 // glow.
 pub fn Charm.covers(self, point: Point) -> Bool {
   match @kind {
-    :snowflake => (point - @middle()).length() <= snowflake_radius + 1.5
+    :snowflake => (point - @middle()).length() <= snowflake_radius + snowflake_line_width / 2.0
     :lantern => is_on_lantern(point - @middle())
     :small_lantern(_) => is_on_lantern((point - @middle()) / small_lantern_scale)
     :fan(openness) => is_on_fan(point - @origin, @angle, fan_spread(openness))
   }
 }
 
-// A lantern is a globe, with a cap above and below.
 fn is_on_lantern(offset: Point) -> Bool {
-  offset.length() <= lantern_radius or (offset.x.abs() <= 3.5 and offset.y.abs() <= 9.8)
+  is_within_caps = offset.x.abs() <= cap_width / 2.0 and offset.y.abs() <= cap_offset + cap_height
+  offset.length() <= lantern_radius or is_within_caps
 }
 
-// A fan's ribs cross at its pivot, and stick out a little behind it.
 fn is_on_fan(offset: Point, angle: F64, spread: F64) -> Bool {
   upright = toward(offset.angle() - angle, offset.length())
-  reach = if upright.y < 0.0 { fan_radius } else { 3.0 }
+  reach = if upright.y < 0.0 { fan_radius } else { rib_tail }
   past_edge = upright.x.abs() * spread.cos() - upright.y.abs() * spread.sin()
-  max(offset.length() - reach, past_edge) <= 0.5
+  max(offset.length() - reach, past_edge) <= rib_width / 2.0
 }

@@ -10,6 +10,13 @@ const trunk_height = 120.0
 const ring_width = 94.0
 const twig_length = 56.0
 
+// How far along its shoot a twig's middle is. That's past halfway, among its blossoms.
+const twig_middle = 0.6
+
+// Don't make this exactly pi / 2. No shape is saved, and each tree is worked out afresh from the
+// numbers in this file, so that would move everyone's twigs and blossoms.
+const quarter_turn = 1.57
+
 pub data Twig {
   week: Week,
   // The stretch of limb that grew this week, and the shoot at the end of it.
@@ -66,12 +73,12 @@ fn limb_at(seed: Int, seat: Seat) -> Curve {
 
   // A limb sets out sideways, and then turns up toward the light.
   bow = 16.0 * heading.sin() + 18.0 * seat.wobble(seed, 5)
-  Curve { from, bend: from.blend(to, 0.5) + toward(heading + 1.57, bow), to }
+  Curve { from, bend: from.blend(to, 0.5) + toward(heading + quarter_turn, bow), to }
 }
 
 // A limb's two ends stay on its line, since other limbs join it there.
 fn joint(limb: Curve, t: F64, side: F64) -> Point {
-  limb.at(t) + toward(limb.angle_at(t) + side * 1.57, 12.0 * t * (1.0 - t))
+  limb.at(t) + toward(limb.angle_at(t) + side * quarter_turn, 12.0 * t * (1.0 - t))
 }
 
 pub fn twig_of(seed: Int, planted: Week, week: Week) -> Twig {
@@ -98,15 +105,17 @@ pub fn twig_of(seed: Int, planted: Week, week: Week) -> Twig {
   Twig { week, wood, shoot, depths: (F64(seat.ring - 1) + start, F64(seat.ring - 1) + end) }
 }
 
+pub fn Twig.middle(self) -> Point { @shoot.at(twig_middle) }
+
 // A place under the twig that's clear of its blossoms, as an offset from its middle.
 pub fn Twig.beside(self) -> Point {
-  across = toward(@shoot.angle_at(0.6) + 1.57, 21.0)
+  across = toward(@shoot.angle_at(twig_middle) + quarter_turn, 21.0)
   if across.y < 0.0 { across * -1.0 } else { across }
 }
 
 // Monday blooms at the foot of the twig and Sunday at its tip, with the days on alternate sides.
 pub fn Twig.spot(self, weekday: Weekday) -> Point {
   t = 0.22 + 0.13 * F64(weekday)
-  side = if weekday % 2 == 0 { 1.57 } else { -1.57 }
+  side = if weekday % 2 == 0 { quarter_turn } else { -quarter_turn }
   @shoot.at(t) + toward(@shoot.angle_at(t) + side, 5.5)
 }

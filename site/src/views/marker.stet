@@ -9,7 +9,7 @@ pub view Marker() {
 
   if viewing.focus is none { return }
   if tree.twigs.find_where(twig => viewing.week == twig.week) is some(i) {
-    middle = plot.place(tree.twigs[i].shoot.at(0.6))
+    middle = plot.place(tree.twigs[i].middle())
     <div
       class="ring"
       style.left="{middle.x}px"
