@@ -1,8 +1,22 @@
 import test_tabs { css, open_blank_tab, open_tab, role, wait }
 import ./rules/fixtures { kept }
-import ./steps { figures, open_with }
+import ./steps { blossoms, figures, open_with, progress }
 
 with test_tabs
+
+test "README.md's first habit goes as it's shown" {
+  tab = open_tab("/")
+  expect tab.is_visible("This is a sample orchard")
+  tab.click("Plant a habit")
+  tab.type("Name", "Walk")
+  for target in [css(".choice", text: "2"), "Plant it"] { tab.click(target) }
+  expect progress(tab) == ["0 of 2 this week"]
+  tab.click(css("button", text: "Today"))
+  expect progress(tab) == ["1 of 2 this week"]
+  tab.reload()
+  expect progress(tab) == ["1 of 2 this week"]
+  expect blossoms(tab) == "The orchard. Walk has 1 blossom."
+}
 
 test "the orchard is painted under a blue sky" {
   tab = open_tab("/")
