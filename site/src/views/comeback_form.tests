@@ -189,7 +189,7 @@ test "sending it changes nothing if the page hasn't yet heard that the rest has 
 
 const start_has_moved = "Another tab has changed when this rest starts, so nothing was changed."
 
-test "sending it changes nothing if the rest now starts earlier, whether or not the page has heard" {
+test "sending it changes nothing if the rest starts earlier, whether or not the page has heard" {
   tab = open_on_march_18([with_endless_rest(run(), "2027-03-17"), daily_stretch()])
   enter_day(tab, "Run", "2027-03-24")
   replanned = saved_text([with_endless_rest(run(), "2027-03-15"), daily_stretch()])

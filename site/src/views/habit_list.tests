@@ -1,6 +1,6 @@
 import test_tabs
-import ../steps { blossoms, days_later, endless_rests, names, open_with, send_rest_for_run }
 import ../rules/fixtures { mixed_goals }
+import ../steps { blossoms, days_later, endless_rests, names, open_with, send_rest_for_run }
 
 with test_tabs
 

@@ -75,7 +75,7 @@ test "days that are planned twice count once, and can be cleared for just the op
   // Each of those three saves is opened in the week of March 8.
   later = days_later(tab, 7)
   for i, goal in [1, 2, 3] {
-    later.store(:unsent, "orchard", saves[i])
+    save_elsewhere(later, saves[i])
     expect progress(later) == ["0 of {goal} this week", "0 of 5 this week", "Resting this week"]
   }
 }
